@@ -1,0 +1,60 @@
+// Points and straight lines on the ground. They're whole numbers, so no rule rests on rounding.
+part proofs/geometry
+
+// This is far more than any site needs, and small enough that no product below can overflow.
+pub type Coordinate = Int where -1000 <= it <= 1000
+
+// x grows to the east and y to the south.
+pub data Point { x: Coordinate, y: Coordinate }
+
+pub data Line { from: Point, to: Point }
+
+pub fn distance_squared(a: Point, b: Point) -> Int {
+  (a.x - b.x) * (a.x - b.x) + (a.y - b.y) * (a.y - b.y)
+}
+
+// Seen from `origin`, this is positive if `b` is clockwise of `a`, negative if it's anticlockwise,
+// and zero if all three are in line.
+pub fn turn(origin: Point, a: Point, b: Point) -> Int {
+  (a.x - origin.x) * (b.y - origin.y) - (a.y - origin.y) * (b.x - origin.x)
+}
+
+fn Line.separates(self, a: Point, b: Point) -> Bool {
+  (side_a, side_b) = (turn(@from, @to, a), turn(@from, @to, b))
+  (side_a < 0 and side_b > 0) or (side_a > 0 and side_b < 0)
+}
+
+// Lines that only touch don't cross.
+pub fn Line.crosses(self, other: Line) -> Bool {
+  @separates(other.from, other.to) and other.separates(@from, @to)
+}
+
+// The direction that a wind comes from.
+pub spec data Wind { x: Int, y: Int }
+
+// How hard a rope from `center` to `peg` pulls into the wind.
+pub spec fn pull(center: Point, peg: Point, wind: Wind) -> Int {
+  (peg.x - center.x) * wind.x + (peg.y - center.y) * wind.y
+}
+
+// Whichever way the wind blows, some rope pulls into it. That's the same as saying that the center
+// is inside a band stretched round the pegs, and not just on its edge.
+pub spec fn is_braced(center: Point, pegs: [Point]) -> Bool {
+  every wind: Wind {
+    (wind.x == 0 and wind.y == 0) or any peg in pegs { pull(center, peg, wind) > 0 }
+  }
+}
+
+// Whether there's another peg less than half a turn clockwise of this one.
+fn is_followed(center: Point, peg: Point, pegs: [Point]) -> Bool {
+  pegs.any(next => turn(center, peg, next) > 0)
+}
+
+pub fn encloses(pegs: [Point], center: Point) -> Bool {
+  claim if result { is_braced(center, pegs) }
+  claim if is_braced(center, pegs) and not pegs.has(center) { result }
+
+  proof followed_all_round_is_braced(center, pegs)
+  proof braced_is_followed_all_round(center, pegs)
+  not pegs.is_empty() and pegs.all(peg => is_followed(center, peg, pegs))
+}

@@ -1,0 +1,35 @@
+const origin = Point { x: 0, y: 0 }
+
+fn points(pairs: [(Coordinate, Coordinate)]) -> List<Point> {
+  pairs.map(((x, y)) => Point { x, y })
+}
+
+fn line(x: Coordinate, y: Coordinate, to_x: Coordinate, to_y: Coordinate) -> Line {
+  Line { from: Point { x, y }, to: Point { x: to_x, y: to_y } }
+}
+
+test "three pegs can enclose the center, in either order" {
+  expect encloses(points([(0, -3), (4, 1), (-2, 3)]), origin)
+  expect encloses(points([(-2, 3), (4, 1), (0, -3)]), origin)
+}
+
+test "pegs that are all on one side don't" {
+  expect not encloses(points([(1, -5), (6, 0), (1, 5), (3, 3)]), origin)
+}
+
+test "a center on the edge of the pegs' outline isn't enclosed" {
+  expect not encloses(points([(0, -3), (0, 3), (4, 1)]), origin)
+}
+
+test "fewer than three pegs enclose nothing" {
+  expect not encloses([], origin)
+  expect not encloses(points([(2, 1)]), origin)
+  expect not encloses(points([(2, 1), (-2, -1)]), origin)
+}
+
+test "a rope crosses a step that it passes through, but not one that it stops short of" {
+  step = line(3, -1, 3, 1)
+  expect line(0, 0, 4, 1).crosses(step) and step.crosses(line(0, 0, 4, 1))
+  expect not line(0, 0, 2, 0).crosses(step)
+  expect not line(0, 0, 4, 3).crosses(step)
+}
