@@ -1,0 +1,64 @@
+// Who gets to the washroom, and what that's worth.
+import ./geometry { Line, Point }
+import ./ground { Ground }
+import ./routes { Route, is_route_from, is_walk, trips_along }
+
+pub const points_per_camper = 100
+pub const points_per_rope = 10
+
+pub type Stars = Int where 0 <= it <= 3
+
+// How many campers set out, how many never tripped, and how many ropes there were.
+pub data Tally { campers: Size, safe: Size, ropes: Size } where safe <= campers
+
+// The route from each tent's door, in the order of the pitches.
+pub fn camper_routes(ground: Ground, ropes: [Line]) -> List<Route> {
+  claim result.size == ground.pitches.size
+  claim every i, route in result {
+    is_route_from(ground.lawn, ropes, ground.washroom, ground.pitches[i].doormat(), route)
+  }
+
+  // Nobody trips more than they have to.
+  claim every i, route in result {
+    every walk: List<Point> {
+      if is_walk(ground.lawn, walk, ground.washroom) and walk[0] == ground.pitches[i].doormat() {
+        route.trips <= trips_along(ropes, walk)
+      }
+    }
+  }
+
+  best = routes.best_routes(ground.lawn, ropes, ground.washroom)
+  ground.pitches.map(pitch => best.get(pitch.doormat()) else panic("a map has walled a tent in"))
+}
+
+pub fn tally(walked: [Route], ropes: [Line]) -> Tally {
+  Tally { campers: walked.size, safe: walked.count(route => route.trips == 0), ropes: ropes.size }
+}
+
+pub fn Tally.is_quiet(self) -> Bool { @safe == @campers }
+
+// Long names only pay on a night when nobody trips.
+pub fn Tally.bonus(self) -> Int {
+  if @is_quiet() { @ropes * points_per_rope } else { 0 }
+}
+
+pub fn Tally.score(self) -> Int { @safe * points_per_camper + @bonus() }
+
+// `par` is how many ropes the third star takes.
+pub fn Tally.stars(self, par: Int) -> Stars {
+  claim (result >= 2) == (@safe == @campers)
+  claim (result == 3) == (@safe == @campers and @ropes >= par)
+
+  if @is_quiet() {
+    return if @ropes >= par { 3 } else { 2 }
+  }
+
+  if @safe * 2 >= @campers { 1 } else { 0 }
+}
+
+// It never pays to trip a camper, however long the names that do it.
+pub proof fn safety_comes_first(careful: Tally, careless: Tally, par: Int) {
+  require careful.campers == careless.campers and careful.safe > careless.safe
+  claim careful.score() > careless.score()
+  claim careful.stars(par) >= careless.stars(par)
+}
