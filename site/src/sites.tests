@@ -1,0 +1,43 @@
+import ./camp { Camp }
+import ./ground { is_between_squares, is_corner, moved }
+import ./night
+
+// For each site, the pitches and their names in an order that earns three stars. A separate program
+// found these.
+const solutions: List<List<(Int, Text)>> = [
+  [(1, "HECTIC"), (0, "DATED")],
+  [(1, "HOLIER"), (2, "PRAYS"), (0, "DRUID")],
+  [(1, "PINCH"), (0, "ALBEIT"), (2, "URGES")],
+  [(1, "SALES"), (3, "OUTRAN"), (0, "HOARSE"), (2, "SEEKER")],
+  [(1, "STAPLE"), (2, "HOOTER"), (3, "EATER"), (0, "FAULTS")],
+  [(1, "SABRES"), (0, "BRAND"), (3, "GOODLY"), (2, "DECAL")],
+  [(0, "MARTEN"), (1, "SPIED"), (3, "GENES"), (2, "SELVES"), (4, "WHEELS")],
+  [(0, "LARGE"), (3, "RENTS"), (2, "PAILS"), (1, "BURST"), (4, "NEATEN")],
+  [(2, "HOEING"), (1, "CRAFTS"), (0, "RAILED"), (3, "SHOVES"), (5, "DILATE"), (4, "NEGATE")],
+]
+
+test "every site can be won with three stars" {
+  expect solutions.size == tour.size
+  for i, site in tour {
+    var camp = Camp(site.ground)
+    for (pitch, name) in solutions[i] { expect camp.pitch(pitch, name) }
+    tally = night.tally(night.camper_routes(camp.ground, camp.ropes()), camp.ropes())
+    expect camp.is_full() and tally.stars(site.par) == 3
+  }
+}
+
+test "every map has its pegs on corners, and each tent on two squares with lawn at its door" {
+  for site in tour {
+    land = site.ground
+    expect land.pegs.all((peg, _) => is_corner(peg))
+    expect land.lawn.size + land.obstacles.size == land.columns * land.rows
+    expect land.obstacles.count((_, kind) => kind == :canvas) == 2 * land.pitches.size
+    for pitch in land.pitches {
+      expect is_between_squares(pitch.center) and land.lawn.has(pitch.doormat())
+      expect land.obstacles.get(moved(pitch.center, pitch.facing, 1)) == some(:canvas)
+      expect land.obstacles.get(moved(pitch.center, pitch.facing, -1)) == some(:canvas)
+    }
+  }
+}
+
+expect Set.of(tour.map(site => site.id)).size == tour.size
