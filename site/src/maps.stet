@@ -128,7 +128,7 @@ pub const island = """
   . . . . . . P R I S . . . .
      =>=               =<=
   R . . . V . . . U I . . . E
-             ~ ~ ~
+             ~ ~ ~ ~
   . L . . . . . . . . O N E .
            ~ ~ w w ~
   . . . E . E . . . T . . . N

@@ -11,7 +11,7 @@ const solutions: List<List<(Int, Text)>> = [
   [(1, "SALES"), (3, "OUTRAN"), (0, "HOARSE"), (2, "SEEKER")],
   [(1, "STAPLE"), (2, "HOOTER"), (3, "EATER"), (0, "FAULTS")],
   [(1, "SABRES"), (0, "BRAND"), (3, "GOODLY"), (2, "DECAL")],
-  [(0, "MARTEN"), (1, "SPIED"), (3, "GENES"), (2, "SELVES"), (4, "WHEELS")],
+  [(2, "TAPIR"), (4, "SLIDES"), (1, "NOSED"), (3, "CHARGE"), (0, "MELTS")],
   [(0, "LARGE"), (3, "RENTS"), (2, "PAILS"), (1, "BURST"), (4, "NEATEN")],
   [(2, "HOEING"), (1, "CRAFTS"), (0, "RAILED"), (3, "SHOVES"), (5, "DILATE"), (4, "NEGATE")],
 ]

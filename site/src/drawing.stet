@@ -1,0 +1,28 @@
+// Turns places on the ground into SVG's coordinates.
+import ./geometry { Line, Point }
+import ./ground { Ground }
+
+// The size of one unit of the ground, which is half of a square.
+pub const unit = 30
+
+// The rough grass outside the fence.
+pub const verge = 28
+
+pub fn x(at: Point) -> Int { at.x * unit }
+pub fn y(at: Point) -> Int { at.y * unit }
+pub fn pair(at: Point) -> Text { "{x(at)} {y(at)}" }
+pub fn place(at: Point) -> Text { "translate({pair(at)})" }
+pub fn segment(line: Line) -> Text { "M {pair(line.from)} L {pair(line.to)}" }
+
+pub fn width(land: Ground) -> Int { land.columns * 2 * unit }
+pub fn height(land: Ground) -> Int { land.rows * 2 * unit }
+
+pub fn view_box(land: Ground) -> Text {
+  "{-verge} {-verge} {width(land) + 2 * verge} {height(land) + 2 * verge}"
+}
+
+// A number below `limit` that looks random, but is always the same for a place. It keeps trees and
+// flowers from all looking alike.
+pub fn quirk(at: Point, limit: Int) -> Int {
+  (at.x * at.x * 73 + at.y * at.y * 151 + at.x * at.y * 37 + at.x * 11).floor_mod(997) % limit
+}
