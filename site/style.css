@@ -3,6 +3,9 @@
 @palette { color: #2f6b45; gray: warm }
 
 :root {
+  --forest: #1f3d2e;
+  --paper: #fffaf0;
+  --font-size: 15px;
   --radius: 12px;
   --font-sans: ui-rounded, "Nunito", "Segoe UI", system-ui, sans-serif;
   --font-heading: "Iowan Old Style", "Palatino Linotype", Palatino, Georgia, serif;

@@ -1,5 +1,4 @@
 import ./camp { Camp }
-import ./ground
 import ./sites
 
 fn said(pitch: Int, name: Str) -> Text {

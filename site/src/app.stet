@@ -1,16 +1,24 @@
-import ./drawing
-import ./rigging { Peg, TentPitch }
-import ./scenery { Scenery }
-import ./sites
+// Mind the Guy Ropes: pitch tents by naming them, and leave a clear path to the washroom.
+import ./board { Board }
+import ./game
+import ./naming { NameForm }
+import ./roster { Roster }
 
 view Page() {
-  land = sites.tour[0].ground
-
-  <main>
-    <svg viewBox={drawing.view_box(land)} role="img" aria-label="The campsite">
-      <Scenery land={land}/>
-      for number, pitch in land.pitches key number { <TentPitch number={number} pitch={pitch}/> }
-      for at, letter in land.pegs key (at.x, at.y) { <Peg at={at} letter={letter}/> }
-    </svg>
-  </main>
+  <div class="app light" on.keydown={naming.hear_key(event)}>
+    <header class="masthead">
+      <h1><img src="/icon.svg" alt=""/>"Mind the Guy Ropes"</h1>
+    </header>
+    <main>
+      <Board/>
+      <section class="panel">
+        <hgroup>
+          <h2>{game.site.title}</h2>
+          <p>{game.site.blurb}</p>
+        </hgroup>
+        <NameForm/>
+        <Roster/>
+      </section>
+    </main>
+  </div>
 }

@@ -1,4 +1,5 @@
 import test_tabs { css, open_tab }
+import ./helpers { advice, names, pitch }
 
 with test_tabs
 
@@ -6,4 +7,93 @@ test "the first site shows its pitches and its pegs" {
   tab = open_tab("/")
   expect tab.texts(css(".pitch")) == ["Ada", "Bo"]
   expect tab.texts(css(".peg")).join("") == "WDEMURLDGANLEOHISACSYWTCPNELTB"
+  expect tab.is_disabled("Pitch") and tab.is_disabled("Undo")
+}
+
+test "each letter that's typed runs a rope from the tent to its nearest free peg" {
+  tab = open_tab("/")
+  tab.type("Name Ada's tent", "slee")
+  expect tab.count(css(".rope")) == 4 and tab.count(css(".pitch.up")) == 0
+  for end in ["120 300", "120 120", "60 60", "360 180"] {
+    expect tab.count(css(".cord[d='M 120 210 L {end}']")) == 1
+  }
+
+  expect tab.texts(css(".peg.held")) == ["E", "L", "E", "S"]
+  tab.type("Name Ada's tent", "sleep")
+  expect tab.texts(css(".pitch.up")) == ["SLEEP"] and tab.count(css(".spread.enclosing")) == 1
+}
+
+test "Enter pitches the tent, and moves on to the next" {
+  tab = open_tab("/")
+  tab.type("Name Ada's tent", "sleep")
+  tab.press("enter")
+  tab.press("enter")
+  expect names(tab) == ["SLEEP", "not pitched"]
+  expect tab.value("Name Bo's tent") == ""
+  tab.type("Name Bo's tent", "nap")
+  expect advice(tab) == "Every P peg already holds a rope."
+}
+
+test "a tent whose pegs are all on one side can't be pitched" {
+  tab = open_tab("/")
+  tab.type("Name Ada's tent", "cat")
+  tab.press("enter")
+  expect advice(tab) == "CAT falls over. It needs a peg to the north-west."
+  expect tab.count(css(".spread")) == 1 and tab.count(css(".spread.enclosing")) == 0
+  expect tab.is_disabled("Pitch") and names(tab) == ["not pitched", "not pitched"]
+}
+
+test "a name can be spelled on the pegs, or typed without clicking the field" {
+  tab = open_tab("/")
+  tab.click(css(".peg", text: "M"))
+  tab.click(css(".peg", text: "I"))
+  tab.click(css(".peg", text: "B"))
+  tab.click("Delete the last letter")
+  tab.press("s")
+  tab.press("t")
+  expect advice(tab) == "MIST stands."
+}
+
+test "Enter pitches a name that was spelled on the pegs" {
+  tab = open_tab("/")
+  for letter in ["H", "I", "M"] { tab.click(css(".peg", text: letter)) }
+  tab.press("enter")
+  expect names(tab) == ["HIM", "not pitched"]
+}
+
+test "the field takes only letters, and no more than eight" {
+  tab = open_tab("/")
+  tab.type("Name Ada's tent", "a1 é-bcdeghilm")
+  expect tab.value("Name Ada's tent") == "ABCDEGHI"
+}
+
+test "the bright pegs are the ones that the next letter would take" {
+  tab = open_tab("/")
+  expect tab.count(css(".peg:not(.faded)", text: "E")) == 1
+  expect tab.count(css(".peg:not(.faded)[transform='translate(60 60)']")) == 1
+  tab.type("Name Ada's tent", "e")
+  expect tab.count(css(".peg:not(.faded)[transform='translate(360 180)']")) == 1
+}
+
+test "a name that's left half typed doesn't disturb the tent that was there" {
+  tab = open_tab("/")
+  pitch(tab, "sleep")
+  tab.click(css(".pitch", text: "SLEEP"))
+  tab.type("Name Ada's tent", "mi")
+  expect tab.count(css(".rope")) == 2
+  tab.click(css(".pitch", text: "Bo"))
+  expect tab.count(css(".rope")) == 5 and tab.value("Name Bo's tent") == ""
+}
+
+test "striking tents frees their pegs, and Undo puts them back" {
+  tab = open_tab("/")
+  pitch(tab, "sleep")
+  pitch(tab, "hut")
+  tab.click("Strike Ada's tent")
+  expect names(tab) == ["not pitched", "HUT"] and tab.count(css(".peg.held")) == 3
+  tab.click("Strike all")
+  expect tab.count(css(".rope")) == 0
+  tab.click("Undo")
+  tab.click("Undo")
+  expect names(tab) == ["SLEEP", "HUT"] and tab.count(css(".rope")) == 8
 }

@@ -1,5 +1,5 @@
 // Turns places on the ground into SVG's coordinates.
-import ./geometry { Line, Point }
+import ./geometry { Line, Point, turn }
 import ./ground { Ground }
 
 // The size of one unit of the ground, which is half of a square.
@@ -21,8 +21,33 @@ pub fn view_box(land: Ground) -> Text {
   "{-verge} {-verge} {width(land) + 2 * verge} {height(land) + 2 * verge}"
 }
 
+// How many times wider the whole picture is than it's tall.
+pub fn shape(land: Ground) -> F64 { F64(width(land) + 2 * verge) / F64(height(land) + 2 * verge) }
+
 // A number below `limit` that looks random, but is always the same for a place. It keeps trees and
 // flowers from all looking alike.
 pub fn quirk(at: Point, limit: Int) -> Int {
   (at.x * at.x * 73 + at.y * at.y * 151 + at.x * at.y * 37 + at.x * 11).floor_mod(997) % limit
+}
+
+// The corners of a band stretched round these points, for a <polygon>.
+pub fn outline(points: [Point]) -> Text {
+  west_to_east = points.sorted_by(at => (at.x, at.y))
+  (half_outline(west_to_east) + half_outline(west_to_east.reversed())).map(at => pair(at)).join(" ")
+}
+
+// Goes from the first point up to the last, leaving out any that would make a dent.
+fn half_outline(points: [Point]) -> List<Point> {
+  var corners = List<Point>()
+  for next in points {
+    while corners.size >= 2
+        and turn(corners[corners.size - 2], corners[corners.size - 1], next) <= 0 {
+      _ = corners.pop()
+    }
+
+    corners.push(next)
+  }
+
+  _ = corners.pop()
+  corners
 }

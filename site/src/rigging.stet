@@ -1,7 +1,7 @@
 // Draws what the player puts up: tents, ropes, and the pegs that hold them.
 import ./campers
 import ./drawing { place }
-import ./geometry { Point }
+import ./geometry { Line, Point }
 import ./ground { Direction, Letter, Pitch }
 
 table angle(facing: Direction) -> Int {
@@ -11,23 +11,83 @@ table angle(facing: Direction) -> Int {
   :north => 270
 }
 
-// A tent is drawn with its door to the east, and then turned.
-pub view TentPitch(number: Int, pitch: Pitch) {
-  <g class="pitch camper-{number}" transform={place(pitch.center)}>
-    <g transform="rotate({angle(pitch.facing)})">
-      <rect class="doormat" x="76" y="-17" width="26" height="34" rx="2"/>
-      <path class="weave" d="M 82 -12 v 24 m 7 0 v -24 m 7 0 v 24"/>
-      <rect class="groundsheet" x="-54" y="-24" width="108" height="48" rx="7"/>
-    </g>
-    <text class="label" y="6" transform={if pitch.facing.dx == 0 { "rotate(-90)" }}>
-      {campers.name(number)}
-    </text>
+pub view Doormat(number: Int, pitch: Pitch) {
+  <g class="camper-{number}" transform="{place(pitch.doormat())} rotate({angle(pitch.facing)})">
+    <rect class="doormat" x="-14" y="-17" width="26" height="34" rx="2"/>
+    <path class="weave" d="M -8 -12 v 24 m 7 0 v -24 m 7 0 v 24"/>
   </g>
 }
 
-pub view Peg(at: Point, letter: Letter) {
-  <g class="peg" transform={place(at)}>
-    <circle class="peg-shadow" cx="1" cy="3" r="15"/>
+// A tent is drawn with its door to the east, and then turned. Until it has a name, it shows its
+// camper's.
+pub view TentPitch(
+  number: Int,
+  pitch: Pitch,
+  name: Str?,
+  is_up: Bool,
+  is_selected: Bool,
+  on.choose,
+) {
+  live label = name else campers.name(number)
+
+  <g
+    class="pitch camper-{number}"
+    class.up={is_up}
+    class.selected={is_selected}
+    transform={place(pitch.center)}
+    on.click={on.choose()}
+  >
+    <g transform="rotate({angle(pitch.facing)})">
+      <rect class="halo" x="-61" y="-31" width="122" height="62" rx="13"/>
+      if is_up {
+        <Canvas/>
+      } else {
+        <rect class="groundsheet" x="-54" y="-24" width="108" height="48" rx="7"/>
+      }
+    </g>
+    <g transform={if pitch.facing.dx == 0 { "rotate(-90)" }}>
+      <text class="label" class.long={@label.size > 6} y="6">{@label}</text>
+    </g>
+  </g>
+}
+
+view Canvas() {
+  <g class="canvas">
+    <path class="shadow" d="M -59 -29 h 106 l 16 16 v 26 l -16 16 h -106 z"/>
+    <path class="lit" d="M -56 -26 q 51 5 102 0 l -3 26 h -94 z"/>
+    <path class="shaded" d="M -56 26 q 51 -5 102 0 l -3 -26 h -94 z"/>
+    <path class="shaded" d="M -56 -26 l 5 26 l -5 26 z"/>
+    <path class="porch" d="M 46 -26 l 14 14 v 24 l -14 14 l -3 -26 z"/>
+    <path class="door" d="M 44 0 l 16 -11 v 22 z"/>
+  </g>
+}
+
+pub view Rope(number: Int, line: Line) {
+  <g class="rope camper-{number}">
+    <path class="cord" pathLength="1" d={drawing.segment(line)}/>
+    <path class="core" pathLength="1" d={drawing.segment(line)}/>
+  </g>
+}
+
+// The ground that a name's pegs take in. The tent stands if its center is inside.
+pub view Spread(pegs: List<Point>, is_enclosing: Bool) {
+  <g class="spread" class.enclosing={is_enclosing}>
+    <polygon points={drawing.outline(pegs)}/>
+  </g>
+}
+
+// `holder` is the pitch whose rope is on this peg. A peg is faded if its letter would go to
+// another.
+pub view Peg(at: Point, letter: Letter, holder: Int?, is_faded: Bool, on.choose) {
+  <g
+    class="peg camper-{holder else 0}"
+    class.held={holder is not none}
+    class.faded={is_faded}
+    transform={place(at)}
+    on.click={on.choose()}
+  >
+    <circle class="reach" r="28"/>
+    <circle class="shadow" cx="1" cy="3" r="15"/>
     <circle class="head" r="14.5"/>
     <text y="6.5">{Char(letter)}</text>
   </g>

@@ -1,0 +1,43 @@
+.app { min-block-size: 100dvh; padding: 0 1.25rem 1.25rem; background: var(--forest) }
+
+.masthead, main { max-inline-size: 92rem; margin-inline: auto }
+.masthead { display: flex; gap: 0.5rem; align-items: center; min-block-size: 4.25rem; color: var(--paper) }
+
+h1 {
+  display: flex;
+  flex: 1;
+  gap: 0.5rem;
+  align-items: center;
+  margin: 0;
+  color: inherit;
+  font-size: clamp(1.1rem, 4.4vw, 1.7rem);
+}
+h1 img { inline-size: 1.5em }
+
+main {
+  display: grid;
+  grid-template-columns: minmax(0, 1fr) 23rem;
+  gap: 1.25rem;
+  align-items: start;
+  padding: 0;
+}
+
+.panel {
+  display: grid;
+  gap: 0.75rem;
+  padding: 1.1rem 1.25rem 1.25rem;
+  border-radius: 18px;
+  background: var(--paper);
+  box-shadow: 0 12px 40px #0006;
+}
+h2 { margin: 0; font-size: 1.5rem }
+
+@media (max-width: 52rem) {
+  .app { padding: 0 0.4rem 0.75rem }
+  .masthead { min-block-size: 3.25rem; gap: 0 }
+  main { grid-template-columns: minmax(0, 1fr); gap: 0.5rem }
+  .panel { padding: 0.85rem }
+
+  /* The field comes straight after the map, so that both show above a phone's keyboard. */
+  hgroup { order: 1 }
+}

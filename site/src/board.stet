@@ -1,0 +1,83 @@
+// The map of the open site, with everything that's on it.
+import ./drawing
+import ./game
+import ./geometry { Line, Point, encloses }
+import ./ground { Letter }
+import ./rigging { Doormat, Peg, Rope, Spread, TentPitch }
+import ./ropes
+import ./scenery { Scenery }
+
+live land = game.site.ground
+live center = @land.pitches[game.selected].center
+
+// The pitch whose rope is on each peg.
+live holders: Map<Point, Int> = find_holders()
+
+fn find_holders() -> Map<Point, Int> {
+  var found = Map<Point, Int>()
+  for number, tent in game.tents {
+    for peg in tent.pegs { found[peg] = number }
+  }
+
+  found
+}
+
+// The pegs that the next letter can't have. A tent's old ropes come up once a new name is begun.
+live taken = game.camp.pegs_denied_to(game.selected) + (game.attempt?.tent.pegs else [])
+
+fn is_next_for_its_letter(peg: Point, letter: Letter) -> Bool {
+  ropes.nearest_free(@land.pegs, @taken, @center, letter) == peg
+}
+
+pub view Board() {
+  <svg
+    viewBox={drawing.view_box(@land)}
+    role="img"
+    aria-label="Map of {game.site.title}"
+    style.--shape={drawing.shape(@land)}
+  >
+    <Scenery land={@land}/>
+    for number, pitch in @land.pitches key number { <Doormat number={number} pitch={pitch}/> }
+    if game.attempt is some(attempt) {
+      <Spread pegs={attempt.tent.pegs} is_enclosing={encloses(attempt.tent.pegs, @center)}/>
+    }
+    <Ropes/>
+    <Tents/>
+    <Pegs/>
+  </svg>
+}
+
+view Ropes() {
+  for number, tent in game.tents key number {
+    for peg in tent.pegs key (peg.x, peg.y) {
+      <Rope number={number} line={Line { from: @land.pitches[number].center, to: peg }}/>
+    }
+  }
+}
+
+view Tents() {
+  for number, pitch in @land.pitches key number {
+    is_selected = number == game.selected
+    is_on_trial = is_selected and game.attempt is not none
+    <TentPitch
+      number={number}
+      pitch={pitch}
+      name={game.tents.get(number)?.name}
+      is_up={if is_on_trial { game.can_pitch } else { game.tents.has(number) }}
+      is_selected={is_selected}
+      on.choose={game.select(number)}
+    />
+  }
+}
+
+view Pegs() {
+  for at, letter in @land.pegs key (at.x, at.y) {
+    <Peg
+      at={at}
+      letter={letter}
+      holder={@holders.get(at)}
+      is_faded={not @holders.has(at) and not is_next_for_its_letter(at, letter)}
+      on.choose={game.add_letter("{Char(letter)}")}
+    />
+  }
+}

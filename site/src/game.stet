@@ -1,0 +1,82 @@
+// The day's play: which site is open, what stands on it, and the name that's being tried.
+import ./camp { Attempt, Tent }
+import ./moves { Move }
+import ./sites { Site }
+import ./words
+
+pub var site: Site = sites.tour[0]
+var made: List<Move> = []
+
+pub live camp = moves.replay(@site.ground, @made)
+pub live can_undo = not @made.is_empty()
+
+// The pitch whose tent is being named.
+pub var selected = 0
+
+// This keeps the case that it was typed in, since rewriting a field would move its caret.
+pub var typed = ""
+
+pub live draft = words.tidy(@typed)
+pub live attempt: Attempt? = if @draft.is_empty() { none } else { @camp.attempt(@selected, @draft) }
+pub live can_pitch = @attempt is some(tried) and tried.flaw is none
+
+// The tents as they're shown, with the name that's being tried in place of the one it would
+// replace.
+pub live tents: Map<Int, Tent> = with_attempt(@camp.tents, @selected, @attempt)
+
+fn with_attempt(take standing: Map<Int, Tent>, pitch: Int, tried: Attempt?) -> Map<Int, Tent> {
+  if tried is some(trial) { standing[pitch] = trial.tent }
+  standing
+}
+
+pub fn select(pitch: Int) {
+  if pitch != @selected { @typed = "" }
+  @selected = pitch
+}
+
+pub fn write(text: Str) {
+  letters = words.tidy(text)
+  @typed = if letters.size == text.size { text } else { letters }
+}
+
+pub fn add_letter(letter: Str) { write("{@draft}{letter}") }
+
+pub fn remove_letter() { @typed = @draft.first_bytes(max(@draft.size - 1, 0)) }
+
+pub fn pitch() {
+  if not @can_pitch { return }
+  make(:pitch(@selected, @draft))
+  select_next_empty()
+}
+
+pub fn strike(pitch_number: Int) {
+  make(:strike(pitch_number))
+  @selected = pitch_number
+}
+
+pub fn strike_all() {
+  make(:strike_all)
+  @selected = 0
+}
+
+pub fn undo() {
+  last = @made.pop() else return
+  @typed = ""
+  if last is :pitch(number, _) | :strike(number) { @selected = number }
+}
+
+fn make(move: Move) {
+  @made.push(move)
+  @typed = ""
+}
+
+fn select_next_empty() {
+  count = @site.ground.pitches.size
+  for offset in 0..count {
+    number = (@selected + offset) % count
+    if not @camp.tents.has(number) {
+      @selected = number
+      return
+    }
+  }
+}

@@ -1,0 +1,64 @@
+// The form in which the selected tent is given a name.
+import icons { Icon }
+import ./advice { Advice }
+import ./campers
+import ./game
+
+live camper = campers.name(game.selected)
+
+live said: Advice = if game.attempt is some(attempt) {
+  advice.about(attempt, game.site.ground, game.selected)
+} else if game.camp.tents.has(game.selected) {
+  Advice { tone: :plain, text: "Spell another word to pitch this tent afresh." }
+} else {
+  Advice {
+    tone: :plain,
+    text: "Type a word, or tap pegs to spell one. Its pegs must surround the tent.",
+  }
+}
+
+// Lets someone type a name without first clicking in the field.
+pub fn hear_key(event: KeyEvent) {
+  if event.in_text_field or event.ctrl or event.meta or event.alt { return }
+  if event.key == "Backspace" {
+    game.remove_letter()
+  } else if event.key.size == 1 and event.key[0] is 'a'..='z' | 'A'..='Z' {
+    game.add_letter(event.key)
+  } else {
+    if event.key == "Enter" and event.target_is_self { game.pitch() }
+    return
+  }
+
+  event.prevent_default()
+  Window.focus("name")
+}
+
+pub view NameForm() {
+  <form class="camper-{game.selected}" on.submit={game.pitch()}>
+    <label for="name">"Name {@camper}'s tent"</label>
+    <div class="entry">
+      <input
+        id="name"
+        autocomplete="off"
+        autocapitalize="characters"
+        spellcheck="false"
+        placeholder={game.camp.tents.get(game.selected)?.name}
+        aria-describedby="advice"
+        value={game.typed}
+        on.input={game.write(value)}
+        on.keydown.escape={game.write("")}
+      />
+      <button
+        type="button"
+        class="ghost icon"
+        aria-label="Delete the last letter"
+        disabled={game.draft.is_empty()}
+        on.click={game.remove_letter()}
+      >
+        <Icon name={icons.delete}/>
+      </button>
+      <button class="pitch-it" disabled={not game.can_pitch}>"Pitch"</button>
+    </div>
+    <p id="advice" class="advice tone-{@said.tone.name}" role="status">{@said.text}</p>
+  </form>
+}
