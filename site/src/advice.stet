@@ -5,7 +5,7 @@ import ./geometry { Point }
 import ./ground { Ground, Letter }
 import ./words
 
-pub type Tone = plain | good | bad
+pub type Tone = plain | good | risky | bad
 
 pub data Advice { tone: Tone, text: Text }
 
@@ -13,9 +13,10 @@ const compass: List<Text> = [
   "east", "south-east", "south", "south-west", "west", "north-west", "north", "north-east",
 ]
 
-pub fn about(attempt: Attempt, land: Ground, pitch: Int) -> Advice {
+// `tripped` has the campers who would trip if the tent were pitched.
+pub fn about(attempt: Attempt, land: Ground, pitch: Int, tripped: [Text]) -> Advice {
   name = attempt.tent.name
-  flaw = attempt.flaw else return Advice { tone: :good, text: "{name} stands." }
+  flaw = attempt.flaw else return about_paths(name, tripped)
   match flaw {
     :no_peg(letter) => Advice { tone: :bad, text: about_missing_peg(land, letter) }
     :not_a_word => about_spelling(name)
@@ -24,6 +25,14 @@ pub fn about(attempt: Attempt, land: Ground, pitch: Int) -> Advice {
       Advice { tone: :bad, text: "{name} falls over. It needs a peg to the {side}." }
     }
   }
+}
+
+fn about_paths(name: Str, tripped: [Text]) -> Advice {
+  last = tripped.last()
+    else return Advice { tone: :good, text: "{name} stands, and every path is clear." }
+  others = tripped[..tripped.size - 1]
+  who = if others.is_empty() { last } else { "{others.join(", ")} and {last}" }
+  Advice { tone: :risky, text: "{name} stands, but {who} would trip." }
 }
 
 fn about_missing_peg(land: Ground, letter: Letter) -> Text {

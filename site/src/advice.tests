@@ -3,10 +3,14 @@ import ./sites
 
 fn said(pitch: Int, name: Str) -> Text {
   land = sites.tour[0].ground
-  about(Camp(land).attempt(pitch, name), land, pitch).text
+  about(Camp(land).attempt(pitch, name), land, pitch, []).text
 }
 
-expect said(0, "SLEEP") == "SLEEP stands."
+expect said(0, "SLEEP") == "SLEEP stands, and every path is clear."
+
+expect about_paths("HUT", ["Ada", "Bo", "Dev"]).text
+  == "HUT stands, but Ada, Bo and Dev would trip."
+
 expect said(0, "SL") == "Keep going. A name has 3 to 8 letters."
 expect said(0, "SLEE") == "SLEE isn't in the word list, but it starts a word that is."
 expect said(0, "SLT") == "Nothing in the word list starts with SLT."

@@ -51,7 +51,7 @@ test "a name can be spelled on the pegs, or typed without clicking the field" {
   tab.click("Delete the last letter")
   tab.press("s")
   tab.press("t")
-  expect advice(tab) == "MIST stands."
+  expect advice(tab) == "MIST stands, and every path is clear."
 }
 
 test "Enter pitches a name that was spelled on the pegs" {
@@ -96,4 +96,28 @@ test "striking tents frees their pegs, and Undo puts them back" {
   tab.click("Undo")
   tab.click("Undo")
   expect names(tab) == ["SLEEP", "HUT"] and tab.count(css(".rope")) == 8
+}
+
+test "the paths bend round the ropes as a name is typed" {
+  tab = open_tab("/")
+  expect (tab.attribute(css(".trail.camper-0"), "points") else "").words().list().size == 2 * 4
+  tab.type("Name Ada's tent", "sleep")
+
+  // Ada goes east to get round the E peg at (360, 180), and then back west.
+  points = tab.attribute(css(".trail.camper-0"), "points") else ""
+  expect points.starts_with("210 210 270 210 330 210 390 210 390 150 ")
+    and points.ends_with(" 270 90")
+  expect tab.texts(css(".forecast")) == ["clear", "clear"] and tab.count(css(".trip")) == 0
+}
+
+test "a name that would trip someone says who, and the map marks where" {
+  tab = open_tab("/")
+  tab.type("Name Ada's tent", "hose")
+  expect advice(tab) == "HOSE stands, but Bo would trip."
+  expect tab.texts(css(".forecast")) == ["clear", "1 trip"]
+
+  // The rope from (120, 210) to (540, 240) lies across Bo's second step, north from (330, 270).
+  expect tab.attribute(css(".trip"), "transform") == "translate(330.0 225.0)"
+  tab.press("escape")
+  expect tab.texts(css(".forecast")) == ["clear", "clear"]
 }

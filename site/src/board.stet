@@ -6,6 +6,7 @@ import ./ground { Letter }
 import ./rigging { Doormat, Peg, Rope, Spread, TentPitch }
 import ./ropes
 import ./scenery { Scenery }
+import ./trails { Trails, TripMarks }
 
 live land = game.site.ground
 live center = @land.pitches[game.selected].center
@@ -41,9 +42,11 @@ pub view Board() {
     if game.attempt is some(attempt) {
       <Spread pegs={attempt.tent.pegs} is_enclosing={encloses(attempt.tent.pegs, @center)}/>
     }
+    <Trails walks={game.paths}/>
     <Ropes/>
     <Tents/>
     <Pegs/>
+    <TripMarks walks={game.paths}/>
   </svg>
 }
 

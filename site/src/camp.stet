@@ -116,17 +116,20 @@ pub fn Camp.strike(edit self, pitch: Int) {
   @tents.swap_remove(pitch)
 }
 
-pub fn Camp.ropes(self) -> List<Line> {
-  claim result.size == @tents.values().sum(tent => tent.pegs.size)
-  claim every pitch, tent in @tents {
+pub fn Camp.ropes(self) -> List<Line> { ropes_of(@ground, @tents) }
+
+// This takes any tents, so that the page can show the paths round one that isn't pitched yet.
+pub fn ropes_of(land: Ground, tents: Map<Int, Tent>) -> List<Line> {
+  claim result.size == tents.values().sum(tent => tent.pegs.size)
+  claim every pitch, tent in tents {
     every peg in tent.pegs {
-      result.has(Line { from: @ground.pitches[pitch].center, to: peg })
+      result.has(Line { from: land.pitches[pitch].center, to: peg })
     }
   }
 
   var lines = List<Line>()
-  for pitch, tent in @tents {
-    center = @ground.pitches[pitch].center
+  for pitch, tent in tents {
+    center = land.pitches[pitch].center
     lines.extend(tent.pegs.map(peg => Line { from: center, to: peg }))
   }
 

@@ -1,6 +1,7 @@
 // Turns places on the ground into SVG's coordinates.
 import ./geometry { Line, Point, turn }
 import ./ground { Ground }
+import ./walks { Spot }
 
 // The size of one unit of the ground, which is half of a square.
 pub const unit = 30
@@ -12,6 +13,11 @@ pub fn x(at: Point) -> Int { at.x * unit }
 pub fn y(at: Point) -> Int { at.y * unit }
 pub fn pair(at: Point) -> Text { "{x(at)} {y(at)}" }
 pub fn place(at: Point) -> Text { "translate({pair(at)})" }
+
+pub fn place_spot(at: Spot) -> Text {
+  "translate({(at.x * F64(unit)).to_fixed(1)} {(at.y * F64(unit)).to_fixed(1)})"
+}
+
 pub fn segment(line: Line) -> Text { "M {pair(line.from)} L {pair(line.to)}" }
 
 pub fn width(land: Ground) -> Int { land.columns * 2 * unit }

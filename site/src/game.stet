@@ -1,7 +1,9 @@
 // The day's play: which site is open, what stands on it, and the name that's being tried.
-import ./camp { Attempt, Tent }
+import ./camp { Attempt, Tent, ropes_of }
 import ./moves { Move }
+import ./night
 import ./sites { Site }
+import ./walks { Walk }
 import ./words
 
 pub var site: Site = sites.tour[0]
@@ -23,6 +25,12 @@ pub live can_pitch = @attempt is some(tried) and tried.flaw is none
 // The tents as they're shown, with the name that's being tried in place of the one it would
 // replace.
 pub live tents: Map<Int, Tent> = with_attempt(@camp.tents, @selected, @attempt)
+
+// How the night would go with those tents.
+live ropes = ropes_of(@site.ground, @tents)
+live routes = night.camper_routes(@site.ground, @ropes)
+pub live paths: List<Walk> = @routes.map(route => walks.along(route, @ropes))
+pub live tally = night.tally(@routes, @ropes)
 
 fn with_attempt(take standing: Map<Int, Tent>, pitch: Int, tried: Attempt?) -> Map<Int, Tent> {
   if tried is some(trial) { standing[pitch] = trial.tent }

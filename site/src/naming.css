@@ -22,4 +22,5 @@ input {
 /* There's always room for two lines, so that nothing jumps while a name is typed. */
 .advice { min-block-size: 2lh; margin: 0; color: var(--muted-foreground) }
 .tone-good { color: #1d6b35; font-weight: 600 }
+.tone-risky { color: #8a5300; font-weight: 600 }
 .tone-bad { color: #a8261c; font-weight: 600 }

@@ -7,7 +7,7 @@ import ./game
 live camper = campers.name(game.selected)
 
 live said: Advice = if game.attempt is some(attempt) {
-  advice.about(attempt, game.site.ground, game.selected)
+  advice.about(attempt, game.site.ground, game.selected, tripped())
 } else if game.camp.tents.has(game.selected) {
   Advice { tone: :plain, text: "Spell another word to pitch this tent afresh." }
 } else {
@@ -15,6 +15,15 @@ live said: Advice = if game.attempt is some(attempt) {
     tone: :plain,
     text: "Type a word, or tap pegs to spell one. Its pegs must surround the tent.",
   }
+}
+
+fn tripped() -> List<Text> {
+  var names = List<Text>()
+  for number, path in game.paths {
+    if not path.trips.is_empty() { names.push(campers.name(number)) }
+  }
+
+  names
 }
 
 // Lets someone type a name without first clicking in the field.

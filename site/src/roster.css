@@ -8,3 +8,6 @@ li > button:disabled { visibility: hidden }
 .who { inline-size: 2.5rem; color: var(--shade); font-weight: 700 }
 .name { flex: 1; text-align: start }
 strong { letter-spacing: 0.05em }
+
+.forecast { color: #1d6b35; font-size: 0.85rem }
+.forecast.trips { padding: 0 0.5rem; border-radius: 1rem; background: #c4271c; color: #fff; font-weight: 700 }

@@ -20,6 +20,7 @@ pub view Roster() {
 view Row(number: Int) {
   live camper = campers.name(number)
   live tent = game.camp.tents.get(number)
+  live trips = game.paths.get(number)?.trips.size else 0
 
   <li class="camper-{number}" class.selected={number == game.selected}>
     <button
@@ -34,6 +35,9 @@ view Row(number: Int) {
       } else {
         <span class="name muted">"not pitched"</span>
       }
+      <span class="forecast" class.trips={@trips > 0}>
+        if @trips == 0 { "clear" } else { {@trips.with_noun("trip", "trips")} }
+      </span>
     </button>
     <button
       class="ghost icon small"

@@ -1,0 +1,76 @@
+// A route as it's acted out: where along it a camper trips, and where they are at each moment.
+import math { tau }
+import ./geometry { Line, Point, turn }
+import ./routes { Route }
+
+const steps_a_second = 2.8
+const seconds_on_the_ground = 1.1
+
+// A place on the ground that needn't be on the grid.
+pub data Spot { x: F64, y: F64 }
+
+// `trips` has how many steps along the route each rope lies, in order.
+pub data Walk { squares: List<Point>, trips: List<F64> }
+
+pub type Stage = asleep | walking | fallen | arrived
+
+// `heading` is in degrees clockwise from east, and `falls` counts the trips so far.
+pub data Pose { stage: Stage, spot: Spot, heading: F64, falls: Int }
+
+pub fn along(route: Route, ropes: [Line]) -> Walk {
+  var trips = List<F64>()
+  for i in 1..route.squares.size {
+    step = Line { from: route.squares[i - 1], to: route.squares[i] }
+    for rope in ropes {
+      if rope.crosses(step) { trips.push(F64(i - 1) + part_before(rope, step)) }
+    }
+  }
+
+  Walk { squares: route.squares, trips: trips.sorted() }
+}
+
+// How much of a step is taken before it meets a rope that crosses it.
+fn part_before(rope: Line, step: Line) -> F64 {
+  (before, after) = (turn(rope.from, rope.to, step.from), turn(rope.from, rope.to, step.to))
+  F64(before) / F64(before - after)
+}
+
+fn Walk.steps(self) -> F64 { F64(@squares.size - 1) }
+
+pub fn Walk.seconds(self) -> F64 {
+  @steps() / steps_a_second + F64(@trips.size) * seconds_on_the_ground
+}
+
+// The step that's under way once this many have been taken.
+fn Walk.step_at(self, steps: F64) -> Line {
+  i = steps.floor().to_int_clamped(0, max(@squares.size - 2, 0))
+  Line { from: @squares[i], to: @squares[min(i + 1, @squares.size - 1)] }
+}
+
+pub fn Walk.spot_at(self, steps: F64) -> Spot {
+  Line { from, to } = @step_at(steps)
+  part = if steps >= @steps() { 1.0 } else { steps - steps.floor() }
+  Spot { x: F64(from.x) + F64(to.x - from.x) * part, y: F64(from.y) + F64(to.y - from.y) * part }
+}
+
+// `seconds` is the time since the camper set out, and is negative before that.
+pub fn Walk.pose_at(self, seconds: F64) -> Pose {
+  if seconds < 0.0 { return @pose(:asleep, 0.0, 0) }
+  var on_foot = seconds, falls = 0
+  for trip in @trips {
+    since_tripping = on_foot - trip / steps_a_second
+    if since_tripping < 0.0 { break }
+    falls += 1
+    if since_tripping < seconds_on_the_ground { return @pose(:fallen, trip, falls) }
+    on_foot -= seconds_on_the_ground
+  }
+
+  steps = on_foot * steps_a_second
+  if steps >= @steps() { @pose(:arrived, @steps(), falls) } else { @pose(:walking, steps, falls) }
+}
+
+fn Walk.pose(self, stage: Stage, steps: F64, falls: Int) -> Pose {
+  Line { from, to } = @step_at(steps)
+  heading = F64(to.y - from.y).atan2(F64(to.x - from.x)) * 360.0 / tau
+  Pose { stage, spot: @spot_at(steps), heading, falls }
+}

@@ -1,0 +1,30 @@
+import ./geometry { Line, Point }
+import ./routes { Route }
+
+// Two steps east and one south, with a rope a quarter of the way through the second.
+const walk = along(
+  Route {
+    squares: [
+      Point { x: 1, y: 1 },
+      Point { x: 3, y: 1 },
+      Point { x: 5, y: 1 },
+      Point { x: 5, y: 3 },
+    ],
+    trips: 1,
+  },
+  [Line { from: Point { x: 2, y: 4 }, to: Point { x: 4, y: 0 } }],
+)
+
+test "a trip is where the rope meets the path" {
+  expect walk.trips == [1.25]
+  expect walk.spot_at(1.25) == Spot { x: 3.5, y: 1.0 }
+}
+
+test "a camper sleeps, walks, lies where they fell, and then goes on" {
+  stages = [-0.1, 0.1, 0.5, 1.5, 2.0, 2.2].map(seconds => walk.pose_at(seconds).stage)
+  expect stages == [:asleep, :walking, :fallen, :fallen, :walking, :arrived]
+  expect walk.pose_at(0.1).falls == 0
+  expect walk.pose_at(1.0).spot == Spot { x: 3.5, y: 1.0 }
+  expect walk.pose_at(walk.seconds() + 0.01)
+    == Pose { stage: :arrived, spot: Spot { x: 5.0, y: 3.0 }, heading: 90.0, falls: 1 }
+}
