@@ -1,7 +1,9 @@
 .app { min-block-size: 100dvh; padding: 0 1.25rem 1.25rem; background: var(--forest) }
+.app.dark { --forest: #0b1026; --paper: #182147; --muted-foreground: #b4b9d9; color: #f1f0f7 }
+.app { transition: background-color 1s }
 
 .masthead, main { max-inline-size: 92rem; margin-inline: auto }
-.masthead { display: flex; gap: 0.5rem; align-items: center; min-block-size: 4.25rem; color: var(--paper) }
+.masthead { display: flex; gap: 0.5rem; align-items: center; min-block-size: 4.25rem; color: #fffaf0 }
 
 h1 {
   display: flex;

@@ -2,10 +2,15 @@
 import ./board { Board }
 import ./game
 import ./naming { NameForm }
+import ./nightfall { Nightfall }
+import ./report { Report }
 import ./roster { Roster }
 
 view Page() {
-  <div class="app light" on.keydown={naming.hear_key(event)}>
+  <div
+    class="app {if game.is_night { "dark" } else { "light" }}"
+    on.keydown={naming.hear_key(event)}
+  >
     <header class="masthead">
       <h1><img src="/icon.svg" alt=""/>"Mind the Guy Ropes"</h1>
     </header>
@@ -16,8 +21,13 @@ view Page() {
           <h2>{game.site.title}</h2>
           <p>{game.site.blurb}</p>
         </hgroup>
-        <NameForm/>
-        <Roster/>
+        if game.is_night {
+          <Report/>
+        } else {
+          <NameForm/>
+          <Roster/>
+          <Nightfall/>
+        }
       </section>
     </main>
   </div>

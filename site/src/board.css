@@ -10,3 +10,5 @@ svg {
   touch-action: manipulation;
   -webkit-tap-highlight-color: transparent;
 }
+
+svg.night { pointer-events: none }

@@ -1,8 +1,10 @@
 // The map of the open site, with everything that's on it.
+import ./darkness { Darkness }
 import ./drawing
 import ./game
 import ./geometry { Line, Point, encloses }
 import ./ground { Letter }
+import ./midnight
 import ./rigging { Doormat, Peg, Rope, Spread, TentPitch }
 import ./ropes
 import ./scenery { Scenery }
@@ -33,6 +35,7 @@ fn is_next_for_its_letter(peg: Point, letter: Letter) -> Bool {
 pub view Board() {
   <svg
     viewBox={drawing.view_box(@land)}
+    class.night={game.is_night}
     role="img"
     aria-label="Map of {game.site.title}"
     style.--shape={drawing.shape(@land)}
@@ -42,11 +45,12 @@ pub view Board() {
     if game.attempt is some(attempt) {
       <Spread pegs={attempt.tent.pegs} is_enclosing={encloses(attempt.tent.pegs, @center)}/>
     }
-    <Trails walks={game.paths}/>
+    if not game.is_night { <Trails walks={game.paths}/> }
     <Ropes/>
     <Tents/>
     <Pegs/>
-    <TripMarks walks={game.paths}/>
+    if game.is_night { <Darkness land={@land} poses={midnight.poses}/> }
+    if not game.is_night or midnight.is_over { <TripMarks walks={game.paths}/> }
   </svg>
 }
 
@@ -60,7 +64,7 @@ view Ropes() {
 
 view Tents() {
   for number, pitch in @land.pitches key number {
-    is_selected = number == game.selected
+    is_selected = number == game.selected and not game.is_night
     is_on_trial = is_selected and game.attempt is not none
     <TentPitch
       number={number}

@@ -12,6 +12,12 @@ var made: List<Move> = []
 pub live camp = moves.replay(@site.ground, @made)
 pub live can_undo = not @made.is_empty()
 
+// Nothing can be pitched, struck or typed while it's night.
+pub var is_night = false
+
+// Night waits for a half-typed name, so that the ropes which count are the ones that were showing.
+pub live can_sleep = @camp.is_full() and @draft.is_empty()
+
 // The pitch whose tent is being named.
 pub var selected = 0
 
@@ -43,6 +49,7 @@ pub fn select(pitch: Int) {
 }
 
 pub fn write(text: Str) {
+  if @is_night { return }
   letters = words.tidy(text)
   @typed = if letters.size == text.size { text } else { letters }
 }
@@ -72,6 +79,12 @@ pub fn undo() {
   @typed = ""
   if last is :pitch(number, _) | :strike(number) { @selected = number }
 }
+
+pub fn fall_asleep() {
+  if @can_sleep { @is_night = true }
+}
+
+pub fn wake_up() { @is_night = false }
 
 fn make(move: Move) {
   @made.push(move)

@@ -16,6 +16,8 @@ input {
   text-transform: uppercase;
 }
 
+input::placeholder { color: #0003 }
+
 .pitch-it { block-size: 3rem; font-weight: 700 }
 .pitch-it:enabled { border-color: var(--shade); background: var(--shade); color: #fff }
 

@@ -26,15 +26,21 @@ fn tripped() -> List<Text> {
   names
 }
 
+fn submit() {
+  if not game.can_pitch { return }
+  game.pitch()
+  if game.can_sleep and game.tally.is_quiet() { Window.focus("nightfall") }
+}
+
 // Lets someone type a name without first clicking in the field.
 pub fn hear_key(event: KeyEvent) {
-  if event.in_text_field or event.ctrl or event.meta or event.alt { return }
+  if game.is_night or event.in_text_field or event.ctrl or event.meta or event.alt { return }
   if event.key == "Backspace" {
     game.remove_letter()
   } else if event.key.size == 1 and event.key[0] is 'a'..='z' | 'A'..='Z' {
     game.add_letter(event.key)
   } else {
-    if event.key == "Enter" and event.target_is_self { game.pitch() }
+    if event.key == "Enter" and event.target_is_self { submit() }
     return
   }
 
@@ -43,7 +49,7 @@ pub fn hear_key(event: KeyEvent) {
 }
 
 pub view NameForm() {
-  <form class="camper-{game.selected}" on.submit={game.pitch()}>
+  <form class="camper-{game.selected}" on.submit={submit()}>
     <label for="name">"Name {@camper}'s tent"</label>
     <div class="entry">
       <input

@@ -1,0 +1,75 @@
+import test_tabs { BrowserTab, becomes_true, css, open_tab, role, wait }
+import ./helpers { names, pitch }
+
+with test_tabs
+
+fn night_with(first: Str, second: Str) -> BrowserTab {
+  tab = open_tab("/")
+  tab.set_frame_rate(20)
+  pitch(tab, first)
+  pitch(tab, second)
+  tab.click("Let night fall")
+  tab
+}
+
+test "night waits until every tent is pitched and no name is half typed" {
+  tab = open_tab("/")
+  expect tab.is_disabled("2 tents still to pitch")
+  pitch(tab, "sleep")
+  expect tab.is_disabled("1 tent still to pitch") and tab.texts(css(".ropes")) == ["5 ropes"]
+  pitch(tab, "hut")
+  expect tab.is_focused("Let night fall")
+  tab.press("h")
+  expect tab.is_disabled("Pitch or clear that name first")
+}
+
+test "campers set out one after another, and the score waits for the last" {
+  tab = night_with("sleep", "hero")
+  expect tab.texts(css(".progress")) == ["is stirring", "is stirring"]
+  wait(1.6s)
+  expect tab.texts(css(".progress")) == ["is on the way", "is stirring"]
+  expect tab.count(css(".camper")) == 1
+
+  // Ada's seven steps are over at 3.7 seconds, and Bo's eight at about 4.8.
+  wait(2.5s)
+  expect tab.texts(css(".progress")) == ["made it", "is on the way"]
+    and tab.count(css(".result")) == 0
+  wait(2s)
+  expect tab.texts(css("dt")) == ["2 of 2 campers safe", "9 ropes, and no trips", "Score"]
+  expect tab.texts(css("dd")) == ["200", "90", "290"]
+  expect tab.is_visible(role(:img, "3 of 3 stars"))
+}
+
+test "a quiet night that's short of par earns two stars" {
+  tab = night_with("sleep", "hut")
+  tab.click("Skip ahead")
+  expect tab.texts(css("dd")) == ["200", "80", "280"] and tab.is_visible(role(:img, "2 of 3 stars"))
+  expect tab.is_visible("Use longer names, with 1 more rope, for the third star.")
+}
+
+test "campers who trip fall down, and score nothing" {
+  tab = night_with("sleep", "dream")
+  expect becomes_true(5s, () => tab.count(css(".camper.fallen")) == 1 and tab.is_visible("Oof!"))
+  wait(10s)
+  expect tab.texts(css(".progress")) == ["tripped twice", "tripped twice"]
+  expect tab.texts(css("dd")) == ["0", "0", "0"] and tab.is_visible(role(:img, "0 of 3 stars"))
+  expect tab.count(css(".trip")) == 4
+}
+
+test "one camper who trips costs the bonus" {
+  tab = night_with("hose", "aged")
+  tab.click("Skip ahead")
+  expect tab.texts(css(".progress")) == ["made it", "tripped once"]
+  expect tab.texts(css("dd")) == ["100", "0", "100"] and tab.is_visible(role(:img, "1 of 3 stars"))
+}
+
+test "keys do nothing at night, and the next night starts from the beginning" {
+  tab = night_with("sleep", "hut")
+  tab.press("a")
+  expect tab.count(css(".rope")) == 8
+  tab.click("Skip ahead")
+  tab.click("Back to daylight")
+  expect names(tab) == ["SLEEP", "HUT"] and tab.count(css(".dark.app")) == 0
+  tab.click("Let night fall")
+  expect tab.texts(css(".progress")) == ["is stirring", "is stirring"]
+}

@@ -1,0 +1,10 @@
+import icons { Icon }
+import ./night { Stars }
+
+pub view StarRow(earned: Stars) {
+  <span class="stars" role="img" aria-label="{earned} of 3 stars">
+    for star in 0..3 {
+      <span class.earned={star < earned}><Icon name={icons.star}/></span>
+    }
+  </span>
+}
