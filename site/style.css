@@ -18,3 +18,5 @@
 .camper-3 { --tint: #f2c230; --shade: #7d5c00 }
 .camper-4 { --tint: #9b78e6; --shade: #5836a8 }
 .camper-5 { --tint: #2bb8b0; --shade: #0b6663 }
+
+dialog { background: var(--paper) }

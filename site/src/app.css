@@ -15,6 +15,8 @@ h1 {
   font-size: clamp(1.1rem, 4.4vw, 1.7rem);
 }
 h1 img { inline-size: 1.5em }
+.masthead button { color: inherit; font-weight: 600 }
+.masthead button:hover { background: #fff2 }
 
 main {
   display: grid;
@@ -32,7 +34,11 @@ main {
   background: var(--paper);
   box-shadow: 0 12px 40px #0006;
 }
-h2 { margin: 0; font-size: 1.5rem }
+
+.about { display: flex; flex-wrap: wrap; gap: 0 0.5rem; align-items: center; justify-content: space-between }
+.about p { inline-size: 100%; margin: 0 }
+h2 { margin: 0; font-family: var(--font-heading); font-size: 1.5rem }
+.best { display: flex; gap: 0.3rem; align-items: center; font-size: 0.9rem }
 
 @media (max-width: 52rem) {
   .app { padding: 0 0.4rem 0.75rem }
@@ -41,5 +47,5 @@ h2 { margin: 0; font-size: 1.5rem }
   .panel { padding: 0.85rem }
 
   /* The field comes straight after the map, so that both show above a phone's keyboard. */
-  hgroup { order: 1 }
+  .about { order: 1 }
 }

@@ -1,34 +1,57 @@
 // Mind the Guy Ropes: pitch tents by naming them, and leave a clear path to the washroom.
+import icons { Icon }
 import ./board { Board }
 import ./game
 import ./naming { NameForm }
 import ./nightfall { Nightfall }
+import ./picker { SitePicker }
 import ./report { Report }
 import ./roster { Roster }
+import ./saved
+import ./stars { StarRow }
 
 view Page() {
   <div
     class="app {if game.is_night { "dark" } else { "light" }}"
     on.keydown={naming.hear_key(event)}
   >
-    <header class="masthead">
-      <h1><img src="/icon.svg" alt=""/>"Mind the Guy Ropes"</h1>
-    </header>
+    <Masthead/>
     <main>
-      <Board/>
-      <section class="panel">
-        <hgroup>
-          <h2>{game.site.title}</h2>
-          <p>{game.site.blurb}</p>
-        </hgroup>
-        if game.is_night {
-          <Report/>
-        } else {
-          <NameForm/>
-          <Roster/>
-          <Nightfall/>
-        }
-      </section>
+      <Board key={game.site.id}/>
+      <Panel/>
     </main>
   </div>
+}
+
+view Masthead() {
+  var is_picking = false
+
+  <header class="masthead">
+    <h1><img src="/icon.svg" alt=""/>"Mind the Guy Ropes"</h1>
+    <button class="ghost" aria-label="Campsites" on.click={@is_picking = true}>
+      <Icon name={icons.map}/><span class="wide-only">"Campsites"</span>
+    </button>
+  </header>
+  if @is_picking { <SitePicker on.close={@is_picking = false}/> }
+}
+
+view Panel() {
+  live visit = saved.visit(game.site.id)
+
+  <section class="panel">
+    <div class="about">
+      <h2>{game.site.title}</h2>
+      if @visit.best_score > 0 and not game.is_night {
+        <span class="best"><StarRow earned={@visit.stars}/>"Best {@visit.best_score}"</span>
+      }
+      <p class="muted">{game.site.blurb}</p>
+    </div>
+    if game.is_night {
+      <Report/>
+    } else {
+      <NameForm/>
+      <Roster/>
+      <Nightfall/>
+    }
+  </section>
 }

@@ -1,13 +1,16 @@
 // The day's play: which site is open, what stands on it, and the name that's being tried.
-import ./camp { Attempt, Tent, ropes_of }
+import ./camp { Attempt, Camp, Tent, ropes_of }
 import ./moves { Move }
 import ./night
+import ./saved
 import ./sites { Site }
 import ./walks { Walk }
 import ./words
 
-pub var site: Site = sites.tour[0]
-var made: List<Move> = []
+pub var site: Site = sites.find(saved.last_site)
+
+// Each tab plays from its own copy of the moves, so another can't change a night that's under way.
+var made: List<Move> = saved.visit(@site.id).moves
 
 pub live camp = moves.replay(@site.ground, @made)
 pub live can_undo = not @made.is_empty()
@@ -19,7 +22,7 @@ pub var is_night = false
 pub live can_sleep = @camp.is_full() and @draft.is_empty()
 
 // The pitch whose tent is being named.
-pub var selected = 0
+pub var selected = next_empty(@camp, 0)
 
 // This keeps the case that it was typed in, since rewriting a field would move its caret.
 pub var typed = ""
@@ -43,6 +46,15 @@ fn with_attempt(take standing: Map<Int, Tent>, pitch: Int, tried: Attempt?) -> M
   standing
 }
 
+pub fn open(chosen: Site) {
+  @is_night = false
+  @typed = ""
+  @site = chosen
+  @made = saved.visit(chosen.id).moves
+  @selected = next_empty(@camp, 0)
+  saved.keep_last_site(chosen.id)
+}
+
 pub fn select(pitch: Int) {
   if pitch != @selected { @typed = "" }
   @selected = pitch
@@ -61,7 +73,7 @@ pub fn remove_letter() { @typed = @draft.first_bytes(max(@draft.size - 1, 0)) }
 pub fn pitch() {
   if not @can_pitch { return }
   make(:pitch(@selected, @draft))
-  select_next_empty()
+  @selected = next_empty(@camp, @selected)
 }
 
 pub fn strike(pitch_number: Int) {
@@ -76,28 +88,33 @@ pub fn strike_all() {
 
 pub fn undo() {
   last = @made.pop() else return
+  saved.keep_moves(@site.id, @made)
   @typed = ""
   if last is :pitch(number, _) | :strike(number) { @selected = number }
 }
 
+// The result is saved at once, so it counts even if nobody stays to watch.
 pub fn fall_asleep() {
-  if @can_sleep { @is_night = true }
+  if not @can_sleep { return }
+  @is_night = true
+  saved.keep_result(@site.id, @tally.score(), @tally.stars(@site.par))
 }
 
 pub fn wake_up() { @is_night = false }
 
 fn make(move: Move) {
   @made.push(move)
+  saved.keep_moves(@site.id, @made)
   @typed = ""
 }
 
-fn select_next_empty() {
-  count = @site.ground.pitches.size
+// The first pitch with no tent, going round from `start`. If they all have one, it's `start`.
+fn next_empty(standing: Camp, start: Int) -> Int {
+  count = standing.ground.pitches.size
   for offset in 0..count {
-    number = (@selected + offset) % count
-    if not @camp.tents.has(number) {
-      @selected = number
-      return
-    }
+    number = (start + offset) % count
+    if not standing.tents.has(number) { return number }
   }
+
+  start
 }

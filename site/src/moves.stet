@@ -1,9 +1,11 @@
 // What the player has done on a site. The page keeps this list and works the camp out from it, so
 // Undo only has to drop the last move, and nothing that's loaded can get round the rules.
+import json { Json }
 import ./camp { Camp }
 import ./ground { Ground }
 
 pub type Move = pitch(number: Int, name: Text) | strike(number: Int) | strike_all
+pub Move is Json
 
 // A move that the rules refuse does nothing, just as it would have when it was made.
 pub fn replay(land: Ground, moves: [Move]) -> Camp {

@@ -18,6 +18,8 @@ dd { font-variant-numeric: tabular-nums }
 
 button { min-block-size: 2.75rem; border-color: transparent; background: #ffffff1f; color: inherit }
 button:hover { background: #ffffff30 }
+button.onward { background: #ffd873; color: #1b2759; font-weight: 700 }
+button.onward:hover { background: #ffe29a }
 
 @media (prefers-reduced-motion: no-preference) {
   .award { animation: pop 0.6s cubic-bezier(0.3, 1.8, 0.5, 1) }

@@ -4,6 +4,7 @@ import ./campers
 import ./game
 import ./midnight
 import ./night { Tally }
+import ./sites
 import ./stars { StarRow }
 import ./walks { Pose }
 
@@ -20,14 +21,25 @@ pub view Report() {
     if midnight.is_over { <Result tally={game.tally}/> }
   </div>
   if midnight.is_over {
-    <button autofocus on.click={game.wake_up()}>
-      <Icon name={icons.sunrise}/>"Back to daylight"
-    </button>
+    <Morning/>
   } else {
     <button autofocus on.click={midnight.skip_to_end()}>
       <Icon name={icons.fast_forward}/>"Skip ahead"
     </button>
   }
+}
+
+view Morning() {
+  live onward = if game.tally.is_quiet() { sites.after(game.site.id) } else { none }
+
+  if @onward is some(next) {
+    <button class="onward" autofocus on.click={game.open(next)}>
+      "On to {next.title}"<Icon name={icons.arrow_right}/>
+    </button>
+  }
+  <button autofocus={@onward is none} on.click={game.wake_up()}>
+    <Icon name={icons.sunrise}/>"Back to daylight"
+  </button>
 }
 
 fn progress(pose: Pose) -> Text {

@@ -70,3 +70,8 @@ pub const tour: List<Site> = [
     ground: ground.read(maps.bank_holiday),
   },
 ]
+
+// A site that isn't known, as on a first visit, means the start of the tour.
+pub fn find(id: Str) -> Site { tour.first_where(site => site.id == id) else tour[0] }
+
+pub fn after(id: Str) -> Site? { tour.get((try tour.find_where(site => site.id == id)) + 1) }

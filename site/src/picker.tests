@@ -1,0 +1,93 @@
+import test_tabs { BrowserTab, css, open_tab, role }
+import ./helpers { names, pitch }
+
+with test_tabs
+
+fn go_to(tab: BrowserTab, title: Str) {
+  tab.click("Campsites")
+  tab.click(css(".site strong", text: title))
+}
+
+fn sleep_through(tab: BrowserTab) {
+  tab.click("Let night fall")
+  tab.click("Skip ahead")
+}
+
+test "a reload keeps the site, its tents and Undo" {
+  tab = open_tab("/")
+  go_to(tab, "Duck Pond")
+  tab.click(css(".pitch", text: "Bo"))
+  pitch(tab, "holier")
+  tab.reload()
+  expect tab.texts(css("h2")) == ["Duck Pond"]
+    and names(tab) == ["not pitched", "HOLIER", "not pitched"]
+  tab.click("Undo")
+  tab.reload()
+  expect tab.count(css(".rope")) == 0
+}
+
+test "each site keeps its own tents, and a half-typed name stays behind" {
+  tab = open_tab("/")
+  pitch(tab, "sleep")
+  go_to(tab, "Bank Holiday")
+  tab.click(css(".pitch", text: "Finn"))
+  tab.type("Name Finn's tent", "di")
+  go_to(tab, "Back Garden")
+  expect names(tab) == ["SLEEP", "not pitched"] and tab.value("Name Bo's tent") == ""
+}
+
+test "a worse night doesn't replace the best one" {
+  tab = open_tab("/")
+  pitch(tab, "sleep")
+  pitch(tab, "hero")
+  sleep_through(tab)
+  tab.click("Back to daylight")
+  pitch(tab, "home")
+  sleep_through(tab)
+  expect not tab.is_visible("On to Duck Pond")
+  tab.reload()
+  expect tab.texts(css(".best")) == ["Best 290"] and tab.is_visible(role(:img, "3 of 3 stars"))
+  tab.click("Campsites")
+  expect tab.is_visible("3 of 27 stars")
+    and tab.texts(css(".site small"))[..2] == ["Best 290", "3 tents"]
+}
+
+test "a quiet night leads on to the next site" {
+  tab = open_tab("/")
+  pitch(tab, "sleep")
+  pitch(tab, "hut")
+  sleep_through(tab)
+  tab.click("On to Duck Pond")
+  expect tab.texts(css(".pitch")) == ["Ada", "Bo", "Cleo"] and tab.count(css(".dark.app")) == 0
+}
+
+test "choosing a site in the middle of the night brings back the day" {
+  tab = open_tab("/")
+  pitch(tab, "sleep")
+  pitch(tab, "hut")
+  tab.click("Let night fall")
+  go_to(tab, "The Island")
+  expect tab.is_disabled("5 tents still to pitch")
+}
+
+test "two tabs on different sites both keep their work" {
+  first = open_tab("/")
+  second = open_tab("/")
+  go_to(second, "Duck Pond")
+  second.click(css(".pitch", text: "Bo"))
+  pitch(first, "sleep")
+  pitch(second, "holier")
+  expect names(first) == ["SLEEP", "not pitched"]
+  second.reload()
+  expect names(second)[1] == "HOLIER"
+  go_to(second, "Back Garden")
+  expect names(second) == ["SLEEP", "not pitched"]
+}
+
+test "saved text that's damaged gives a fresh start" {
+  tab = open_tab("/")
+  tab.store(:local, "guy-ropes", `{"last_site": 7`)
+  tab.reload()
+  pitch(tab, "sleep")
+  expect names(tab) == ["SLEEP", "not pitched"]
+}
