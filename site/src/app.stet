@@ -1,5 +1,6 @@
 // Mind the Guy Ropes: pitch tents by naming them, and leave a clear path to the washroom.
 import icons { Icon }
+import widgets/toasts
 import ./board { Board }
 import ./game
 import ./naming { NameForm }
@@ -20,6 +21,7 @@ view Page() {
       <Board key={game.site.id}/>
       <Panel/>
     </main>
+    <toasts.ToastList/>
   </div>
 }
 

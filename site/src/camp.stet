@@ -42,6 +42,17 @@ pub fn Camp.new(take ground: Ground) -> Camp { Camp { ground, tents: Map() } }
 
 pub fn Camp.is_full(self) -> Bool { @tents.size == @ground.pitches.size }
 
+// The first pitch with no tent, going round from `start`. If they all have one, it's `start`.
+pub fn Camp.next_empty(self, start: Int) -> Int {
+  count = @ground.pitches.size
+  for offset in 0..count {
+    number = (start + offset) % count
+    if not @tents.has(number) { return number }
+  }
+
+  start
+}
+
 // The pegs that a tent can't use. Its own ropes don't count, since renaming it pulls them up first.
 pub fn Camp.pegs_denied_to(self, pitch: Int) -> List<Point> {
   claim every peg: Point {

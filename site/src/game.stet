@@ -1,5 +1,5 @@
 // The day's play: which site is open, what stands on it, and the name that's being tried.
-import ./camp { Attempt, Camp, Tent, ropes_of }
+import ./camp { Attempt, Tent, ropes_of }
 import ./moves { Move }
 import ./night
 import ./saved
@@ -22,7 +22,7 @@ pub var is_night = false
 pub live can_sleep = @camp.is_full() and @draft.is_empty()
 
 // The pitch whose tent is being named.
-pub var selected = next_empty(@camp, 0)
+pub var selected = @camp.next_empty(0)
 
 // This keeps the case that it was typed in, since rewriting a field would move its caret.
 pub var typed = ""
@@ -51,7 +51,7 @@ pub fn open(chosen: Site) {
   @typed = ""
   @site = chosen
   @made = saved.visit(chosen.id).moves
-  @selected = next_empty(@camp, 0)
+  @selected = @camp.next_empty(0)
   saved.keep_last_site(chosen.id)
 }
 
@@ -73,7 +73,7 @@ pub fn remove_letter() { @typed = @draft.first_bytes(max(@draft.size - 1, 0)) }
 pub fn pitch() {
   if not @can_pitch { return }
   make(:pitch(@selected, @draft))
-  @selected = next_empty(@camp, @selected)
+  @selected = @camp.next_empty(@selected)
 }
 
 pub fn strike(pitch_number: Int) {
@@ -106,15 +106,4 @@ fn make(move: Move) {
   @made.push(move)
   saved.keep_moves(@site.id, @made)
   @typed = ""
-}
-
-// The first pitch with no tent, going round from `start`. If they all have one, it's `start`.
-fn next_empty(standing: Camp, start: Int) -> Int {
-  count = standing.ground.pitches.size
-  for offset in 0..count {
-    number = (start + offset) % count
-    if not standing.tents.has(number) { return number }
-  }
-
-  start
 }

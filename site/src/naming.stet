@@ -3,6 +3,7 @@ import icons { Icon }
 import ./advice { Advice }
 import ./campers
 import ./game
+import ./ideas { Ideas }
 
 live camper = campers.name(game.selected)
 
@@ -72,8 +73,9 @@ pub view NameForm() {
       >
         <Icon name={icons.delete}/>
       </button>
-      <button class="pitch-it" disabled={not game.can_pitch}>"Pitch"</button>
+      <button id="pitch" class="pitch-it" disabled={not game.can_pitch}>"Pitch"</button>
     </div>
     <p id="advice" class="advice tone-{@said.tone.name}" role="status">{@said.text}</p>
+    <Ideas/>
   </form>
 }

@@ -1,0 +1,41 @@
+// Help with finding a name: words that go on from what's typed, or else the warden's hint.
+import icons { Icon }
+import widgets/toasts
+import ./campers
+import ./game
+import ./warden
+
+const most_completions = 4
+
+live completions = warden.completions(game.camp, game.selected, game.draft, most_completions)
+
+fn offer(name: Str) {
+  game.write(name)
+  Window.focus("pitch")
+}
+
+fn ask_warden() {
+  if warden.hint(game.camp, game.selected, warden.short_names, warden.usual_patience)
+      is some(name) {
+    offer(name)
+  } else {
+    camper = campers.name(game.selected)
+    toasts.show(
+      "The warden can't see a name for {camper}'s tent that would end in a quiet night. Try changing another tent."
+    )
+  }
+}
+
+pub view Ideas() {
+  <div class="ideas" role="group" aria-label="Ideas">
+    if game.draft.is_empty() {
+      <button type="button" class="small" on.click={ask_warden()}>
+        <Icon name={icons.lightbulb}/>"Ask the warden"
+      </button>
+    } else {
+      for word in @completions {
+        <button type="button" class="small word" on.click={offer(word)}>{word}</button>
+      }
+    }
+  </div>
+}

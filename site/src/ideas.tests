@@ -1,0 +1,35 @@
+import test_tabs { css, open_tab }
+import ./helpers { advice, names, pitch }
+
+with test_tabs
+
+test "a word that's offered is tried out, and only pitched when that's asked for" {
+  tab = open_tab("/")
+  tab.type("Name Ada's tent", "slee")
+  expect tab.texts(css(".word"))[..2] == ["SLEEP", "SLEET"]
+  tab.click("SLEET")
+  expect tab.count(css(".rope")) == 5 and names(tab) == ["not pitched", "not pitched"]
+  tab.press("enter")
+  expect names(tab) == ["SLEET", "not pitched"]
+}
+
+test "the warden's names lead to a quiet night" {
+  tab = open_tab("/")
+  for _ in 0..2 {
+    tab.click("Ask the warden")
+    expect advice(tab).ends_with("stands, and every path is clear.")
+    tab.click("Pitch")
+  }
+
+  tab.click("Let night fall")
+  tab.click("Skip ahead")
+  expect tab.is_visible("A quiet night")
+}
+
+test "the warden says so when another tent is in the way" {
+  tab = open_tab("/")
+  pitch(tab, "hose")
+  tab.click("Ask the warden")
+  expect tab.has_text(css(".toast"), "can't see a name for Bo's tent")
+  expect tab.value("Name Bo's tent") == ""
+}

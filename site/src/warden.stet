@@ -1,0 +1,110 @@
+// The warden suggests names. The searches here only propose, since every name still has to get past
+// `Camp.pitch`.
+import random
+import ./camp { Camp }
+import ./geometry { Line, Point }
+import ./ground { Direction, Ground, moved }
+import ./words
+
+// Hints are short, so that the third star is still the player's to earn.
+pub const short_names: List<Text> = vocabulary(3, 5)
+
+// This many tries take well under a second.
+pub const usual_patience = 40_000
+
+// For each tent after the first, the warden looks at this many names that stand, and follows up
+// this many that leave the paths clear. That keeps one bad start from using up the whole search.
+const names_to_look_at = 60
+const names_to_follow_up = 2
+
+// Words in an order that's mixed but always the same, with no plurals.
+pub fn vocabulary(shortest: Int, longest: Int) -> List<Text> {
+  var names = words.all.filter(word => shortest <= word.size <= longest and not word.ends_with("S"))
+  var rng = random.new(1)
+  rng.shuffle(edit names)
+  names
+}
+
+// The shortest words that go on from `prefix` and would stand. They may well trip someone.
+pub fn completions(standing: Camp, pitch: Int, prefix: Str, most: Int) -> List<Text> {
+  var found = List<Text>()
+  if standing.attempt(pitch, prefix).flaw is some(:no_peg(_)) { return found }
+  for word in words.starting_with(prefix).sorted_by(word => word.size) {
+    if found.size == most { break }
+    if word != prefix and standing.attempt(pitch, word).flaw is none { found.push(word) }
+  }
+
+  found
+}
+
+// A name for this pitch that leaves a way to finish the camp with nobody tripping. It's none if the
+// warden has tried `patience` names without finding one.
+pub fn hint(standing: Camp, pitch: Int, names: [Text], patience: Int) -> Text? {
+  var others = standing, tries_left = patience
+  others.strike(pitch)
+  if not is_clear(others.ground, others.ropes()) { return none }
+  for name in names {
+    if tries_left <= 0 { break }
+    if with_clear_paths(others, pitch, name, edit tries_left) is :clear(next)
+        and can_finish(next, pitch, names, edit tries_left) {
+      return name
+    }
+  }
+
+  none
+}
+
+// Goes round the empty pitches in the order that the page does, so that someone who takes one hint
+// is offered the rest of the same plan.
+fn can_finish(standing: Camp, last_pitched: Int, names: [Text], edit tries_left: Int) -> Bool {
+  if standing.is_full() { return true }
+  pitch = standing.next_empty(last_pitched)
+  var looked_at = 0, followed_up = 0
+  for name in names {
+    if tries_left <= 0 or looked_at == names_to_look_at or followed_up == names_to_follow_up {
+      break
+    }
+
+    match with_clear_paths(standing, pitch, name, edit tries_left) {
+      :falls => {}
+      :trips => looked_at += 1
+      :clear(next) => {
+        if can_finish(next, pitch, names, edit tries_left) { return true }
+        followed_up += 1
+      }
+    }
+  }
+
+  false
+}
+
+type Outcome = falls | trips | clear(Camp)
+
+fn with_clear_paths(standing: Camp, pitch: Int, name: Str, edit tries_left: Int) -> Outcome {
+  tries_left -= 1
+  attempt = standing.attempt(pitch, name)
+  if attempt.flaw is not none { return :falls }
+  center = standing.ground.pitches[pitch].center
+  ropes = standing.ropes() + attempt.tent.pegs.map(peg => Line { from: center, to: peg })
+  if not is_clear(standing.ground, ropes) { return :trips }
+  var next = standing
+  _ = next.pitch(pitch, name)
+  :clear(next)
+}
+
+// Whether every door can be reached without crossing a rope. This is much quicker than finding the
+// routes themselves.
+fn is_clear(land: Ground, ropes: [Line]) -> Bool {
+  var reached = Set.of([land.washroom]), waiting: List<Point> = [land.washroom]
+  while waiting.pop() is some(from) {
+    for side in Direction.all {
+      to = moved(from, side, 2)
+      if reached.has(to) or not land.lawn.has(to) { continue }
+      if ropes.any(rope => rope.crosses(Line { from, to })) { continue }
+      reached.add(to)
+      waiting.push(to)
+    }
+  }
+
+  land.pitches.all(pitch => reached.has(pitch.doormat()))
+}
