@@ -1,13 +1,16 @@
 // The day's play: which site is open, what stands on it, and the name that's being tried.
+import locale
+import time
 import ./camp { Attempt, Tent, ropes_of }
 import ./moves { Move }
 import ./night
 import ./saved
 import ./sites { Site }
 import ./walks { Walk }
+import ./wild
 import ./words
 
-pub var site: Site = sites.find(saved.last_site)
+pub var site: Site = site_to_resume()
 
 // Each tab plays from its own copy of the moves, so another can't change a night that's under way.
 var made: List<Move> = saved.visit(@site.id).moves
@@ -44,6 +47,16 @@ pub live tally = night.tally(@routes, @ropes)
 fn with_attempt(take standing: Map<Int, Tent>, pitch: Int, tried: Attempt?) -> Map<Int, Tent> {
   if tried is some(trial) { standing[pitch] = trial.tent }
   standing
+}
+
+// Yesterday's wild site has gone, so someone who left off there gets today's.
+fn site_to_resume() -> Site {
+  if wild.is_id(saved.last_site) { todays_site() } else { sites.find(saved.last_site) }
+}
+
+pub fn todays_site() -> Site {
+  now = Clock.now()
+  wild.site_for(locale.local_date(now) else time.date(now))
 }
 
 pub fn open(chosen: Site) {

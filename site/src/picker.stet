@@ -10,6 +10,7 @@ import ./sites { Site }
 import ./stars { StarRow }
 
 pub view SitePicker(on.close) {
+  var todays = game.todays_site()
   live earned = sites.tour.sum(site => Int(saved.visit(site.id).stars))
 
   <Dialog class="picker" aria-label="Campsites" on.close={on.close()}>
@@ -22,11 +23,12 @@ pub view SitePicker(on.close) {
     </header>
     <div class="cards">
       for site in sites.tour { <Card site={site} on.opened={on.close()}/> }
+      <Card site={@todays} note="New every day" on.opened={on.close()}/>
     </div>
   </Dialog>
 }
 
-view Card(site: Site, on.opened) {
+view Card(site: Site, note: Str? = none, on.opened) {
   live visit = saved.visit(site.id)
 
   <button
@@ -47,6 +49,7 @@ view Card(site: Site, on.opened) {
         <TentPitch number={number} pitch={pitch} name="" is_up={true} is_selected={false}/>
       }
     </svg>
+    if note is some(text) { <span class="note">{text}</span> }
     <strong>{site.title}</strong>
     <span class="facts">
       <StarRow earned={@visit.stars}/>

@@ -1,4 +1,4 @@
-import test_tabs { BrowserTab, css, open_tab, role }
+import test_tabs { BrowserTab, css, open_tab, role, wait }
 import ./helpers { names, pitch }
 
 with test_tabs
@@ -90,4 +90,18 @@ test "saved text that's damaged gives a fresh start" {
   tab.reload()
   pitch(tab, "sleep")
   expect names(tab) == ["SLEEP", "not pitched"]
+}
+
+test "the wild site lasts through a reload, and is new the next day" {
+  tab = open_tab("/")
+  go_to(tab, "Wild Camping")
+  pegs = tab.texts(css(".peg"))
+  tab.click("Ask the warden")
+  tab.click("Pitch")
+  tab.reload()
+  expect tab.texts(css(".peg")) == pegs and tab.count(css(".pitch.up")) == 1
+  wait(24h)
+  tab.reload()
+  expect tab.texts(css("h2")) == ["Wild Camping"]
+  expect tab.texts(css(".peg")) != pegs and tab.count(css(".pitch.up")) == 0
 }

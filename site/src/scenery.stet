@@ -142,10 +142,9 @@ view Tree(at: Point) {
   </g>
 }
 
-// The washroom's squares come in reading order, so the first and the last are opposite corners.
 view Washroom(squares: List<Point>, doormat: Point) {
-  first = squares.first() else return
-  last = squares.last() else return
+  first = squares.min_by(square => square.x + square.y) else return
+  last = squares.max_by(square => square.x + square.y) else return
   (left, top) = (drawing.x(first) - 28, drawing.y(first) - 28)
   (width, height) = (drawing.x(last) + 28 - left, drawing.y(last) + 28 - top)
 
