@@ -3,6 +3,7 @@ import icons { Icon }
 import widgets/toasts
 import ./board { Board }
 import ./game
+import ./help { Help }
 import ./naming { NameForm }
 import ./nightfall { Nightfall }
 import ./picker { SitePicker }
@@ -27,13 +28,18 @@ view Page() {
 
 view Masthead() {
   var is_picking = false
+  var is_reading_help = false
 
   <header class="masthead">
     <h1><img src="/icon.svg" alt=""/>"Mind the Guy Ropes"</h1>
     <button class="ghost" aria-label="Campsites" on.click={@is_picking = true}>
       <Icon name={icons.map}/><span class="wide-only">"Campsites"</span>
     </button>
+    <button class="ghost" aria-label="How to play" on.click={@is_reading_help = true}>
+      <Icon name={icons.circle_question_mark}/><span class="wide-only">"How to play"</span>
+    </button>
   </header>
+  if @is_reading_help { <Help on.close={@is_reading_help = false}/> }
   if @is_picking { <SitePicker on.close={@is_picking = false}/> }
 }
 

@@ -121,3 +121,13 @@ test "a name that would trip someone says who, and the map marks where" {
   tab.press("escape")
   expect tab.texts(css(".forecast")) == ["clear", "clear"]
 }
+
+test "keys that are pressed while reading the rules don't name a tent" {
+  tab = open_tab("/")
+  tab.click("How to play")
+  tab.press("s")
+  tab.click("Back to the campsite")
+  expect tab.count(css(".rope")) == 0
+  tab.press("s")
+  expect tab.count(css(".rope")) == 1
+}

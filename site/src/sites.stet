@@ -9,7 +9,7 @@ pub const tour: List<Site> = [
   Site {
     id: "back-garden",
     title: "Back Garden",
-    blurb: "Two tents and plenty of lawn. What could go wrong?",
+    blurb: "Each letter of a tent's name runs a rope to a peg. Leave the campers a clear path to the washroom. Try SLEEP to begin.",
     par: 9,
     ground: ground.read(maps.back_garden),
   },
