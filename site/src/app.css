@@ -15,8 +15,8 @@ h1 {
   font-size: clamp(1.1rem, 4.4vw, 1.7rem);
 }
 h1 img { inline-size: 1.5em }
-.masthead button { color: inherit; font-weight: 600 }
-.masthead button:hover { background: #fff2 }
+.masthead :global(button) { background: none; color: inherit; font-weight: 600 }
+.masthead :global(button:hover) { background: #fff2 }
 
 main {
   display: grid;

@@ -10,6 +10,7 @@ import ./picker { SitePicker }
 import ./report { Report }
 import ./roster { Roster }
 import ./saved
+import ./sound { SoundSwitch }
 import ./stars { StarRow }
 
 view Page() {
@@ -38,6 +39,7 @@ view Masthead() {
     <button class="ghost" aria-label="How to play" on.click={@is_reading_help = true}>
       <Icon name={icons.circle_question_mark}/><span class="wide-only">"How to play"</span>
     </button>
+    <SoundSwitch/>
   </header>
   if @is_reading_help { <Help on.close={@is_reading_help = false}/> }
   if @is_picking { <SitePicker on.close={@is_picking = false}/> }

@@ -131,3 +131,11 @@ test "keys that are pressed while reading the rules don't name a tent" {
   tab.press("s")
   expect tab.count(css(".rope")) == 1
 }
+
+test "sound stays off once it's turned off" {
+  tab = open_tab("/")
+  expect tab.attribute(css("[aria-label=Sound]"), "aria-pressed") == "true"
+  tab.click("Sound")
+  tab.reload()
+  expect tab.attribute(css("[aria-label=Sound]"), "aria-pressed") == "false"
+}
