@@ -28,7 +28,7 @@ main {
 
 .panel {
   display: grid;
-  gap: 0.75rem;
+  gap: 0.65rem;
   padding: 1.1rem 1.25rem 1.25rem;
   border-radius: 18px;
   background: var(--paper);
@@ -47,5 +47,5 @@ h2 { margin: 0; font-family: var(--font-heading); font-size: 1.5rem }
   .panel { padding: 0.85rem }
 
   /* The field comes straight after the map, so that both show above a phone's keyboard. */
-  .about { order: 1 }
+  .panel > :global(form) { order: -1 }
 }

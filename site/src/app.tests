@@ -139,3 +139,19 @@ test "sound stays off once it's turned off" {
   tab.reload()
   expect tab.attribute(css("[aria-label=Sound]"), "aria-pressed") == "false"
 }
+
+test "the largest site fits a phone, and a small laptop without scrolling" {
+  tab = open_tab("/")
+  tab.click("Campsites")
+  tab.click(css(".site strong", text: "Bank Holiday"))
+  tab.resize(360, 740)
+  expect not tab.overflows_horizontally(css("html"))
+  tab.resize(1366, 720)
+  panel = tab.bounding_box(css(".panel"))
+  expect panel.y + panel.height <= 720.0
+}
+
+test "no amount of clicking about breaks the page" {
+  set_time_limit(120s)
+  open_tab("/").run_random_steps(80)
+}

@@ -50,6 +50,11 @@ text { text-anchor: middle; font-weight: 800 }
 .held .head { fill: var(--shade); stroke: var(--tint) }
 .held text { fill: #fff }
 
+/* On a phone the whole map is small, so the letters take more of it. */
+@media (max-width: 34rem) {
+  .peg > :not(.reach) { scale: 1.35 }
+}
+
 @media (hover: hover) {
   .peg:hover .head { stroke-width: 4 }
 }

@@ -1,4 +1,5 @@
 // Draws what the player puts up: tents, ropes, and the pegs that hold them.
+// Clicking these is a shortcut. The panel beside the map does the same for the keyboard.
 import ./campers
 import ./drawing { place }
 import ./geometry { Line, Point }
@@ -34,6 +35,7 @@ pub view TentPitch(
     class="pitch camper-{number}"
     class.up={is_up}
     class.selected={is_selected}
+    role="presentation"
     transform={place(pitch.center)}
     on.click={on.choose()}
   >
@@ -83,6 +85,7 @@ pub view Peg(at: Point, letter: Letter, holder: Int?, is_faded: Bool, on.choose)
     class="peg camper-{holder else 0}"
     class.held={holder is not none}
     class.faded={is_faded}
+    role="presentation"
     transform={place(at)}
     on.click={on.choose()}
   >

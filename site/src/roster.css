@@ -3,7 +3,7 @@ li { display: flex; align-items: center; padding-inline-end: 0.25rem; border-rad
 li.selected { background: color-mix(in srgb, var(--tint) 20%, transparent) }
 li > button:disabled { visibility: hidden }
 
-.choose { display: flex; flex: 1; gap: 0.5rem; align-items: center; padding: 0.45rem 0.6rem }
+.choose { display: flex; flex: 1; gap: 0.5rem; align-items: center; padding: 0.3rem 0.6rem }
 .choose :global(svg) { color: var(--shade) }
 .who { inline-size: 2.5rem; color: var(--shade); font-weight: 700 }
 .name { flex: 1; text-align: start }
