@@ -15,8 +15,7 @@ fn offer(name: Str) {
 }
 
 fn ask_warden() {
-  if warden.hint(game.camp, game.selected, warden.short_names, warden.usual_patience)
-      is some(name) {
+  if warden.hint(game.camp, game.selected) is some(name) {
     offer(name)
   } else {
     camper = campers.name(game.selected)

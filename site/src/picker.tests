@@ -100,8 +100,9 @@ test "the wild site lasts through a reload, and is new the next day" {
   tab.click("Pitch")
   tab.reload()
   expect tab.texts(css(".peg")) == pegs and tab.count(css(".pitch.up")) == 1
+  tab.close()
   wait(24h)
-  tab.reload()
-  expect tab.texts(css("h2")) == ["Wild Camping"]
-  expect tab.texts(css(".peg")) != pegs and tab.count(css(".pitch.up")) == 0
+  next_day = open_tab("/")
+  expect next_day.texts(css("h2")) == ["Wild Camping"]
+  expect next_day.texts(css(".peg")) != pegs and next_day.count(css(".pitch.up")) == 0
 }

@@ -6,11 +6,11 @@ import ./geometry { Line, Point }
 import ./ground { Direction, Ground, moved }
 import ./words
 
-// Hints are short, so that the third star is still the player's to earn.
-pub const short_names: List<Text> = vocabulary(3, 5)
+const tiny_names: List<Text> = vocabulary(3, 4)
+const short_names: List<Text> = vocabulary(3, 5)
 
-// This many tries take well under a second.
-pub const usual_patience = 40_000
+// The page waits while the warden thinks, so this limits how many names a search tries.
+const hint_patience = 20_000
 
 // For each tent after the first, the warden looks at this many names that stand, and follows up
 // this many that leave the paths clear. That keeps one bad start from using up the whole search.
@@ -37,9 +37,15 @@ pub fn completions(standing: Camp, pitch: Int, prefix: Str, most: Int) -> List<T
   found
 }
 
+// The warden starts with the shortest names, which usually leaves the third star for the player.
+pub fn hint(standing: Camp, pitch: Int) -> Text? {
+  if search(standing, pitch, tiny_names, hint_patience) is some(name) { return name }
+  search(standing, pitch, short_names, hint_patience)
+}
+
 // A name for this pitch that leaves a way to finish the camp with nobody tripping. It's none if the
 // warden has tried `patience` names without finding one.
-pub fn hint(standing: Camp, pitch: Int, names: [Text], patience: Int) -> Text? {
+pub fn search(standing: Camp, pitch: Int, names: [Text], patience: Int) -> Text? {
   var others = standing, tries_left = patience
   others.strike(pitch)
   if not is_clear(others.ground, others.ropes()) { return none }

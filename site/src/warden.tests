@@ -13,7 +13,7 @@ test "taking every hint gives a quiet night, on every site and from every first 
   site = sites.tour[each(0..sites.tour.size)]
   var standing = Camp(site.ground), pitch = each(0..site.ground.pitches.size)
   while not standing.is_full() {
-    name = hint(standing, pitch, short_names, usual_patience) else panic("no hint on {site.title}")
+    name = hint(standing, pitch) else panic("no hint on {site.title}")
     expect standing.pitch(pitch, name)
     pitch = standing.next_empty(pitch)
   }
@@ -24,8 +24,8 @@ test "taking every hint gives a quiet night, on every site and from every first 
 test "there's no hint while another tent is in the way, but there is for that tent" {
   var standing = Camp(garden)
   expect standing.pitch(0, "HOSE")
-  expect hint(standing, 1, short_names, usual_patience) is none
-  expect hint(standing, 0, short_names, usual_patience) is not none
+  expect hint(standing, 1) is none
+  expect hint(standing, 0) is not none
 }
 
 test "the quick check for clear paths agrees with the routes" (seed: u16) {

@@ -35,7 +35,7 @@ pub fn site_for(day: Date) -> Site {
 
   for _ in 0..most_deals {
     land = dealt(turned_over(model.ground), edit rng)
-    if warden.hint(Camp(copy land), 0, names, patience) is not none {
+    if warden.search(Camp(copy land), 0, names, patience) is not none {
       return Site { ..site, ground: land, par: letters_per_name * land.pitches.size }
     }
   }
