@@ -106,3 +106,20 @@ test "the wild site lasts through a reload, and is new the next day" {
   expect next_day.texts(css("h2")) == ["Wild Camping"]
   expect next_day.texts(css(".peg")) != pegs and next_day.count(css(".pitch.up")) == 0
 }
+
+test "the last site can be won, and leads to the wild one" {
+  tab = open_tab("/")
+  go_to(tab, "Bank Holiday")
+  for (camper, name) in [
+    ("Cleo", "hoeing"), ("Bo", "crafts"), ("Ada", "railed"),
+    ("Dev", "shoves"), ("Finn", "dilate"), ("Edie", "negate"),
+  ] {
+    tab.click(css(".who", text: camper))
+    pitch(tab, name)
+  }
+
+  sleep_through(tab)
+  expect tab.texts(css("dd")) == ["600", "360", "960"]
+  tab.click("On to Wild Camping")
+  expect tab.texts(css("h2")) == ["Wild Camping"]
+}

@@ -7,6 +7,7 @@ import ./night { Tally }
 import ./sites
 import ./stars { StarRow }
 import ./walks { Pose }
+import ./wild
 
 pub view Report() {
   <ul aria-label="Campers">
@@ -30,14 +31,17 @@ pub view Report() {
 }
 
 view Morning() {
-  live onward = if game.tally.is_quiet() { sites.after(game.site.id) } else { none }
+  live leads_on = game.tally.is_quiet() and not wild.is_id(game.site.id)
 
-  if @onward is some(next) {
-    <button class="onward" autofocus on.click={game.open(next)}>
-      "On to {next.title}"<Icon name={icons.arrow_right}/>
+  // The end of the tour leads to the day's wild site.
+  live next = sites.after(game.site.id)
+
+  if @leads_on {
+    <button class="onward" autofocus on.click={game.open(@next else game.todays_site())}>
+      "On to {@next?.title else wild.title}"<Icon name={icons.arrow_right}/>
     </button>
   }
-  <button autofocus={@onward is none} on.click={game.wake_up()}>
+  <button autofocus={not @leads_on} on.click={game.wake_up()}>
     <Icon name={icons.sunrise}/>"Back to daylight"
   </button>
 }

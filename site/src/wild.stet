@@ -9,6 +9,8 @@ import ./ground { Direction, Ground, Pitch }
 import ./sites { Site }
 import ./warden
 
+pub const title = "Wild Camping"
+
 const letters_per_name = 5
 
 pub const names: List<Text> = warden.vocabulary(letters_per_name, letters_per_name)
@@ -29,7 +31,7 @@ pub fn site_for(day: Date) -> Site {
   var site = Site {
     ..model,
     id: "{id_prefix}{day}",
-    title: "Wild Camping",
+    title,
     blurb: "The pegs for {day}. There are new ones every day.",
   }
 
