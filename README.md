@@ -40,7 +40,7 @@ The brief left these open:
 
 - Every pitched tent has one rope for each letter, on a peg that bears it, and no peg holds two ropes.
 - Each rope goes to the nearest peg of its letter that was free when it was run. A name only runs out
-  of pegs when there's none left.
+  of pegs when there's none left. The formula for distance is only tested.
 - Every pitched tent is enclosed: whichever way the wind blows, one of its ropes pulls against it.
 - A listed word whose ropes all find pegs and enclose the tent is accepted, on any map that has no peg
   at that tent's center. A name that's refused changes nothing, and pitching or striking one tent never

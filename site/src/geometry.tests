@@ -33,3 +33,5 @@ test "a rope crosses a step that it passes through, but not one that it stops sh
   expect not line(0, 0, 2, 0).crosses(step)
   expect not line(0, 0, 4, 3).crosses(step)
 }
+
+expect distance_squared(Point { x: 1, y: -2 }, Point { x: 4, y: 2 }) == 25

@@ -90,5 +90,6 @@ pub proof fn ropes_miss_every_square(center: Point, peg: Point, square: Point) {
   require is_between_squares(center) and is_corner(peg) and is_square(square)
   claim turn(center, peg, square) != 0
 
+  // One of the two products in `turn` is odd and the other is even.
   prove turn(center, peg, square) % 2 != 0
 }
