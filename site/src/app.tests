@@ -155,3 +155,20 @@ test "no amount of clicking about breaks the page" {
   set_time_limit(120s)
   open_tab("/").run_random_steps(80)
 }
+
+test "each tent's pegs are in its own color, and the ropes are counted toward par" {
+  tab = open_tab("/")
+  pitch(tab, "sleep")
+  pitch(tab, "hut")
+  expect tab.texts(css(".peg.held.camper-1")) == ["U", "H", "T"]
+  expect tab.texts(css(".goal span")) == ["8 ropes", "9 and no trips for ★★★"]
+}
+
+test "Undo selects the tent that it changed" {
+  tab = open_tab("/")
+  pitch(tab, "sleep")
+  pitch(tab, "hut")
+  tab.click(css(".pitch", text: "SLEEP"))
+  tab.click("Undo")
+  expect tab.texts(css(".pitch.selected")) == ["Bo"]
+}

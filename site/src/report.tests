@@ -50,10 +50,13 @@ test "a quiet night that's short of par earns two stars" {
 test "campers who trip fall down, and score nothing" {
   tab = night_with("sleep", "dream")
   expect becomes_true(5s, () => tab.count(css(".camper.fallen")) == 1 and tab.is_visible("Oof!"))
+
+  // This has to be one of the crosses that the map shows at the end.
+  fell_at = tab.attribute(css(".camper.fallen"), "transform") else ""
   wait(10s)
   expect tab.texts(css(".progress")) == ["tripped twice", "tripped twice"]
   expect tab.texts(css("dd")) == ["0", "0", "0"] and tab.is_visible(role(:img, "0 of 3 stars"))
-  expect tab.count(css(".trip")) == 4
+  expect tab.count(css(".trip")) == 4 and tab.count(css(".trip[transform='{fell_at}']")) > 0
 }
 
 test "one camper who trips costs the bonus" {
