@@ -1,4 +1,4 @@
-// The campsites, from the easiest to the hardest.
+// The campsites, from the fewest tents to the most.
 import ./ground { Ground }
 import ./maps
 

@@ -18,7 +18,7 @@ pub const patience = 3000
 
 const most_deals = 40
 
-// The first two sites are too easy for this, and the last is too slow to deal.
+// A day's puzzle should be neither the easiest nor the largest.
 const borrowed: List<Site> = sites.tour[2..sites.tour.size - 1]
 
 const id_prefix = "wild-"
