@@ -103,7 +103,11 @@ pub fn undo() {
   last = @made.pop() else return
   saved.keep_moves(@site.id, @made)
   @typed = ""
-  if last is :pitch(number, _) | :strike(number) { @selected = number }
+
+  // A saved move may name a tent that this site doesn't have.
+  if last is :pitch(number, _) | :strike(number) and 0 <= number < @site.ground.pitches.size {
+    @selected = number
+  }
 }
 
 // The result is saved at once, so it counts even if nobody stays to watch.

@@ -92,6 +92,19 @@ test "saved text that's damaged gives a fresh start" {
   expect names(tab) == ["SLEEP", "not pitched"]
 }
 
+test "Undo gets past a saved move for a tent that the site doesn't have" {
+  stray = each(`{"strike":7}`, `{"strike":2}`, `{"strike":-1}`, `{"pitch":[2,"HUT"]}`)
+  tab = open_tab("/")
+  visit = `{"moves":[{"pitch":[0,"SLEEP"]},` + stray + `]}`
+  tab.store(:local, "guy-ropes", `{"visits":{"back-garden":` + visit + `}}`)
+  tab.reload()
+  tab.click("Undo")
+  expect tab.is_visible("Name Bo's tent") and tab.count(css(".peg")) == 30
+  expect names(tab) == ["SLEEP", "not pitched"]
+  tab.click("Undo")
+  expect tab.is_visible("Name Ada's tent") and names(tab) == ["not pitched", "not pitched"]
+}
+
 test "the wild site lasts through a reload, and is new the next day" {
   tab = open_tab("/")
   go_to(tab, "Wild Camping")
