@@ -1,4 +1,5 @@
 // Points and straight lines on the ground. They're whole numbers, so no rule rests on rounding.
+part proofs/crossing
 part proofs/geometry
 
 // This is far more than any site needs, and small enough that no product below can overflow.
@@ -13,6 +14,21 @@ pub fn distance_squared(a: Point, b: Point) -> Int {
   (a.x - b.x) * (a.x - b.x) + (a.y - b.y) * (a.y - b.y)
 }
 
+// No other formula measures due east and due south as a ruler does, and obeys Pythagoras.
+pub proof fn distance_is_as_the_crow_flies(a: Point, corner: Point, b: Point) {
+  claim if a.y == b.y {
+    distance_squared(a, b) == (b.x - a.x).abs() * (b.x - a.x).abs()
+  }
+
+  claim if a.x == b.x {
+    distance_squared(a, b) == (b.y - a.y).abs() * (b.y - a.y).abs()
+  }
+
+  claim if a.y == corner.y and corner.x == b.x {
+    distance_squared(a, b) == distance_squared(a, corner) + distance_squared(corner, b)
+  }
+}
+
 // Seen from `origin`, this is positive if `b` is clockwise of `a`, negative if it's anticlockwise,
 // and zero if all three are in line.
 pub fn turn(origin: Point, a: Point, b: Point) -> Int {
@@ -24,9 +40,43 @@ fn Line.separates(self, a: Point, b: Point) -> Bool {
   (side_a < 0 and side_b > 0) or (side_a > 0 and side_b < 0)
 }
 
-// Lines that only touch don't cross.
+// A place on each of two lines: `first / whole` of the way along one, and `second / whole` of the
+// way along the other.
+pub spec data Meeting { first: Int, second: Int, whole: Int }
+
+// Whether those are the same place. It may be an end of either line.
+pub spec fn meet_at(a: Line, b: Line, at: Meeting) -> Bool {
+  at.whole > 0
+    and 0 <= at.first <= at.whole
+    and 0 <= at.second <= at.whole
+    and a.from.x * at.whole + (a.to.x - a.from.x) * at.first
+      == b.from.x * at.whole + (b.to.x - b.from.x) * at.second
+    and a.from.y * at.whole + (a.to.y - a.from.y) * at.first
+      == b.from.y * at.whole + (b.to.y - b.from.y) * at.second
+}
+
+pub spec fn is_clear_of_the_ends(at: Meeting) -> Bool {
+  0 < at.first < at.whole and 0 < at.second < at.whole
+}
+
+pub spec fn are_parallel(a: Line, b: Line) -> Bool {
+  (a.to.x - a.from.x) * (b.to.y - b.from.y) == (a.to.y - a.from.y) * (b.to.x - b.from.x)
+}
+
+// Lines that only touch don't cross, and nor do lines that lie along each other.
 pub fn Line.crosses(self, other: Line) -> Bool {
+  claim result
+    == (not are_parallel(self, other)
+      and any at: Meeting { meet_at(self, other, at) and is_clear_of_the_ends(at) })
+
+  proof separating_lines_meet(self, other)
+  proof meeting_lines_separate(self, other)
   @separates(other.from, other.to) and other.separates(@from, @to)
+}
+
+// Going back along a line crosses just what going forward does.
+pub proof fn crossing_has_no_direction(a: Line, b: Line) {
+  claim a.crosses(b) == a.crosses(Line { from: b.to, to: b.from })
 }
 
 // The direction that a wind comes from.

@@ -34,4 +34,21 @@ test "a rope crosses a step that it passes through, but not one that it stops sh
   expect not line(0, 0, 4, 3).crosses(step)
 }
 
+test "lines that only touch, or that lie along each other, don't cross" {
+  step = line(3, -1, 3, 1)
+  for other in [line(0, 0, 3, 0), line(0, 1, 6, 1), line(3, 0, 3, 4), line(3, 0, 3, 0), step] {
+    expect not other.crosses(step) and not step.crosses(other)
+  }
+}
+
+test "lines across the whole of the ground cross, however narrowly" {
+  diagonal = line(-1000, -1000, 1000, 1000)
+  expect diagonal.crosses(line(-1000, -999, 1000, 999))
+  expect not diagonal.crosses(line(-1000, -999, 999, 1000))
+}
+
 expect distance_squared(Point { x: 1, y: -2 }, Point { x: 4, y: 2 }) == 25
+
+// Three east and three south is nearer than five east, though it's more steps.
+expect distance_squared(origin, Point { x: 3, y: 3 })
+  < distance_squared(origin, Point { x: 5, y: 0 })

@@ -45,3 +45,9 @@ test "nobody crosses water, or squeezes between two corners of it" {
 test "the washroom's own doormat is no walk at all" {
   expect route_from(at(7, 1), []) == Route { squares: [at(7, 1)], trips: 0 }
 }
+
+test "crossing the same rope twice counts twice" {
+  bend = ground.read(". . .\n @\n. . .\n ~\n. . .\n\n. . .")
+  rope = Line { from: at(2, 0), to: at(2, 6) }
+  expect best_routes(bend.lawn, [rope], bend.washroom).get(at(1, 5))?.trips == 2
+}
