@@ -2,8 +2,8 @@
 import locale
 import time
 import ./camp { Attempt, Tent, ropes_of }
+import ./forecast
 import ./moves { Move }
-import ./night
 import ./saved
 import ./sites { Site }
 import ./walks { Walk }
@@ -39,10 +39,9 @@ pub live can_pitch = @attempt is some(tried) and tried.flaw is none
 pub live tents: Map<Int, Tent> = with_attempt(@camp.tents, @selected, @attempt)
 
 // How the night would go with those tents.
-live ropes = ropes_of(@site.ground, @tents)
-live routes = night.camper_routes(@site.ground, @ropes)
-pub live paths: List<Walk> = @routes.map(route => walks.along(route, @ropes))
-pub live tally = night.tally(@routes, @ropes)
+live outlook = forecast.with_ropes(@site.ground, ropes_of(@site.ground, @tents))
+pub live paths: List<Walk> = @outlook.paths
+pub live tally = @outlook.tally
 
 fn with_attempt(take standing: Map<Int, Tent>, pitch: Int, tried: Attempt?) -> Map<Int, Tent> {
   if tried is some(trial) { standing[pitch] = trial.tent }

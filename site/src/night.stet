@@ -1,7 +1,7 @@
 // Who gets to the washroom, and what that's worth.
 import ./geometry { Line, Point }
-import ./ground { Ground }
-import ./routes { Route, is_route_from, is_walk, trips_along }
+import ./ground { Ground, Pitch }
+import ./routes { Route, is_no_worse, is_route_from, is_walk, trips_along }
 
 pub const points_per_camper = 100
 pub const points_per_rope = 10
@@ -18,20 +18,43 @@ pub fn camper_routes(ground: Ground, ropes: [Line]) -> List<Route> {
     is_route_from(ground.lawn, ropes, ground.washroom, ground.pitches[i].doormat(), route)
   }
 
-  // Nobody trips more than they have to.
+  // Nobody trips more than they have to, or walks further than they must to trip that little.
   claim every i, route in result {
     every walk: List<Point> {
       if is_walk(ground.lawn, walk, ground.washroom) and walk[0] == ground.pitches[i].doormat() {
-        route.trips <= trips_along(ropes, walk)
+        is_no_worse(route, trips_along(ropes, walk), walk.size)
       }
     }
+  }
+
+  claim every i, route in result {
+    (route.trips == 0) == has_clear_way(ground, ropes, ground.pitches[i])
   }
 
   best = routes.best_routes(ground.lawn, ropes, ground.washroom)
   ground.pitches.map(pitch => best.get(pitch.doormat()) else panic("a map has walled a tent in"))
 }
 
+// Whether there's any way at all from this door to the washroom that crosses no rope.
+pub spec fn has_clear_way(ground: Ground, ropes: [Line], pitch: Pitch) -> Bool {
+  any walk: List<Point> {
+    is_walk(ground.lawn, walk, ground.washroom)
+      and walk[0] == pitch.doormat()
+      and trips_along(ropes, walk) == 0
+  }
+}
+
+// What a night with these ropes has to come to, however the campers find their way.
+pub spec fn is_fair(counted: Tally, ground: Ground, ropes: [Line]) -> Bool {
+  counted.campers == ground.pitches.size
+    and counted.safe == ground.pitches.count(pitch => has_clear_way(ground, ropes, pitch))
+    and counted.ropes == ropes.size
+}
+
 pub fn tally(walked: [Route], ropes: [Line]) -> Tally {
+  claim result.campers == walked.size and result.ropes == ropes.size
+  claim result.safe == walked.count(route => route.trips == 0)
+
   Tally { campers: walked.size, safe: walked.count(route => route.trips == 0), ropes: ropes.size }
 }
 
@@ -42,10 +65,15 @@ pub fn Tally.bonus(self) -> Int {
   if @is_quiet() { @ropes * points_per_rope } else { 0 }
 }
 
-pub fn Tally.score(self) -> Int { @safe * points_per_camper + @bonus() }
+pub fn Tally.score(self) -> Int {
+  claim result == 100 * @safe + if @safe == @campers { 10 * @ropes } else { 0 }
+
+  @safe * points_per_camper + @bonus()
+}
 
 // `par` is how many ropes the third star takes.
 pub fn Tally.stars(self, par: Int) -> Stars {
+  claim (result >= 1) == (@safe >= @campers - @safe)
   claim (result >= 2) == (@safe == @campers)
   claim (result == 3) == (@safe == @campers and @ropes >= par)
 

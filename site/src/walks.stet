@@ -1,7 +1,7 @@
 // A route as it's acted out: where along it a camper trips, and where they are at each moment.
 import math { tau }
 import ./geometry { Line, Point, turn }
-import ./routes { Route }
+import ./routes { Route, trips_along }
 
 const steps_a_second = 2.8
 const seconds_on_the_ground = 1.1
@@ -18,10 +18,19 @@ pub type Stage = asleep | walking | fallen | arrived
 pub data Pose { stage: Stage, spot: Spot, heading: F64, falls: Int }
 
 pub fn along(route: Route, ropes: [Line]) -> Walk {
+  claim result.squares == route.squares
+  claim result.trips.size == trips_along(ropes, route.squares)
+
   var trips = List<F64>()
   for i in 1..route.squares.size {
+    invariant trips.size + trips_along(ropes, route.squares[i - 1..])
+      == trips_along(ropes, route.squares)
+
     step = Line { from: route.squares[i - 1], to: route.squares[i] }
-    for rope in ropes {
+    spec earlier = trips.size
+    for at, rope in ropes {
+      invariant trips.size == earlier + ropes[..at].count(passed => passed.crosses(step))
+
       if rope.crosses(step) { trips.push(F64(i - 1) + part_before(rope, step)) }
     }
   }
@@ -55,11 +64,15 @@ pub fn Walk.spot_at(self, steps: F64) -> Spot {
 
 // `seconds` is the time since the camper set out, and is negative before that.
 pub fn Walk.pose_at(self, seconds: F64) -> Pose {
+  // By the time that a camper arrives, they've fallen once at each trip.
+  claim 0 <= result.falls <= @trips.size
+  claim if result.stage == :arrived { result.falls == @trips.size }
+
   if seconds < 0.0 { return @pose(:asleep, 0.0, 0) }
   var on_foot = seconds, falls = 0
   for trip in @trips {
     since_tripping = on_foot - trip / steps_a_second
-    if since_tripping < 0.0 { break }
+    if since_tripping < 0.0 { return @pose(:walking, on_foot * steps_a_second, falls) }
     falls += 1
     if since_tripping < seconds_on_the_ground { return @pose(:fallen, trip, falls) }
     on_foot -= seconds_on_the_ground

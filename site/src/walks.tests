@@ -28,3 +28,14 @@ test "a camper sleeps, walks, lies where they fell, and then goes on" {
   expect walk.pose_at(walk.seconds() + 0.01)
     == Pose { stage: :arrived, spot: Spot { x: 5.0, y: 3.0 }, heading: 90.0, falls: 1 }
 }
+
+test "two ropes on one step are two falls, in the order that they're met" {
+  step = Route { squares: [Point { x: 1, y: 1 }, Point { x: 3, y: 1 }], trips: 2 }
+  far = Line { from: Point { x: 2, y: 4 }, to: Point { x: 3, y: -2 } }
+  near = Line { from: Point { x: 2, y: 0 }, to: Point { x: 1, y: 2 } }
+  twice = along(step, [far, near])
+  expect twice.trips == [0.25, 0.75]
+  poses = [0.05, 0.5, 1.3, 2.0, 2.5, 2.6].map(seconds => twice.pose_at(seconds))
+  expect poses.map(pose => (pose.stage, pose.falls))
+    == [(:walking, 0), (:fallen, 1), (:walking, 1), (:fallen, 2), (:walking, 2), (:arrived, 2)]
+}
