@@ -40,10 +40,22 @@ pub type Camp { pub readonly ground: Ground, pub readonly tents: Map<Int, Tent> 
 
 pub fn Camp.new(take ground: Ground) -> Camp { Camp { ground, tents: Map() } }
 
-pub fn Camp.is_full(self) -> Bool { @tents.size == @ground.pitches.size }
+pub fn Camp.is_full(self) -> Bool {
+  claim result == every pitch in 0..@ground.pitches.size { @tents.has(pitch) }
+
+  proof pigeonhole_in_range(@tents.keys(), pitch => pitch, 0, @ground.pitches.size)
+  proof if every pitch in 0..@ground.pitches.size { @tents.has(pitch) } {
+    pigeonhole(range_list(0, @ground.pitches.size), pitch => pitch, @tents.keys())
+  }
+
+  @tents.size == @ground.pitches.size
+}
 
 // The first pitch with no tent, going round from `start`. If they all have one, it's `start`.
 pub fn Camp.next_empty(self, start: Int) -> Int {
+  require 0 <= start < @ground.pitches.size
+  claim 0 <= result < @ground.pitches.size
+
   count = @ground.pitches.size
   for offset in 0..count {
     number = (start + offset) % count
@@ -135,6 +147,13 @@ pub fn ropes_of(land: Ground, tents: Map<Int, Tent>) -> List<Line> {
   claim every pitch, tent in tents {
     every peg in tent.pegs {
       result.has(Line { from: land.pitches[pitch].center, to: peg })
+    }
+  }
+
+  // There's nothing else to trip over.
+  claim every line in result {
+    any pitch, tent in tents {
+      line.from == land.pitches[pitch].center and tent.pegs.has(line.to)
     }
   }
 

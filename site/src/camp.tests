@@ -65,3 +65,15 @@ test "striking a tent frees its pegs" {
   camp.strike(0)
   expect camp.pitch(1, "NET") and not camp.is_full()
 }
+
+test "two tents may have the same name" {
+  var camp = Camp(meadow)
+  expect camp.pitch(0, "TEN") and camp.pitch(1, "TEN")
+}
+
+test "the next empty pitch is found by going round" {
+  var camp = Camp(meadow)
+  expect camp.next_empty(1) == 1
+  expect camp.pitch(1, "NET") and camp.next_empty(1) == 0
+  expect camp.pitch(0, "TEN") and camp.next_empty(1) == 1
+}

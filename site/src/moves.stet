@@ -8,15 +8,30 @@ pub type Move = pitch(number: Int, name: Text) | strike(number: Int) | strike_al
 pub Move is Json
 
 // A move that the rules refuse does nothing, just as it would have when it was made.
-pub fn replay(land: Ground, moves: [Move]) -> Camp {
-  var camp = Camp(land)
-  for move in moves {
-    match move {
-      :pitch(number, name) => if 0 <= number < land.pitches.size { _ = camp.pitch(number, name) }
-      :strike(number) => camp.strike(number)
-      :strike_all => camp = Camp(copy land)
+pub fn after(take camp: Camp, move: Move) -> Camp {
+  claim identical(result.ground, old camp.ground)
+
+  match move {
+    :pitch(number, name) => if 0 <= number < camp.ground.pitches.size {
+      _ = camp.pitch(number, name)
     }
+    :strike(number) => camp.strike(number)
+    :strike_all => camp = Camp(copy camp.ground)
   }
 
   camp
+}
+
+pub fn replay(land: Ground, moves: [Move]) -> Camp {
+  claim identical(result.ground, land)
+
+  var camp = Camp(land)
+  for move in moves { camp = after(camp, move) }
+  camp
+}
+
+// Replaying a list with one more move in it is the same as making that move.
+pub proof fn replay_ends_with_the_last_move(land: Ground, moves: [Move], more: [Move]) {
+  require more.size == moves.size + 1 and more[..moves.size] == moves
+  claim identical(replay(land, more), after(replay(land, moves), more[moves.size]))
 }
