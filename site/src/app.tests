@@ -54,6 +54,13 @@ test "a name can be spelled on the pegs, or typed without clicking the field" {
   expect advice(tab) == "MIST stands, and every path is clear."
 }
 
+test "Backspace takes back a letter that was spelled on the pegs" {
+  tab = open_tab("/")
+  for letter in ["H", "I", "M"] { tab.click(css(".peg", text: letter)) }
+  tab.press("backspace")
+  expect tab.value("Name Ada's tent") == "HI" and tab.count(css(".rope")) == 2
+}
+
 test "Enter pitches a name that was spelled on the pegs" {
   tab = open_tab("/")
   for letter in ["H", "I", "M"] { tab.click(css(".peg", text: letter)) }

@@ -33,5 +33,15 @@ pub fn replay(land: Ground, moves: [Move]) -> Camp {
 // Replaying a list with one more move in it is the same as making that move.
 pub proof fn replay_ends_with_the_last_move(land: Ground, moves: [Move], more: [Move]) {
   require more.size == moves.size + 1 and more[..moves.size] == moves
-  claim identical(replay(land, more), after(replay(land, moves), more[moves.size]))
+  claim if replay(land, more) returns last {
+    replay(land, moves) returns _ and identical(last, after(replay(land, moves), more[moves.size]))
+  } by {
+    prove every count in 0..more.size {
+      replay.given(land, moves).reaches(count)
+        and identical(
+          replay.given(land, moves).after(count).camp,
+          replay.given(land, more).after(count).camp,
+        )
+    }
+  }
 }

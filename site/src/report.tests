@@ -76,3 +76,15 @@ test "keys do nothing at night, and the next night starts from the beginning" {
   tab.click("Let night fall")
   expect tab.texts(css(".progress")) == ["is stirring", "is stirring"]
 }
+
+// The map ignores the pointer at night only by its style, so this goes round that.
+test "a click that reaches a peg at night runs no rope" {
+  tab = night_with("sleep", "hut")
+  tab.fire_event(css(".peg", text: "M"), "click")
+  expect tab.count(css(".rope")) == 8
+  tab.click("Skip ahead")
+  tab.click("Back to daylight")
+  expect tab.value("Name Bo's tent") == ""
+  tab.fire_event(css(".peg", text: "M"), "click")
+  expect tab.value("Name Bo's tent") == "M"
+}
