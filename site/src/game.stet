@@ -53,28 +53,24 @@ pub fn add_letter(letter: Str) { write("{@draft}{letter}") }
 pub fn remove_letter() { write(@draft.first_bytes(max(@draft.size - 1, 0))) }
 
 pub fn pitch() {
-  if @current.pitch() { keep_moves() }
+  if @current.pitch() { saved.keep_moves(@current) }
 }
 
 pub fn strike(pitch_number: Int) {
-  if @current.strike(pitch_number) { keep_moves() }
+  if @current.strike(pitch_number) { saved.keep_moves(@current) }
 }
 
 pub fn strike_all() {
-  if @current.strike_all() { keep_moves() }
+  if @current.strike_all() { saved.keep_moves(@current) }
 }
 
 pub fn undo() {
-  if @current.undo() { keep_moves() }
+  if @current.undo() { saved.keep_moves(@current) }
 }
 
 // The result is saved at once, so it counts even if nobody stays to watch.
 pub fn fall_asleep() {
-  if @current.fall_asleep() {
-    saved.keep_result(@site.id, @tally.score(), @tally.stars(@site.par))
-  }
+  if @current.fall_asleep() is some(earned) { saved.keep_result(earned) }
 }
 
 pub fn wake_up() { @current.wake_up() }
-
-fn keep_moves() { saved.keep_moves(@site.id, @current.made) }

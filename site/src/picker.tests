@@ -52,6 +52,34 @@ test "a worse night doesn't replace the best one" {
     and tab.texts(css(".site small"))[..2] == ["Best 290", "3 tents"]
 }
 
+test "a night is saved as soon as it falls, under its own site" {
+  tab = open_tab("/")
+  go_to(tab, "Duck Pond")
+  for (camper, name) in [("Bo", "holier"), ("Cleo", "prays"), ("Ada", "druid")] {
+    tab.click(css(".who", text: camper))
+    pitch(tab, name)
+  }
+
+  tab.click("Let night fall")
+  tab.reload()
+  tab.click("Strike all")
+  tab.click("Campsites")
+  expect tab.texts(css(".site small"))[..3] == ["2 tents", "Best 460", "3 tents"]
+  expect tab.is_visible("3 of 27 stars")
+}
+
+test "a reload keeps a tent that was struck down" {
+  tab = open_tab("/")
+  pitch(tab, "sleep")
+  pitch(tab, "hut")
+  tab.click("Strike Ada's tent")
+  tab.reload()
+  expect names(tab) == ["not pitched", "HUT"]
+  tab.click("Strike all")
+  tab.reload()
+  expect names(tab) == ["not pitched", "not pitched"]
+}
+
 test "a quiet night leads on to the next site" {
   tab = open_tab("/")
   pitch(tab, "sleep")
@@ -82,6 +110,27 @@ test "two tabs on different sites both keep their work" {
   expect names(second)[1] == "HOLIER"
   go_to(second, "Back Garden")
   expect names(second) == ["SLEEP", "not pitched"]
+}
+
+test "two tabs on one site keep the last move's tents, and the better night's score" {
+  first = open_tab("/")
+  pitch(first, "sleep")
+  second = open_tab("/")
+  pitch(first, "hero")
+  first.click("Let night fall")
+
+  // This tab's moves reach the first in the middle of its night.
+  pitch(second, "hut")
+  second.click("Let night fall")
+  first.click("Skip ahead")
+  expect first.texts(css("dd")) == ["200", "90", "290"]
+
+  // Typing isn't a move, and nor is a name that's refused.
+  first.click("Back to daylight")
+  first.type("Name Bo's tent", "zzz")
+  first.press("enter")
+  first.reload()
+  expect names(first) == ["SLEEP", "HUT"] and first.texts(css(".best")) == ["Best 290"]
 }
 
 test "saved text that's damaged gives a fresh start" {

@@ -2,7 +2,7 @@
 import ./camp { Attempt, Camp, Tent, ropes_of }
 import ./forecast { Forecast }
 import ./moves { Move }
-import ./night { is_fair }
+import ./night { Stars, is_fair }
 import ./sites { Site }
 import ./words
 
@@ -148,14 +148,25 @@ pub fn Play.undo(edit self) -> Bool {
   true
 }
 
-// Returns false if it's night already, or if the camp isn't ready for it.
-pub fn Play.fall_asleep(edit self) -> Bool {
-  claim result == (not old @is_night and (old self).can_sleep())
-  claim identical(self, Play { ..old self, is_night: result or old @is_night })
+// What a night earned. Only this file can make one, so no other score can be saved.
+pub type Earnings { pub readonly site_id: Text, pub readonly score: Int, pub readonly stars: Stars }
 
-  if @is_night or not @can_sleep() { return false }
+// Returns none if it's night already, or if the camp isn't ready for it.
+pub fn Play.fall_asleep(edit self) -> Earnings? {
+  claim (result is not none) == (not old @is_night and (old self).can_sleep())
+  claim identical(self, Play { ..old self, is_night: result is not none or old @is_night })
+
+  // They're this site's, and come from the tally that's shown, which is that of the pitched tents.
+  claim if result is some(earned) {
+    earned.site_id == @site.id
+      and earned.score == @outlook().tally.score()
+      and earned.stars == @outlook().tally.stars(@site.par)
+  }
+
+  if @is_night or not @can_sleep() { return none }
   @is_night = true
-  true
+  tally = @outlook().tally
+  Earnings { site_id: @site.id, score: tally.score(), stars: tally.stars(@site.par) }
 }
 
 pub fn Play.wake_up(edit self) {

@@ -9,12 +9,12 @@ fn names(play: Play) -> List<Text> {
 
 test "nothing can be typed, pitched, struck or undone until morning" {
   var play = Play(garden, [:pitch(0, "SLEEP"), :pitch(1, "HUT")])
-  expect play.fall_asleep()
+  expect play.fall_asleep() is not none
   asleep = copy play
   play.write("mist")
   play.select(1)
   expect not (play.pitch() or play.strike(0) or play.strike_all() or play.undo())
-  expect not play.fall_asleep() and play == asleep
+  expect play.fall_asleep() is none and play == asleep
 
   play.wake_up()
   play.write("mist")
@@ -23,13 +23,22 @@ test "nothing can be typed, pitched, struck or undone until morning" {
 
 test "night doesn't fall on an empty pitch, or on a half-typed name" {
   var play = Play(garden, [:pitch(0, "SLEEP")])
-  expect not play.fall_asleep()
+  expect play.fall_asleep() is none
   play.write("hut")
-  expect not play.fall_asleep() and play.pitch()
+  expect play.fall_asleep() is none and play.pitch()
   play.write("h")
-  expect not play.fall_asleep()
+  expect play.fall_asleep() is none
   play.write("?")
-  expect play.fall_asleep()
+  expect play.fall_asleep() is not none
+}
+
+test "a night earns what its pitched tents are worth, and not what was tried before" {
+  var play = Play(garden, [:pitch(0, "SLEEP"), :pitch(1, "HUT")])
+  play.select(1)
+  play.write("dream")
+  expect play.outlook().tally.safe == 0
+  play.write("")
+  expect play.fall_asleep() == Earnings { site_id: "back-garden", score: 280, stars: 2 }
 }
 
 // SLEEP and DREAM compete for pegs, CAT falls over for Ada, and SL isn't a word.

@@ -3,6 +3,7 @@ import json { Json }
 import storage
 import ./moves { Move }
 import ./night { Stars }
+import ./play { Earnings, Play }
 
 pub data Visit { moves: List<Move> = [], best_score: Int = 0, stars: Stars = 0 }
 Visit is Json
@@ -16,21 +17,45 @@ live progress = storage.slot("guy-ropes", Progress {})
 pub live last_site = @progress.value.last_site
 pub live is_muted = @progress.value.is_muted
 
-pub fn visit(site: Str) -> Visit { @progress.value.visits.get(site) else Visit {} }
+pub fn visit(site: Str) -> Visit { @progress.value.visit(site) }
 
 pub fn keep_last_site(site: Str) { @progress.change(it => it.last_site = site) }
 
 pub fn keep_muted(wants_quiet: Bool) { @progress.change(it => it.is_muted = wants_quiet) }
 
-pub fn keep_moves(site: Str, made: [Move]) {
-  @progress.change(it => it.visits.get_or_insert(site, Visit {}).moves = made)
+pub fn keep_moves(played: Play) {
+  @progress.change(it => it.note_moves(played.site.id, played.made))
+}
+
+pub fn keep_result(earned: Earnings) { @progress.change(it => it.note_result(earned)) }
+
+fn Progress.visit(self, site: Str) -> Visit { @visits.get(site) else Visit {} }
+
+fn Progress.note_moves(edit self, site: Str, made: [Move]) {
+  claim @visit(site) == Visit { ..(old self).visit(site), moves: made }
+  claim only_visit_differs(old self, self, site)
+
+  @visits.get_or_insert(site, Visit {}).moves = made
 }
 
 // A worse night never replaces a better one.
-pub fn keep_result(site: Str, score: Int, stars: Stars) {
-  @progress.change(it => {
-    edit kept = it.visits.get_or_insert(site, Visit {})
-    kept.best_score = max(kept.best_score, score)
-    kept.stars = max(kept.stars, stars)
-  })
+fn Progress.note_result(edit self, earned: Earnings) {
+  spec before = (old self).visit(earned.site_id)
+  claim @visit(earned.site_id) == Visit {
+    ..before,
+    best_score: max(before.best_score, earned.score),
+    stars: max(before.stars, earned.stars),
+  }
+
+  claim only_visit_differs(old self, self, earned.site_id)
+
+  edit kept = @visits.get_or_insert(earned.site_id, Visit {})
+  kept.best_score = max(kept.best_score, earned.score)
+  kept.stars = max(kept.stars, earned.stars)
+}
+
+spec fn only_visit_differs(before: Progress, after: Progress, site: Str) -> Bool {
+  after.last_site == before.last_site and after.is_muted == before.is_muted and every other: Text {
+    other == site or after.visits.get(other) == before.visits.get(other)
+  }
 }
