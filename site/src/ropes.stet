@@ -21,7 +21,15 @@ pub spec fn has_none_free(pegs: Map<Point, Letter>, taken: [Point], letter: Lett
   every peg, borne in pegs { borne != letter or taken.has(peg) }
 }
 
-// Of two pegs that are equally near, this chooses the one that comes first on the map.
+// Whether every free peg of that letter which comes before `peg` on the map is further away.
+pub spec fn wins_any_tie(pegs: Map<Point, Letter>, taken: [Point], center: Point, letter: Letter, peg: Point) -> Bool {
+  every at, chosen in pegs.keys() {
+    chosen != peg or every other in pegs.keys()[..at] {
+      pegs.get(other) != letter or taken.has(other) or distance_squared(center, peg) < distance_squared(center, other)
+    }
+  }
+}
+
 pub fn nearest_free(
   pegs: Map<Point, Letter>,
   taken: [Point],
@@ -29,11 +37,13 @@ pub fn nearest_free(
   letter: Letter,
 ) -> Point? {
   claim if result is some(peg) { is_nearest_free(pegs, taken, center, letter, peg) }
+  claim if result is some(peg) { wins_any_tie(pegs, taken, center, letter, peg) }
   claim if result is none { has_none_free(pegs, taken, letter) }
 
   var nearest: Point? = none
   for peg, borne in pegs {
     invariant if nearest is some(best) { pegs.get(best) == letter and not taken.has(best) }
+    invariant if nearest is some(best) { wins_any_tie(pegs, taken, center, letter, best) }
     invariant every seen, other in pegs {
       _rest.has(seen)
         or other != letter
@@ -59,6 +69,7 @@ pub fn stretch(pegs: Map<Point, Letter>, taken: [Point], center: Point, name: St
   claim result.size <= name.size
   claim every i in 0..result.size {
     is_nearest_free(pegs, taken + result[..i], center, name[i], result[i])
+      and wins_any_tie(pegs, taken + result[..i], center, name[i], result[i])
   }
 
   claim if result.size < name.size { has_none_free(pegs, taken + result, name[result.size]) }

@@ -1,5 +1,5 @@
 import ./camp { Camp }
-import ./ground { is_between_squares, is_corner, moved }
+import ./helpers { expect_on_the_grid, expect_ties_go_to }
 import ./night
 
 // For each site, the pitches and their names in an order that earns three stars. A separate program
@@ -27,17 +27,11 @@ test "every site can be won with three stars" {
 }
 
 test "every map has its pegs on corners, and each tent on two squares with lawn at its door" {
-  for site in tour {
-    land = site.ground
-    expect land.pegs.all((peg, _) => is_corner(peg))
-    expect land.lawn.size + land.obstacles.size == land.columns * land.rows
-    expect land.obstacles.count((_, kind) => kind == :canvas) == 2 * land.pitches.size
-    for pitch in land.pitches {
-      expect is_between_squares(pitch.center) and land.lawn.has(pitch.doormat())
-      expect land.obstacles.get(moved(pitch.center, pitch.facing, 1)) == some(:canvas)
-      expect land.obstacles.get(moved(pitch.center, pitch.facing, -1)) == some(:canvas)
-    }
-  }
+  for site in tour { expect_on_the_grid(site.ground) }
+}
+
+test "on the tour, a tie between pegs goes to the north, and then to the west" {
+  expect tour.sum(site => expect_ties_go_to(:west, site.ground)) > 0
 }
 
 expect Set.of(tour.map(site => site.id)).size == tour.size

@@ -25,7 +25,7 @@ const id_prefix = "wild-"
 
 pub fn is_id(id: Str) -> Bool { id.starts_with(id_prefix) }
 
-pub fn site_for(day: Date) -> Site {
+pub fn site_for(day: Date, deals: Int = most_deals) -> Site {
   var rng = random.new(day.day_number())
   model = borrowed[Int(day.day_number()).floor_mod(borrowed.size)]
   var site = Site {
@@ -33,16 +33,17 @@ pub fn site_for(day: Date) -> Site {
     id: "{id_prefix}{day}",
     title,
     blurb: "The pegs for {day}. There are new ones every day.",
+    ground: turned_over(model.ground),
   }
 
-  for _ in 0..most_deals {
-    land = dealt(turned_over(model.ground), edit rng)
+  for _ in 0..deals {
+    land = dealt(copy site.ground, edit rng)
     if warden.search(Camp(copy land), 0, names, patience) is not none {
       return Site { ..site, ground: land, par: letters_per_name * land.pitches.size }
     }
   }
 
-  // After so much bad luck, the tour's own pegs at least make a site that can be won.
+  // After so much bad luck, the tour's own letters at least make a site that can be won.
   site
 }
 
@@ -53,7 +54,7 @@ fn dealt(take land: Ground, edit rng: random.Rng) -> Ground {
   land
 }
 
-// Swaps east and west.
+// Swaps east and west. The pegs keep their order, so a tie that went to the west goes to the east.
 fn turned_over(land: Ground) -> Ground {
   width = 2 * land.columns
   Ground {

@@ -1,16 +1,20 @@
 import time { Date }
 import ./camp { Camp }
 import ./ground
+import ./helpers { expect_on_the_grid, expect_ties_go_to }
 import ./night
 import ./sites
 import ./warden
 
 const new_year = Date.of(2027, 1, 1) else panic("that's a date")
 
+fn day(number: Int) -> Date { new_year.plus_days(number) else panic("that's a date") }
+
 test "each day's site has new pegs, and can be won with three stars" {
   set_time_limit(120s)
-  site = site_for(new_year.plus_days(each(0..60)) else panic("that's a date"))
+  site = site_for(day(each(0..60)))
   expect sites.tour.all(other => other.ground.pegs != site.ground.pegs)
+  expect_on_the_grid(site.ground)
 
   var standing = Camp(site.ground)
   for pitch in 0..site.ground.pitches.size {
@@ -19,6 +23,26 @@ test "each day's site has new pegs, and can be won with three stars" {
 
   tally = night.tally(night.camper_routes(site.ground, standing.ropes()), standing.ropes())
   expect tally.stars(site.par) == 3
+}
+
+test "on a wild site, a tie between pegs goes to the north, and then to the east" {
+  var ties = 0
+  for number in 0..borrowed.size {
+    ties += expect_ties_go_to(:east, site_for(day(number)).ground)
+  }
+
+  expect ties > 0
+}
+
+test "a day on which no deal can be won still has a mirror image, with ties to the east" {
+  var ties = 0
+  for number in 0..borrowed.size {
+    site = site_for(day(number), deals: 0)
+    expect borrowed.any(model => model.par == site.par and turned_over(model.ground) == site.ground)
+    ties += expect_ties_go_to(:east, site.ground)
+  }
+
+  expect ties > 0
 }
 
 test "a day always has the same site" {
