@@ -1,4 +1,4 @@
-import test_tabs { BrowserTab, css, open_tab, role, wait }
+import test_tabs { BrowserTab, css, open_blank_tab, open_tab, role, wait }
 import ./helpers { names, pitch }
 
 with test_tabs
@@ -167,6 +167,40 @@ test "the wild site lasts through a reload, and is new the next day" {
   next_day = open_tab("/")
   expect next_day.texts(css("h2")) == ["Wild Camping"]
   expect next_day.texts(css(".peg")) != pegs and next_day.count(css(".pitch.up")) == 0
+}
+
+fn wild_tab_in(zone: Str) -> BrowserTab {
+  tab = open_blank_tab(browser: zone)
+  tab.set_time_zone(zone)
+  tab.visit("/")
+  go_to(tab, "Wild Camping")
+  tab
+}
+
+fn is_on_wild_site_for(tab: BrowserTab, day: Str) -> Bool {
+  tab.is_visible("The pegs for {day}. There are new ones every day.")
+}
+
+// A test begins just after 09:00 UTC on 1 March. That's 23:00 the day before in Honolulu.
+test "the wild site changes at the player's own midnight, to the one that others have that day" {
+  london = wild_tab_in("Europe/London")
+  honolulu = wild_tab_in("Pacific/Honolulu")
+  expect is_on_wild_site_for(london, "2027-03-01") and is_on_wild_site_for(honolulu, "2027-02-28")
+  expect honolulu.texts(css(".peg")) != london.texts(css(".peg"))
+  wait(1h)
+  honolulu.reload()
+  expect is_on_wild_site_for(honolulu, "2027-03-01")
+  expect honolulu.texts(css(".peg")) == london.texts(css(".peg"))
+}
+
+test "east of Greenwich, the next wild site comes before midnight UTC" {
+  tokyo = wild_tab_in("Asia/Tokyo")
+  wait(5h)
+  go_to(tokyo, "Wild Camping")
+  expect is_on_wild_site_for(tokyo, "2027-03-01")
+  wait(1h)
+  go_to(tokyo, "Wild Camping")
+  expect is_on_wild_site_for(tokyo, "2027-03-02")
 }
 
 test "the last site can be won, and leads to the wild one" {
