@@ -19,7 +19,9 @@ pub fn expect_ties_go_to(side: Direction, land: Ground) -> Int {
   var decided = 0
   for place in land.pitches {
     for letter in Set.of(land.pegs.values()) {
-      in_order = land.pegs.keys().filter(peg => land.pegs[peg] == letter).sorted_by(peg => (rank(place.center, peg), -side.dx * peg.x))
+      in_order = land.pegs.keys()
+        .filter(peg => land.pegs[peg] == letter)
+        .sorted_by(peg => (rank(place.center, peg), -side.dx * peg.x))
       name = "{Char(letter)}".repeat(in_order.size)
       expect ropes.stretch(land.pegs, [], place.center, name) == in_order
       decided += in_order.size - Set.of(in_order.map(peg => rank(place.center, peg))).size

@@ -22,10 +22,18 @@ pub spec fn has_none_free(pegs: Map<Point, Letter>, taken: [Point], letter: Lett
 }
 
 // Whether every free peg of that letter which comes before `peg` on the map is further away.
-pub spec fn wins_any_tie(pegs: Map<Point, Letter>, taken: [Point], center: Point, letter: Letter, peg: Point) -> Bool {
+pub spec fn wins_any_tie(
+  pegs: Map<Point, Letter>,
+  taken: [Point],
+  center: Point,
+  letter: Letter,
+  peg: Point,
+) -> Bool {
   every at, chosen in pegs.keys() {
     chosen != peg or every other in pegs.keys()[..at] {
-      pegs.get(other) != letter or taken.has(other) or distance_squared(center, peg) < distance_squared(center, other)
+      pegs.get(other) != letter
+        or taken.has(other)
+        or distance_squared(center, peg) < distance_squared(center, other)
     }
   }
 }
