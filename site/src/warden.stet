@@ -19,7 +19,8 @@ const names_to_follow_up = 2
 
 // Words in an order that's mixed but always the same, with no plurals.
 pub fn vocabulary(shortest: Int, longest: Int) -> List<Text> {
-  var names = words.all.filter(word => shortest <= word.size <= longest and not word.ends_with("S"))
+  var names =
+    words.all().filter(word => shortest <= word.size <= longest and not word.ends_with("S"))
   var rng = random.new(1)
   rng.shuffle(edit names)
   names

@@ -5,16 +5,49 @@ pub const longest = 8
 
 const source: Str = embed "words.txt"
 
+type Dictionary { words: List<Text> }
+  claim is_in_order(@words)
+  claim every word in @words { shortest <= word.size <= longest }
+
 // The rest of the program spells everything in capitals, as the pegs do.
-pub const all: List<Text> = source.upper_ascii().words().list().map(word => Text(word))
+const dictionary = Dictionary(source.upper_ascii().words().list().map(word => Text(word)))
+
+pub fn all() -> [Text] { dictionary.words }
+
+spec fn is_in_order(list: [Text]) -> Bool {
+  every later in 0..list.size {
+    every earlier in 0..later { list[earlier] < list[later] }
+  }
+}
+
+// This runs at build time, so a slip in words.txt stops the build.
+fn Dictionary.new(take words: List<Text>) -> Dictionary {
+  claim result.words == old words
+
+  for i, word in words {
+    if not (shortest <= word.size <= longest) { panic("a word is too short or too long") }
+    if i > 0 and words[i - 1] >= word { panic("a word is repeated or out of order") }
+  }
+
+  Dictionary { words }
+}
 
 pub fn is_listed(word: Str) -> Bool {
-  at = all.partition_point(other => other < word)
-  at < all.size and all[at] == word
+  claim result == all().has(word)
+  claim if result { 3 <= word.size <= 8 }
+
+  dictionary.has(word)
+}
+
+fn Dictionary.has(self, word: Str) -> Bool {
+  claim result == @words.has(word)
+
+  at = @words.partition_point(other => other < word)
+  at < @words.size and @words[at] == word
 }
 
 pub fn starting_with(prefix: Str) -> [Text] {
-  rest = all[all.partition_point(word => word < prefix)..]
+  rest = all()[all().partition_point(word => word < prefix)..]
   rest[..rest.partition_point(word => word.starts_with(prefix))]
 }
 

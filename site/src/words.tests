@@ -1,9 +1,9 @@
 test "the list is in order with no repeats, which the searches rely on" {
-  for i in 1..all.size { expect all[i - 1] < all[i] }
+  for i in 1..all().size { expect all()[i - 1] < all()[i] }
 }
 
 test "every word can be typed and found" {
-  for word in all {
+  for word in all() {
     expect word.size >= shortest and tidy(word) == word and is_listed(word)
   }
 }
@@ -16,7 +16,7 @@ test "only whole words are listed" {
 test "words are found by how they start" {
   expect starting_with("YUR") == ["YURT", "YURTS"]
   expect starting_with("ZZ").is_empty()
-  expect starting_with("").size == all.size
+  expect starting_with("").size == all().size
 }
 
 expect tidy(" Guy-ropé 2!") == "GUYROP"
