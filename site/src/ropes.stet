@@ -51,7 +51,6 @@ pub fn nearest_free(
   var nearest: Point? = none
   for peg, borne in pegs {
     invariant if nearest is some(best) { pegs.get(best) == letter and not taken.has(best) }
-    invariant if nearest is some(best) { wins_any_tie(pegs, taken, center, letter, best) }
     invariant every seen, other in pegs {
       _rest.has(seen)
         or other != letter

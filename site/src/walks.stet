@@ -23,6 +23,7 @@ pub fn along(route: Route, ropes: [Line]) -> Walk {
 
   var trips = List<F64>()
   for i in 1..route.squares.size {
+    // The trips so far, and those still ahead, make up the route's.
     invariant trips.size + trips_along(ropes, route.squares[i - 1..])
       == trips_along(ropes, route.squares)
 

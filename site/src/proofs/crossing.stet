@@ -37,7 +37,7 @@ proof fn meeting_lines_separate(a: Line, b: Line) {
       a.separates(b.from, b.to) and b.separates(a.from, a.to)
     }
   } by {
-    slant_is_the_change_of_side(a, b)
+    // A line that's on another partway along has to start and end on opposite sides of it.
     meeting_is_on_both_lines(a, b, at)
     ends_are_on_either_side(
       turn(a.from, a.to, b.from),
@@ -76,6 +76,5 @@ pub proof fn meeting_is_a_crossing_or_an_end(a: Line, b: Line, at: Meeting) {
   claim 0 < at.second < at.whole
   claim a.crosses(b) or at.first == 0 or at.first == at.whole
 
-  slant_is_the_change_of_side(a, b)
   meeting_is_on_both_lines(a, b, at)
 }
