@@ -66,6 +66,15 @@ test "one camper who trips costs the bonus" {
   expect tab.texts(css("dd")) == ["100", "0", "100"] and tab.is_visible(role(:img, "1 of 3 stars"))
 }
 
+test "the list of tents, the crosses and the night all show the same trips" {
+  tab = night_with("hose", "admire")
+  tab.click("Skip ahead")
+  expect tab.texts(css(".progress")) == ["tripped once", "tripped 3 times"]
+  expect tab.count(css(".trip")) == 4 and tab.texts(css("dt"))[0] == "0 of 2 campers safe"
+  tab.click("Back to daylight")
+  expect tab.texts(css(".forecast")) == ["1 trip", "3 trips"] and tab.count(css(".trip")) == 4
+}
+
 test "keys do nothing at night, and the next night starts from the beginning" {
   tab = night_with("sleep", "hut")
   tab.press("a")
