@@ -28,6 +28,7 @@ pub type Play {
   claim every pub method except [wake_up] {
     if old @is_night { identical(self, old self) }
   }
+  claim every pub method except [fall_asleep] { old @is_night or not @is_night }
   claim every pub method { identical(@site, old @site) }
 
 pub fn Play.new(take site: Site, take made: List<Move>) -> Play {
@@ -44,9 +45,19 @@ pub fn Play.attempt(self) -> Attempt? {
   if @typed.is_empty() { none } else { @camp.attempt(@selected, @draft()) }
 }
 
-pub fn Play.can_pitch(self) -> Bool { @attempt() is some(tried) and tried.flaw is none }
+pub fn Play.can_pitch(self) -> Bool {
+  claim result == (not @typed.is_empty() and @camp.attempt(@selected, @draft()).flaw is none)
 
-pub fn Play.can_sleep(self) -> Bool { @camp.is_full() and @typed.is_empty() }
+  @attempt() is some(tried) and tried.flaw is none
+}
+
+pub fn Play.can_sleep(self) -> Bool {
+  claim result
+    == (@typed.is_empty()
+      and every pitch in 0..@site.ground.pitches.size { @camp.tents.has(pitch) })
+
+  @camp.is_full() and @typed.is_empty()
+}
 
 // The tents as they're shown, with the name that's being tried in place of the one it would
 // replace.
@@ -58,6 +69,7 @@ pub fn Play.shown_tents(self) -> Map<Int, Tent> {
 
 // How the night would go with the tents that are shown.
 pub fn Play.outlook(self) -> Forecast {
+  claim identical(result, forecast.with_ropes(@site.ground, ropes_of(@site.ground, @shown_tents())))
   claim if @is_night and @camp.ropes() returns ropes { is_fair(result.tally, @site.ground, ropes) }
 
   forecast.with_ropes(@site.ground, ropes_of(@site.ground, @shown_tents()))
