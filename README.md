@@ -34,33 +34,74 @@ The brief left these open:
 - Ropes pass over water, hedges, trees and each other.
 - Renaming a tent pulls up its ropes first. Other tents' ropes stay put, even if a nearer peg comes free.
 - Two tents may have the same name.
+- Night falls only when every tent stands and no name is half typed. Until morning, nothing can be
+  pitched, struck, undone or typed.
+- The wild site changes at midnight where the player is, and is the same for everyone on that date.
 - If two tabs play the same site, the tents that are kept are those of the last one to move.
+- A saved move that the rules refuse, or that names a tent the site doesn't have, does nothing. Undo
+  still takes one press to remove it.
 
 ## What's proved
 
-- Every pitched tent has one rope for each letter, on a peg that bears it, and no peg holds two ropes.
-- Each rope goes to the nearest peg of its letter that was free when it was run. A name only runs out
-  of pegs when there's none left. The formula for distance is only tested.
+The proofs are about the rules' functions, for any map, and cover the calls that return. They stop at
+the page: game.stet and the views, which call those functions and draw their answers, are only tested.
+
+Pitching:
+
+- Every pitched tent's name is in the word list and has 3 to 8 letters. It has one rope for each letter,
+  on a peg that bears it, and no peg holds two ropes.
+- Each rope goes to the peg of its letter that's nearest as the crow flies, of those that were free when
+  it was run. A name only runs out of pegs when there's none left. A tie goes to the peg that's first in
+  the site's list. That this means north, and then west or east, is only tested.
 - Every pitched tent is enclosed: whichever way the wind blows, one of its ropes pulls against it.
 - A listed word whose ropes all find pegs and enclose the tent is accepted, on any map that has no peg
-  at that tent's center. A name that's refused changes nothing, and pitching or striking one tent never
-  changes another.
-- A camper's route is a real walk over the lawn to the washroom, its count of trips is the sum of its
-  steps' crossings, and no other walk has fewer, or as few in fewer steps. Whether one rope crosses one
-  step is only tested.
-- A rope is never in line with the middle of a square, so nobody slips through by standing on it. This
-  needs the pegs and tents to be where the map format puts them, which is tested for the nine maps.
-- On one site, a night with more safe campers always scores more, however many ropes the other had.
-  Two stars mean that every camper was counted safe, and three that par was reached too.
+  at that tent's center. The tent goes up with the ropes that were shown for it. A name that's refused
+  changes nothing, and pitching or striking one tent never changes another.
+
+Walking:
+
+- A rope crosses a step just when the two have a point in common that's an end of neither, and they don't
+  lie along each other.
+- Nobody slips past by standing on a rope or grazing its end: a step that touches a rope at all crosses
+  it. This needs the pegs, tents and lawn to be where the map format puts them, which is only tested.
+- Each camper's route is a real walk over the lawn from their doormat to the washroom's, its count of
+  trips is the sum of its steps' crossings, and no other walk has fewer, or as few in fewer steps.
+- The path that's handed to the page is that route, with one trip for each crossing, and a camper who
+  arrives has fallen once for each. Where and when they fall is only tested.
+
+Scoring:
+
+- A camper is counted safe just when there's a way from their door that crosses no rope, and the count
+  equals the number of paths that show no trip. At night, the ropes are those of the pitched tents.
+- The score and the stars follow the rules above. On one site, a night with more safe campers always
+  scores more, however many ropes the other had.
+- The only score and stars that a night can save are that count's, under its own site. They replace only
+  lower ones, and saving moves or a score leaves every other site's alone. A best score that's read back
+  from the browser is taken on trust.
+
+Playing:
+
+- Night falls just when it's asked for, every pitch has a tent and nothing is typed. Then only waking up
+  changes the play, short of choosing a site, which starts it afresh by day.
+- Whatever moves were saved, the selected tent is one that the site has.
+- The tents are always the ones that replaying the list of moves would give, and Undo drops just the last
+  move.
 
 ## What's only tested
 
-- That a name is looked up correctly in the word list, and that maps are read correctly.
+- That maps are read and mirrored correctly, with each doormat in front of its door, and with ties going
+  the way that the rules say. Ties are tested on the nine maps and on each land that a wild site uses.
 - That no door is walled in, and that each of the nine sites can be won with three stars. The wild site
   is tested for that on 60 days.
-- Counting the safe campers, and the score's arithmetic.
-- The warden's hints. The warden's search has a limit, so it can miss a way that exists.
-- Saving, Undo, and what the page draws and says.
+- Which day's wild site a player gets, in time zones on either side of UTC.
+- Turning what's typed into a name, and which tent is selected next.
+- The warden's hints and the words on offer. The warden's search has a limit, so it can miss a way that
+  exists.
+- That each move and each night reaches the browser's storage and comes back, with one tab or two.
+- What the page draws and says.
+
+A few things are checked as they run, and would panic: that a site has a tent, that a tent which the page
+names is on the site, and that no door is walled in. The build checks the order and sizes of the words.
 
 Nothing tests how the sounds sound. The word list was written by hand, with plurals and tenses added by
 rule, so it lacks some real words and may have a few odd ones.
@@ -71,9 +112,9 @@ It's all in site/src.
 
 | | |
 |-|-|
-| The rules | geometry, ground, words, ropes, camp, routes and night, with lemmas in proofs/ |
+| The rules | geometry, ground, words, ropes, camp, moves, routes, walks, night, forecast and play, with lemmas in proofs/ |
 | The sites | maps, sites and wild |
-| Other plain functions | moves, advice, warden, walks, drawing and campers |
+| Other plain functions | advice, warden, drawing and campers |
 | The state | game, midnight and saved |
 | The map | board, scenery, rigging, trails and darkness |
 | The rest of the page | app, naming, ideas, roster, nightfall, report, stars, picker, help and sound |
