@@ -96,6 +96,9 @@ pub fn best_routes(lawn: Set<Point>, ropes: [Line], goal: Point) -> Map<Point, R
 
     square = waiting.remove(0)
     route = copy best[square]
+
+    // Every route that's offered below is one step onto this one.
+    prove is_route_from(lawn, ropes, goal, square, route)
     offer(edit best, edit waiting, lawn, ropes, moved(square, :north, 2), route)
     offer(edit best, edit waiting, lawn, ropes, moved(square, :east, 2), route)
     offer(edit best, edit waiting, lawn, ropes, moved(square, :south, 2), route)
