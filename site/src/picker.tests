@@ -133,6 +133,19 @@ test "two tabs on one site keep the last move's tents, and the better night's sc
   expect names(first) == ["SLEEP", "HUT"] and first.texts(css(".best")) == ["Best 290"]
 }
 
+test "a move in a tab that was left open doesn't wipe out the tents that another has pitched" {
+  left_open = open_tab("/")
+  other = open_tab("/")
+  pitch(other, "sleep")
+  pitch(other, "hero")
+  other.close()
+  pitch(left_open, "mist")
+  left_open.reload()
+  expect names(left_open) == ["MIST", "HERO"]
+  left_open.click("Undo")
+  expect names(left_open) == ["SLEEP", "HERO"]
+}
+
 test "saved text that's damaged gives a fresh start" {
   tab = open_tab("/")
   tab.store(:local, "guy-ropes", `{"last_site": 7`)
