@@ -9,7 +9,11 @@ pub data Visit { moves: List<Move> = [], best_score: Int = 0, stars: Stars = 0 }
 Visit is Json
 
 // The visits are kept by their site's id.
-data Progress { last_site: Text = "", visits: Map<Text, Visit> = Map(), is_muted: Bool = false }
+type Progress { last_site: Text = "", visits: Map<Text, Visit> = Map(), is_muted: Bool = false }
+  // Whatever a tab saves, and however far behind it is, no more is lost than one Undo would take.
+  claim every method {
+    every site: Text { loses_at_most_the_last((old self).visit(site).moves, @visit(site).moves) }
+  }
 Progress is Json
 
 live progress = storage.slot("guy-ropes", Progress {})
@@ -58,4 +62,8 @@ spec fn only_visit_differs(before: Progress, after: Progress, site: Str) -> Bool
   after.last_site == before.last_site and after.is_muted == before.is_muted and every other: Text {
     other == site or after.visits.get(other) == before.visits.get(other)
   }
+}
+
+spec fn loses_at_most_the_last(before: [Move], after: [Move]) -> Bool {
+  after.size >= before.size - 1 and every i in 0..before.size - 1 { after[i] == before[i] }
 }

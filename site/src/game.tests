@@ -1,0 +1,68 @@
+import test_tabs { BrowserTab, css, open_blank_tab, open_tab }
+import ./helpers { names }
+import ./play { Play }
+import ./sites
+
+with test_tabs
+
+// SLEEP and DREAM compete for pegs, so the order of the moves matters.
+type Name = sleep | dream | hut | mist
+type Camper = ada | bo
+type Step = name(Camper, Name) | strike(Camper) | strike_all | undo | reload | sleep
+data Turn { is_first_tab: Bool, step: Step }
+
+// With the sound off, a test doesn't need Chromium.
+fn open_muted_tab() -> BrowserTab {
+  tab = open_blank_tab()
+  tab.store(:local, "guy-ropes", `{"is_muted":true}`)
+  tab.visit("/")
+  tab
+}
+
+fn is_night_in(tab: BrowserTab) -> Bool { tab.count(css(".dark.app")) == 1 }
+
+fn click_if_enabled(tab: BrowserTab, target: Str) -> Bool {
+  if tab.is_disabled(target) { return false }
+  tab.click(target)
+  true
+}
+
+// Takes a step in a tab, and the same one in `alone`.
+fn take_step(tab: BrowserTab, edit alone: Play, step: Step) {
+  match step {
+    :name(camper, name) => {
+      tab.click(css(".camper-{Int(camper)} .choose"))
+      tab.type(css("#name"), name.name)
+      tab.press("enter")
+      tab.press_in(css("#name"), "escape")
+      alone.select(Int(camper))
+      alone.write(name.name)
+      _ = alone.pitch()
+    }
+    :strike(camper) => if alone.camp.tents.has(Int(camper)) {
+      tab.click(css("li.camper-{Int(camper)} .icon"))
+      _ = alone.strike(Int(camper))
+    }
+    :strike_all => if click_if_enabled(tab, "Strike all") { _ = alone.strike_all() }
+    :undo => expect click_if_enabled(tab, "Undo") == alone.undo()
+    :reload => tab.reload()
+    :sleep => _ = click_if_enabled(tab, css("#nightfall"))
+  }
+}
+
+test "moves that are shared between two tabs come out as they would in one" (turns: List<Turn>) {
+  set_time_limit(120s)
+  (first, second) = (open_muted_tab(), open_tab("/"))
+  var alone = Play(sites.tour[0], [])
+  for turn in turns {
+    tab = if turn.is_first_tab { first } else { second }
+    if is_night_in(tab) {
+      tab.click("Skip ahead")
+      tab.click("Back to daylight")
+    }
+
+    take_step(tab, edit alone, turn.step)
+    expected = [0, 1].map(pitch => Text(alone.camp.tents.get(pitch)?.name else "not pitched"))
+    for shown in [first, second] { expect is_night_in(shown) or names(shown) == expected }
+  }
+}
