@@ -37,7 +37,7 @@ The brief left these open:
 - Night falls only when every tent stands and no name is half typed. Until morning, nothing can be
   pitched, struck, undone or typed.
 - The wild site changes at midnight where the player is, and is the same for everyone on that date.
-- If two tabs play the same site, the tents that are kept are those of the last one to move.
+- Two tabs on the same site share its tents and its Undo. A tab where it's night catches up in the morning.
 - A saved move that the rules refuse, or that names a tent the site doesn't have, does nothing. Undo
   still takes one press to remove it.
 
@@ -78,6 +78,8 @@ Scoring:
 - The only score and stars that a night can save are that count's, under its own site. They replace only
   lower ones, and saving moves or a score leaves every other site's alone. A best score that's read back
   from the browser is taken on trust.
+- Saving a move adds it to those that are saved already. Undo removes just the last one, and only if the
+  saved moves are the ones that the tab was showing.
 
 Playing:
 

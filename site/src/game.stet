@@ -8,7 +8,7 @@ import ./sites { Site }
 import ./walks { Walk }
 import ./wild
 
-// Each tab plays from its own copy of the moves, so another can't change a night that's under way.
+// Each tab has its own copy of the moves, so that another can't change a night that's under way.
 var current: Play = resume(site_to_resume())
 
 pub live site: Site = @current.site
@@ -26,6 +26,15 @@ pub live tents: Map<Int, Tent> = @current.shown_tents()
 live outlook = @current.outlook()
 pub live paths: List<Walk> = @outlook.paths
 pub live tally = @outlook.tally
+
+live saved_moves = saved.visit(@site.id).moves
+
+// By day, the copy follows what's saved.
+task catch_up {
+  restart on @saved_moves, @current.made, @is_night
+
+  @current.catch_up(@saved_moves)
+}
 
 fn resume(chosen: Site) -> Play { Play(chosen, saved.visit(chosen.id).moves) }
 
@@ -53,19 +62,24 @@ pub fn add_letter(letter: Str) { write("{@draft}{letter}") }
 pub fn remove_letter() { write(@draft.first_bytes(max(@draft.size - 1, 0))) }
 
 pub fn pitch() {
-  if @current.pitch() { saved.keep_moves(@current) }
+  if @current.pitch() { save_last_move() }
 }
 
 pub fn strike(pitch_number: Int) {
-  if @current.strike(pitch_number) { saved.keep_moves(@current) }
+  if @current.strike(pitch_number) { save_last_move() }
 }
 
 pub fn strike_all() {
-  if @current.strike_all() { saved.keep_moves(@current) }
+  if @current.strike_all() { save_last_move() }
 }
 
 pub fn undo() {
-  if @current.undo() { saved.keep_moves(@current) }
+  shown = copy @current.made
+  if @current.undo() { saved.undo(@site.id, shown) }
+}
+
+fn save_last_move() {
+  saved.add_move(@site.id, @current.made[@current.made.size - 1])
 }
 
 // The result is saved at once, so it counts even if nobody stays to watch.

@@ -1,3 +1,4 @@
+import random
 import test_tabs { BrowserTab, css, open_blank_tab, open_tab }
 import ./helpers { names }
 import ./play { Play }
@@ -9,7 +10,18 @@ with test_tabs
 type Name = sleep | dream | hut | mist
 type Camper = ada | bo
 type Step = name(Camper, Name) | strike(Camper) | strike_all | undo | reload | sleep
-data Turn { is_first_tab: Bool, step: Step }
+
+fn draw_step(edit rng: random.Rng) -> Step {
+  camper = Camper.all[rng.below(Camper.all.size)]
+  match rng.below(12) {
+    0 => :strike(camper)
+    1 => :strike_all
+    2 | 3 => :undo
+    4 => :reload
+    5 | 6 => :sleep
+    else => :name(camper, Name.all[rng.below(Name.all.size)])
+  }
+}
 
 // With the sound off, a test doesn't need Chromium.
 fn open_muted_tab() -> BrowserTab {
@@ -50,18 +62,18 @@ fn take_step(tab: BrowserTab, edit alone: Play, step: Step) {
   }
 }
 
-test "moves that are shared between two tabs come out as they would in one" (turns: List<Turn>) {
+test "moves that are shared between two tabs come out as they would in one" {
   set_time_limit(120s)
   (first, second) = (open_muted_tab(), open_tab("/"))
-  var alone = Play(sites.tour[0], [])
-  for turn in turns {
-    tab = if turn.is_first_tab { first } else { second }
+  var alone = Play(sites.tour[0], []), rng = random.new(each(0..5))
+  for _ in 0..40 {
+    tab = if rng.below(2) == 0 { first } else { second }
     if is_night_in(tab) {
       tab.click("Skip ahead")
       tab.click("Back to daylight")
     }
 
-    take_step(tab, edit alone, turn.step)
+    take_step(tab, edit alone, draw_step(edit rng))
     expected = [0, 1].map(pitch => Text(alone.camp.tents.get(pitch)?.name else "not pitched"))
     for shown in [first, second] { expect is_night_in(shown) or names(shown) == expected }
   }

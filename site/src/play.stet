@@ -160,6 +160,16 @@ pub fn Play.undo(edit self) -> Bool {
   true
 }
 
+// Takes up the moves that another tab has saved. The name that's being tried stays.
+pub fn Play.catch_up(edit self, made: [Move]) {
+  claim @is_night or @made == made
+  claim @selected == old @selected and @typed == old @typed
+
+  if @is_night or @made == made { return }
+  @made = made
+  @camp = moves.replay(@site.ground, @made)
+}
+
 // What a night earned. Only this file can make one, so no other score can be saved.
 pub type Earnings { pub readonly site_id: Text, pub readonly score: Int, pub readonly stars: Stars }
 

@@ -3,7 +3,7 @@ import json { Json }
 import storage
 import ./moves { Move }
 import ./night { Stars }
-import ./play { Earnings, Play }
+import ./play { Earnings }
 
 pub data Visit { moves: List<Move> = [], best_score: Int = 0, stars: Stars = 0 }
 Visit is Json
@@ -12,8 +12,11 @@ Visit is Json
 type Progress { last_site: Text = "", visits: Map<Text, Visit> = Map(), is_muted: Bool = false }
   // Whatever a tab saves, and however far behind it is, no more is lost than one Undo would take.
   claim every method {
-    every site: Text { loses_at_most_the_last((old self).visit(site).moves, @visit(site).moves) }
+    every site: Text {
+      loses_at_most_the_last((old self).visit(site).moves, @visit(site).moves)
+    }
   }
+
 Progress is Json
 
 live progress = storage.slot("guy-ropes", Progress {})
@@ -27,19 +30,35 @@ pub fn keep_last_site(site: Str) { @progress.change(it => it.last_site = site) }
 
 pub fn keep_muted(wants_quiet: Bool) { @progress.change(it => it.is_muted = wants_quiet) }
 
-pub fn keep_moves(played: Play) {
-  @progress.change(it => it.note_moves(played.site.id, played.made))
-}
+pub fn add_move(site: Str, move: Move) { @progress.change(it => it.add_move(site, move)) }
+
+pub fn undo(site: Str, shown: [Move]) { @progress.change(it => it.undo(site, shown)) }
 
 pub fn keep_result(earned: Earnings) { @progress.change(it => it.note_result(earned)) }
 
 fn Progress.visit(self, site: Str) -> Visit { @visits.get(site) else Visit {} }
 
-fn Progress.note_moves(edit self, site: Str, made: [Move]) {
-  claim @visit(site) == Visit { ..(old self).visit(site), moves: made }
+fn Progress.add_move(edit self, site: Str, move: Move) {
+  spec before = (old self).visit(site)
+  claim @visit(site) == Visit { ..before, moves: before.moves + [move] }
   claim only_visit_differs(old self, self, site)
 
-  @visits.get_or_insert(site, Visit {}).moves = made
+  @visits.get_or_insert(site, Visit {}).moves.push(move)
+}
+
+// `shown` has the moves that the player could see. If another tab has changed them since, the last
+// one may not be the one that they meant, so it stays.
+fn Progress.undo(edit self, site: Str, shown: [Move]) {
+  spec before = (old self).visit(site)
+  claim if before.moves == shown and not shown.is_empty() {
+    @visit(site) == Visit { ..before, moves: shown[..shown.size - 1] }
+  } else {
+    @visit(site) == before
+  }
+
+  claim only_visit_differs(old self, self, site)
+
+  if edit @visits.get(site) is some(kept) and kept.moves == shown { _ = kept.moves.pop() }
 }
 
 // A worse night never replaces a better one.
