@@ -33,3 +33,16 @@ test "the warden says so when another tent is in the way" {
   expect tab.has_text(css(".toast"), "can't see a name for Bo's tent")
   expect tab.value("Name Bo's tent") == ""
 }
+
+test "the warden finds the last name even if it has to end in S" {
+  tab = open_tab("/")
+  tab.click("Campsites")
+  tab.click(css(".site strong", text: "Two Bridges"))
+  for (camper, name) in [("Ada", "helpers"), ("Bo", "itchy"), ("Dev", "milder")] {
+    tab.click(css(".who", text: camper))
+    pitch(tab, name)
+  }
+
+  tab.click("Ask the warden")
+  expect advice(tab).ends_with("S stands, and every path is clear.")
+}

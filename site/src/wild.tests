@@ -25,6 +25,11 @@ test "each day's site has new pegs, and can be won with three stars" {
   expect tally.stars(site.par) == 3
 }
 
+test "the warden has a first name for Ada on 5 March 2028" {
+  site = site_for(Date.of(2028, 3, 5) else panic("that's a date"))
+  expect warden.hint(Camp(site.ground), 0) is not none
+}
+
 test "on a wild site, a tie between pegs goes to the north, and then to the east" {
   var ties = 0
   for number in 0..borrowed.size {
