@@ -97,8 +97,8 @@ Playing:
   is tested for that on 60 days.
 - Which day's wild site a player gets, in time zones on either side of UTC.
 - Turning what's typed into a name, and which tent is selected next.
-- The warden's hints and the words on offer. The warden's search has a limit, so it can miss a way that
-  exists.
+- The warden's hints and the words on offer. For the last tent, the warden tries every word. With more
+  to pitch, the search has a limit, so it can miss a way that exists.
 - That each move and each night reaches the browser's storage and comes back, with one tab or two.
 - What the page draws and says.
 

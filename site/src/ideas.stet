@@ -20,8 +20,17 @@ fn ask_warden() {
   } else {
     camper = campers.name(game.selected)
     toasts.show(
-      "The warden can't see a name for {camper}'s tent that would end in a quiet night. Try changing another tent."
+      "The warden can't see a name for {camper}'s tent that would end in a quiet night. {what_to_try()}"
     )
+  }
+}
+
+// Every site has a way that starts with the first tent.
+fn what_to_try() -> Text {
+  if game.camp.tents.any((pitch, _) => pitch != game.selected) {
+    "Try changing another tent."
+  } else {
+    "Try starting with {campers.name(0)}'s tent."
   }
 }
 

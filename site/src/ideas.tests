@@ -1,4 +1,4 @@
-import test_tabs { css, open_tab }
+import test_tabs { css, open_tab, wait }
 import ./helpers { advice, names, pitch }
 
 with test_tabs
@@ -31,7 +31,22 @@ test "the warden says so when another tent is in the way" {
   pitch(tab, "hose")
   tab.click("Ask the warden")
   expect tab.has_text(css(".toast"), "can't see a name for Bo's tent")
+  expect tab.has_text(css(".toast"), "Try changing another tent.")
   expect tab.value("Name Bo's tent") == ""
+}
+
+test "with no other tent to change, the warden says where to start" {
+  tab = open_tab("/")
+  wait(24h * 862)
+  tab.click("Campsites")
+  tab.click(css(".site strong", text: "Wild Camping"))
+  expect tab.has_text(css(".about"), "2029-07-10")
+  tab.click(css(".who", text: "Dev"))
+  tab.click("Ask the warden")
+  expect tab.has_text(css(".toast"), "Try starting with Ada's tent.")
+  tab.click(css(".who", text: "Ada"))
+  tab.click("Ask the warden")
+  expect advice(tab).ends_with("stands, and every path is clear.")
 }
 
 test "the warden finds the last name even if it has to end in S" {

@@ -9,6 +9,10 @@ import ./words
 const tiny_names: List<Text> = vocabulary(3, 4)
 const short_names: List<Text> = vocabulary(3, 5)
 
+// A wild site is dealt so that these can win it.
+pub const par_name_size = 5
+pub const par_names: List<Text> = vocabulary(par_name_size, par_name_size)
+
 // The page waits while the warden thinks, so this limits how many names a search tries.
 const hint_patience = 20_000
 
@@ -18,7 +22,7 @@ const names_to_look_at = 60
 const names_to_follow_up = 2
 
 // Words in an order that's mixed but always the same, with no plurals.
-pub fn vocabulary(shortest: Int, longest: Int) -> List<Text> {
+fn vocabulary(shortest: Int, longest: Int) -> List<Text> {
   var names =
     words.all().filter(word => shortest <= word.size <= longest and not word.ends_with("S"))
   var rng = random.new(1)
@@ -41,7 +45,11 @@ pub fn completions(standing: Camp, pitch: Int, prefix: Str, most: Int) -> List<T
 // The warden starts with the shortest names, which usually leaves the third star for the player.
 pub fn hint(standing: Camp, pitch: Int) -> Text? {
   if search(standing, pitch, tiny_names, hint_patience) is some(name) { return name }
-  search(standing, pitch, short_names, hint_patience)
+  if search(standing, pitch, short_names, hint_patience) is some(name) { return name }
+  if search(standing, pitch, par_names, hint_patience) is some(name) { return name }
+
+  // When this is the last tent, that's enough patience to try every word.
+  search(standing, pitch, words.all().sorted_by(word => word.size), words.all().size)
 }
 
 // A name for this pitch that leaves a way to finish the camp with nobody tripping. It's none if the

@@ -11,9 +11,6 @@ import ./warden
 
 pub const title = "Wild Camping"
 
-const letters_per_name = 5
-
-pub const names: List<Text> = warden.vocabulary(letters_per_name, letters_per_name)
 pub const patience = 3000
 
 const most_deals = 40
@@ -38,8 +35,8 @@ pub fn site_for(day: Date, deals: Int = most_deals) -> Site {
 
   for _ in 0..deals {
     land = dealt(copy site.ground, edit rng)
-    if warden.search(Camp(copy land), 0, names, patience) is not none {
-      return Site { ..site, ground: land, par: letters_per_name * land.pitches.size }
+    if warden.search(Camp(copy land), 0, warden.par_names, patience) is not none {
+      return Site { ..site, ground: land, par: warden.par_name_size * land.pitches.size }
     }
   }
 

@@ -18,7 +18,7 @@ test "each day's site has new pegs, and can be won with three stars" {
 
   var standing = Camp(site.ground)
   for pitch in 0..site.ground.pitches.size {
-    expect standing.pitch(pitch, warden.search(standing, pitch, names, patience) else "")
+    expect standing.pitch(pitch, warden.search(standing, pitch, warden.par_names, patience) else "")
   }
 
   tally = night.tally(night.camper_routes(site.ground, standing.ropes()), standing.ropes())
