@@ -271,6 +271,18 @@ test "east of Greenwich, the next wild site comes before midnight UTC" {
   expect is_on_wild_site_for(tokyo, "2027-03-02")
 }
 
+test "Wild Camping opens today's site, even if the list has been open since yesterday" {
+  tab = open_tab("/")
+  tab.click("Campsites")
+  wait(20h)
+  tab.click(css(".site strong", text: "Wild Camping"))
+  expect is_on_wild_site_for(tab, "2027-03-02")
+  tab.click("Ask the warden")
+  tab.click("Pitch")
+  tab.reload()
+  expect tab.count(css(".pitch.up")) == 1
+}
+
 test "the last site can be won, and leads to the wild one" {
   tab = open_tab("/")
   go_to(tab, "Bank Holiday")
