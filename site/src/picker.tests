@@ -283,8 +283,7 @@ test "Wild Camping opens today's site, even if the list has been open since yest
   expect tab.count(css(".pitch.up")) == 1
 }
 
-test "the last site can be won, and leads to the wild one" {
-  tab = open_tab("/")
+fn win_the_last_site(tab: BrowserTab) {
   go_to(tab, "Bank Holiday")
   for (camper, name) in [
     ("Cleo", "hoeing"), ("Bo", "crafts"), ("Ada", "railed"),
@@ -295,7 +294,34 @@ test "the last site can be won, and leads to the wild one" {
   }
 
   sleep_through(tab)
+}
+
+test "the last site can be won, and leads to the wild one" {
+  tab = open_tab("/")
+  win_the_last_site(tab)
   expect tab.texts(css("dd")) == ["600", "360", "960"]
   tab.click("On to Wild Camping")
   expect tab.texts(css("h2")) == ["Wild Camping"]
+}
+
+type WayIn = list | end_of_tour | reload
+
+test "every way into the wild site goes by the date of the last step, however long that waited" {
+  way = each(WayIn.all)
+  (pause, day) = each((14h, "2027-03-01"), (15h, "2027-03-02"), (24h * 31, "2027-04-01"))
+  tab = open_tab("/")
+  match way {
+    :list => tab.click("Campsites")
+    :end_of_tour => win_the_last_site(tab)
+    :reload => go_to(tab, "Wild Camping")
+  }
+
+  wait(pause)
+  match way {
+    :list => tab.click(css(".site strong", text: "Wild Camping"))
+    :end_of_tour => tab.click("On to Wild Camping")
+    :reload => tab.reload()
+  }
+
+  expect is_on_wild_site_for(tab, day)
 }
