@@ -13,6 +13,11 @@ pub view SitePicker(on.close) {
   var todays = game.todays_site()
   live earned = sites.tour.sum(site => Int(saved.visit(site.id).stars))
 
+  fn open(site: Site) {
+    game.open(site)
+    on.close()
+  }
+
   <Dialog class="picker" aria-label="Campsites" on.close={on.close()}>
     <header>
       <h2>"Campsites"</h2>
@@ -22,23 +27,17 @@ pub view SitePicker(on.close) {
       </button>
     </header>
     <div class="cards">
-      for site in sites.tour { <Card site={site} on.opened={on.close()}/> }
-      <Card site={@todays} note="New every day" on.opened={on.close()}/>
+      for site in sites.tour { <Card site={site} on.choose={open(site)}/> }
+      // Midnight may have passed since this card was drawn.
+      <Card site={@todays} note="New every day" on.choose={open(game.todays_site())}/>
     </div>
   </Dialog>
 }
 
-view Card(site: Site, note: Str? = none, on.opened) {
+view Card(site: Site, note: Str? = none, on.choose) {
   live visit = saved.visit(site.id)
 
-  <button
-    class="plain site"
-    aria-current={site.id == game.site.id}
-    on.click={
-      game.open(site)
-      on.opened()
-    }
-  >
+  <button class="plain site" aria-current={site.id == game.site.id} on.click={on.choose()}>
     <svg
       viewBox={drawing.view_box(site.ground)}
       preserveAspectRatio="xMidYMid slice"

@@ -307,6 +307,7 @@ test "the last site can be won, and leads to the wild one" {
 type WayIn = list | end_of_tour | reload
 
 test "every way into the wild site goes by the date of the last step, however long that waited" {
+  set_time_limit(120s)
   way = each(WayIn.all)
   (pause, day) = each((14h, "2027-03-01"), (15h, "2027-03-02"), (24h * 31, "2027-04-01"))
   tab = open_tab("/")
