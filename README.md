@@ -15,6 +15,16 @@ tents and best scores.
 
 It's written in Stet, whose pages are experimental. It has only been tried in Chromium.
 
+## Questions for the owner
+
+- Should a rope between a door and its doormat trip the camper? Today it doesn't, since a walk starts on
+  the mat. To see one, name Bo's tent AGED in The Orchard, and look at Cleo's door. Counting it would
+  lower some scores, and change some days' wild sites.
+- Should an unfinished wild site outlast midnight? Today it stays until the player reloads or chooses a
+  site, and then there's no way back to it.
+- Should there be a Redo, or a way back to the best night's tents? Today an undone name has to be typed
+  again, and only the best score is kept.
+
 ## The rules
 
 - A name is a word of 3 to 8 letters from the built-in list.
@@ -37,9 +47,12 @@ The brief left these open:
 - Night falls only when every tent stands and no name is half typed. Until morning, nothing can be
   pitched, struck, undone or typed.
 - The wild site changes at midnight where the player is, and is the same for everyone on that date.
-- Two tabs on the same site share its tents and its Undo. A tab where it's night catches up in the morning.
+- Two tabs on the same site share its tents and its Undo. A tab where it's night catches up in the
+  morning.
 - A saved move that the rules refuse, or that names a tent the site doesn't have, does nothing. Undo
   still takes one press to remove it.
+- Saved text that can't be read gives a fresh start on every site, with no notice. The browser keeps a
+  copy under the key guy-ropes.unread.
 
 ## What's proved
 
@@ -71,15 +84,13 @@ Walking:
 
 Scoring:
 
-- A camper is counted safe just when there's a way from their door that crosses no rope, and the count
-  equals the number of paths that show no trip. At night, the ropes are those of the pitched tents.
+- A camper is counted safe just when there's a way from their doormat that crosses no rope, and the
+  count equals the number of paths that show no trip. At night, the ropes are those of the pitched tents.
 - The score and the stars follow the rules above. On one site, a night with more safe campers always
   scores more, however many ropes the other had.
 - The only score and stars that a night can save are that count's, under its own site. They replace only
   lower ones, and saving moves or a score leaves every other site's alone. A best score that's read back
   from the browser is taken on trust.
-- Saving a move adds it to those that are saved already. Undo removes just the last one, and only if the
-  saved moves are the ones that the tab was showing.
 
 Playing:
 
@@ -88,6 +99,8 @@ Playing:
 - Whatever moves were saved, the selected tent is one that the site has.
 - The tents are always the ones that replaying the list of moves would give, and Undo drops just the last
   move.
+- Saving a move adds it to those that are saved already. Saving an Undo removes just the last one, and
+  only if the saved moves are the ones that the tab was showing.
 
 ## What's only tested
 
@@ -99,7 +112,8 @@ Playing:
 - Turning what's typed into a name, and which tent is selected next.
 - The warden's hints and the words on offer. For the last tent, the warden tries every word. With more
   to pitch, the search has a limit, so it can miss a way that exists.
-- That each move and each night reaches the browser's storage and comes back, with one tab or two.
+- That each move and each night reaches the browser's storage and comes back, and that two tabs show
+  each other's moves.
 - What the page draws and says.
 
 A few things are checked as they run, and would panic: that a site has a tent, that a tent which the page
