@@ -3,6 +3,11 @@ import ./geometry { Point }
 import ./ground { Direction, Ground, is_between_squares, is_corner, is_square, moved }
 import ./ropes
 
+pub fn go_to(tab: BrowserTab, title: Str) {
+  tab.click("Campsites")
+  tab.click(css(".site strong", text: title))
+}
+
 pub fn pitch(tab: BrowserTab, name: Str) {
   tab.type(css("#name"), name)
   tab.click("Pitch")

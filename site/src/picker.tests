@@ -1,12 +1,7 @@
 import test_tabs { BrowserTab, css, open_blank_tab, open_tab, role, wait }
-import ./helpers { names, pitch }
+import ./helpers { go_to, names, pitch }
 
 with test_tabs
-
-fn go_to(tab: BrowserTab, title: Str) {
-  tab.click("Campsites")
-  tab.click(css(".site strong", text: title))
-}
 
 fn sleep_through(tab: BrowserTab) {
   tab.click("Let night fall")

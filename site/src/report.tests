@@ -1,5 +1,5 @@
 import test_tabs { BrowserTab, becomes_true, css, open_tab, role, wait }
-import ./helpers { names, pitch }
+import ./helpers { advice, go_to, names, pitch }
 
 with test_tabs
 
@@ -96,4 +96,72 @@ test "a click that reaches a peg at night runs no rope" {
   expect tab.value("Name Bo's tent") == ""
   tab.fire_event(css(".peg", text: "M"), "click")
   expect tab.value("Name Bo's tent") == "M"
+}
+
+fn camp_on(title: Str, in_order: [Text]) -> BrowserTab {
+  tab = open_tab("/")
+  tab.set_frame_rate(20)
+  go_to(tab, title)
+  for name in in_order { pitch(tab, name) }
+  tab
+}
+
+test "a rope over a doormat trips the camper who comes out onto it" {
+  tab = camp_on("Back to Back", ["shove", "ebony", "culled", "base"])
+  expect tab.texts(css(".forecast")) == ["clear", "1 trip", "clear", "clear"]
+
+  // Cleo's rope from (210, 360) to (720, 60) passes just short of the middle of Bo's doormat.
+  on_the_rope = "translate(567.0 150.0)"
+  expect tab.attribute(css(".trip"), "transform") == on_the_rope
+  tab.click("Let night fall")
+  expect becomes_true(5s, () => tab.count(css(".camper.fallen")) == 1)
+  expect tab.attribute(css(".camper-1.fallen"), "transform") == on_the_rope
+  tab.click("Skip ahead")
+  expect tab.texts(css(".progress")) == ["made it", "tripped once", "made it", "made it"]
+  expect tab.texts(css("dd")) == ["300", "0", "300"] and tab.is_visible(role(:img, "1 of 3 stars"))
+}
+
+test "a rope along the front edge of a tent trips its camper in the door" {
+  tab = camp_on("The Orchard", ["ambled", "agents"])
+  tab.type("Name Cleo's tent", "hunter")
+  expect advice(tab) == "HUNTER stands, but Cleo would trip."
+  tab.click("Pitch")
+  expect tab.texts(css(".forecast")) == ["clear", "clear", "1 trip"]
+
+  // Bo's G rope runs from (90, 240) to (600, 240), and Cleo's tent faces north from (510, 300).
+  expect tab.attribute(css(".trip"), "transform") == "translate(510.0 240.0)"
+  expect (tab.attribute(css(".trail.camper-2"), "points") else "").starts_with("510 240 510 210 ")
+  tab.click("Let night fall")
+  tab.click("Skip ahead")
+  expect tab.texts(css(".progress")) == ["made it", "made it", "tripped once"]
+  expect tab.texts(css("dd")) == ["200", "0", "200"] and tab.is_visible(role(:img, "1 of 3 stars"))
+}
+
+test "a name that's only typed shows a trip at the door of a pitch that has no tent" {
+  tab = camp_on("The Orchard", [])
+  tab.click(css(".who", text: "Bo"))
+  tab.type("Name Bo's tent", "aged")
+  expect tab.texts(css(".forecast")) == ["clear", "clear", "1 trip"]
+  expect advice(tab) == "AGED stands, but Cleo would trip." and tab.count(css(".trip")) == 1
+}
+
+test "a rope under a tent, behind its door, trips nobody" {
+  tab = camp_on("Back to Back", ["rammed", "goodly", "bunched", "spars"])
+  expect tab.texts(css(".forecast")) == ["clear", "clear", "clear", "clear"]
+  tab.click("Let night fall")
+  tab.click("Skip ahead")
+  expect tab.texts(css("dd")) == ["400", "240", "640"]
+  expect tab.is_visible(role(:img, "3 of 3 stars"))
+}
+
+test "a best score stays, even if its tents would trip someone today" {
+  tab = open_tab("/")
+  moves = `[{"pitch":[0,"AMBLED"]},{"pitch":[1,"AGENTS"]},{"pitch":[2,"HUNTER"]}]`
+  visit = `{"moves":` + moves + `,"best_score":480,"stars":3}`
+  tab.store(:local, "guy-ropes", `{"last_site":"orchard","visits":{"orchard":` + visit + `}}`)
+  tab.reload()
+  tab.click("Let night fall")
+  tab.reload()
+  expect tab.texts(css(".forecast")) == ["clear", "clear", "1 trip"]
+  expect tab.texts(css(".best")) == ["Best 480"] and tab.is_visible(role(:img, "3 of 3 stars"))
 }
