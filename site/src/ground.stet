@@ -34,7 +34,10 @@ pub fn moved(from: Point, toward: Direction, units: Int) -> Point {
   Point { x: from.x + toward.dx * units, y: from.y + toward.dy * units }
 }
 
-// The square in front of the tent's door, where its camper's walk begins.
+// The middle of the tent's front edge, where its camper's walk begins.
+pub fn Pitch.door(self) -> Point { moved(@center, @facing, 2) }
+
+// The square in front of the tent's door.
 pub fn Pitch.doormat(self) -> Point { moved(@center, @facing, 3) }
 
 // Reads a map in which each character is one unit.

@@ -51,5 +51,7 @@ pub fn expect_on_the_grid(land: Ground) {
     expect is_between_squares(place.center) and land.lawn.has(place.doormat())
     expect land.obstacles.get(moved(place.center, place.facing, 1)) == some(:canvas)
     expect land.obstacles.get(moved(place.center, place.facing, -1)) == some(:canvas)
+    expect land.obstacles.get(moved(place.door(), place.facing, -1)) == some(:canvas)
+    expect moved(place.door(), place.facing, 1) == place.doormat()
   }
 }

@@ -1,7 +1,7 @@
 // Who gets to the washroom, and what that's worth.
 import ./geometry { Line, Point }
 import ./ground { Ground, Pitch }
-import ./routes { Route, is_no_worse, is_route_from, is_walk, trips_along }
+import ./routes { Route, is_no_worse, is_route_from, is_walk, touches_no_rope, trips_along }
 
 pub const points_per_camper = 100
 pub const points_per_rope = 10
@@ -35,12 +35,12 @@ pub fn camper_routes(ground: Ground, ropes: [Line]) -> List<Route> {
   ground.pitches.map(pitch => best.get(pitch.doormat()) else panic("a map has walled a tent in"))
 }
 
-// Whether there's any way at all from this door to the washroom that crosses no rope.
+// Whether there's any way at all from this door to the washroom that touches no rope.
 pub spec fn has_clear_way(ground: Ground, ropes: [Line], pitch: Pitch) -> Bool {
   any walk: List<Point> {
     is_walk(ground.lawn, walk, ground.washroom)
       and walk[0] == pitch.doormat()
-      and trips_along(ropes, walk) == 0
+      and touches_no_rope(ropes, [pitch.door()] + walk)
   }
 }
 

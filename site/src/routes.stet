@@ -18,6 +18,15 @@ pub spec fn is_walk(lawn: Set<Point>, squares: [Point], goal: Point) -> Bool {
   lawn.has(squares[0]) and is_step(squares[0], squares[1]) and is_walk(lawn, squares[1..], goal)
 }
 
+// Whether no rope has any place in common with the line through these points.
+pub spec fn touches_no_rope(ropes: [Line], points: [Point]) -> Bool {
+  every i in 1..points.size {
+    every rope in ropes {
+      every at: Meeting { not meet_at(rope, Line { from: points[i - 1], to: points[i] }, at) }
+    }
+  }
+}
+
 pub spec fn trips_along(ropes: [Line], squares: [Point]) -> Int {
   claim result >= 0
 
