@@ -1,6 +1,6 @@
 // Points and straight lines on the ground. They're whole numbers, so no rule rests on rounding.
-part proofs/crossing
 part proofs/geometry
+part proofs/touching
 
 // This is far more than any site needs, and small enough that no product below can overflow.
 pub type Coordinate = Int where -1000 <= it <= 1000
@@ -35,9 +35,18 @@ pub fn turn(origin: Point, a: Point, b: Point) -> Int {
   (a.x - origin.x) * (b.y - origin.y) - (a.y - origin.y) * (b.x - origin.x)
 }
 
-fn Line.separates(self, a: Point, b: Point) -> Bool {
-  (side_a, side_b) = (turn(@from, @to, a), turn(@from, @to, b))
-  (side_a < 0 and side_b > 0) or (side_a > 0 and side_b < 0)
+// Whether `other` is on both sides of this line, or has an end that's in line with it.
+fn Line.is_straddled_by(self, other: Line) -> Bool {
+  (start, end) = (turn(@from, @to, other.from), turn(@from, @to, other.to))
+  (start <= 0 and end >= 0) or (start >= 0 and end <= 0)
+}
+
+// Whether these reach as far as each other, both from west to east and from north to south.
+fn Line.is_level_with(self, other: Line) -> Bool {
+  min(@from.x, @to.x) <= max(other.from.x, other.to.x)
+    and min(other.from.x, other.to.x) <= max(@from.x, @to.x)
+    and min(@from.y, @to.y) <= max(other.from.y, other.to.y)
+    and min(other.from.y, other.to.y) <= max(@from.y, @to.y)
 }
 
 // A place on each of two lines: `first / whole` of the way along one, and `second / whole` of the
@@ -55,28 +64,18 @@ pub spec fn meet_at(a: Line, b: Line, at: Meeting) -> Bool {
       == b.from.y * at.whole + (b.to.y - b.from.y) * at.second
 }
 
-pub spec fn is_clear_of_the_ends(at: Meeting) -> Bool {
-  0 < at.first < at.whole and 0 < at.second < at.whole
+// Any place in common will do, even an end of either line.
+pub fn Line.touches(self, other: Line) -> Bool {
+  claim result == any at: Meeting { meet_at(self, other, at) }
+
+  proof straddling_lines_meet(self, other)
+  proof meeting_lines_straddle(self, other)
+  @is_level_with(other) and @is_straddled_by(other) and other.is_straddled_by(self)
 }
 
-pub spec fn are_parallel(a: Line, b: Line) -> Bool {
-  (a.to.x - a.from.x) * (b.to.y - b.from.y) == (a.to.y - a.from.y) * (b.to.x - b.from.x)
-}
-
-// Lines that only touch don't cross, and nor do lines that lie along each other.
-pub fn Line.crosses(self, other: Line) -> Bool {
-  claim result
-    == (not are_parallel(self, other)
-      and any at: Meeting { meet_at(self, other, at) and is_clear_of_the_ends(at) })
-
-  proof separating_lines_meet(self, other)
-  proof meeting_lines_separate(self, other)
-  @separates(other.from, other.to) and other.separates(@from, @to)
-}
-
-// Going back along a line crosses just what going forward does.
-pub proof fn crossing_has_no_direction(a: Line, b: Line) {
-  claim a.crosses(b) == a.crosses(Line { from: b.to, to: b.from })
+// Going back along a line touches just what going forward does.
+pub proof fn touching_has_no_direction(a: Line, b: Line) {
+  claim a.touches(b) == a.touches(Line { from: b.to, to: b.from })
 }
 
 // The direction that a wind comes from.

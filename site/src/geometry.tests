@@ -27,24 +27,29 @@ test "fewer than three pegs enclose nothing" {
   expect not encloses(points([(2, 1), (-2, -1)]), origin)
 }
 
-test "a rope crosses a step that it passes through, but not one that it stops short of" {
+test "a rope touches a step that it passes through, but not one that it stops short of" {
   step = line(3, -1, 3, 1)
-  expect line(0, 0, 4, 1).crosses(step) and step.crosses(line(0, 0, 4, 1))
-  expect not line(0, 0, 2, 0).crosses(step)
-  expect not line(0, 0, 4, 3).crosses(step)
+  expect line(0, 0, 4, 1).touches(step) and step.touches(line(0, 0, 4, 1))
+  expect not line(0, 0, 2, 0).touches(step)
+  expect not line(0, 0, 4, 3).touches(step)
 }
 
-test "lines that only touch, or that lie along each other, don't cross" {
+test "lines touch if an end of one is on the other, or if they lie along each other" {
   step = line(3, -1, 3, 1)
   for other in [line(0, 0, 3, 0), line(0, 1, 6, 1), line(3, 0, 3, 4), line(3, 0, 3, 0), step] {
-    expect not other.crosses(step) and not step.crosses(other)
+    expect other.touches(step) and step.touches(other)
   }
 }
 
-test "lines across the whole of the ground cross, however narrowly" {
+test "lines that are in line with each other, with a gap between them, don't touch" {
+  expect not line(3, -1, 3, 1).touches(line(3, 2, 3, 4))
+  expect not line(0, 0, 2, 1).touches(line(4, 2, 6, 3))
+}
+
+test "lines across the whole of the ground touch, however narrowly" {
   diagonal = line(-1000, -1000, 1000, 1000)
-  expect diagonal.crosses(line(-1000, -999, 1000, 999))
-  expect not diagonal.crosses(line(-1000, -999, 999, 1000))
+  expect diagonal.touches(line(-1000, -999, 1000, 999))
+  expect not diagonal.touches(line(-1000, -999, 999, 1000))
 }
 
 expect distance_squared(Point { x: 1, y: -2 }, Point { x: 4, y: 2 }) == 25

@@ -87,8 +87,8 @@ pub fn is_corner(at: Point) -> Bool { at.x % 2 == 0 and at.y % 2 == 0 }
 
 pub fn is_between_squares(at: Point) -> Bool { not is_square(at) and not is_corner(at) }
 
-// Nobody can get past a rope by stepping onto it and then off the other side, since the middle of a
-// square is never in line with one.
+// The middle of a square is never in line with a rope. So no rope lies along a camper's path, or is
+// counted for the steps on both sides of a square.
 pub proof fn ropes_miss_every_square(center: Point, peg: Point, square: Point) {
   require is_between_squares(center) and is_corner(peg) and is_square(square)
   claim turn(center, peg, square) != 0

@@ -1,6 +1,6 @@
 // How campers find their way to the washroom.
 import ./geometry { Line, Meeting, Point, meet_at }
-import ./ground { Direction, is_between_squares, is_corner, is_square, moved }
+import ./ground { Direction, moved }
 
 part proofs/routes
 
@@ -22,7 +22,9 @@ pub spec fn is_walk(lawn: Set<Point>, squares: [Point], goal: Point) -> Bool {
 pub spec fn touches_no_rope(ropes: [Line], points: [Point]) -> Bool {
   every i in 1..points.size {
     every rope in ropes {
-      every at: Meeting { not meet_at(rope, Line { from: points[i - 1], to: points[i] }, at) }
+      every at: Meeting {
+        not meet_at(rope, Line { from: points[i - 1], to: points[i] }, at)
+      }
     }
   }
 }
@@ -35,31 +37,7 @@ pub spec fn trips_along(ropes: [Line], squares: [Point]) -> Int {
 }
 
 pub fn trips_between(ropes: [Line], from: Point, to: Point) -> Int {
-  ropes.count(rope => rope.crosses(Line { from, to }))
-}
-
-// Nobody gets away with grazing a rope, even at its very end: a step crosses a rope just when the
-// two have any place in common. The exception is a step through the middle of the rope's own tent.
-pub proof fn touching_a_rope_is_crossing_it(rope: Line, step: Line) {
-  require is_between_squares(rope.from) and is_corner(rope.to)
-  require is_square(step.from) and is_step(step.from, step.to)
-  require 2 * rope.from.x != step.from.x + step.to.x or 2 * rope.from.y != step.from.y + step.to.y
-  claim rope.crosses(step) == any at: Meeting { meet_at(rope, step, at) }
-
-  prove every at: Meeting {
-    if meet_at(rope, step, at) { rope.crosses(step) }
-  } by {
-    ground.ropes_miss_every_square(rope.from, rope.to, step.from)
-    ground.ropes_miss_every_square(rope.from, rope.to, step.to)
-    geometry.meeting_is_a_crossing_or_an_end(rope, step, at)
-    if at.first == 0 {
-      only_the_middle_is_within_a_step(rope.from, step, at.second, at.whole)
-    }
-
-    if at.first == at.whole {
-      only_the_middle_is_within_a_step(rope.to, step, at.second, at.whole)
-    }
-  }
+  ropes.count(rope => rope.touches(Line { from, to }))
 }
 
 // Fewer trips always win, and the number of squares only breaks a tie.

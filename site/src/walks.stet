@@ -30,16 +30,16 @@ pub fn along(route: Route, ropes: [Line]) -> Walk {
     step = Line { from: route.squares[i - 1], to: route.squares[i] }
     spec earlier = trips.size
     for at, rope in ropes {
-      invariant trips.size == earlier + ropes[..at].count(passed => passed.crosses(step))
+      invariant trips.size == earlier + ropes[..at].count(passed => passed.touches(step))
 
-      if rope.crosses(step) { trips.push(F64(i - 1) + part_before(rope, step)) }
+      if rope.touches(step) { trips.push(F64(i - 1) + part_before(rope, step)) }
     }
   }
 
   Walk { squares: route.squares, trips: trips.sorted() }
 }
 
-// How much of a step is taken before it meets a rope that crosses it.
+// How much of a step is taken before it meets a rope that touches it.
 fn part_before(rope: Line, step: Line) -> F64 {
   (before, after) = (turn(rope.from, rope.to, step.from), turn(rope.from, rope.to, step.to))
   F64(before) / F64(before - after)

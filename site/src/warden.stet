@@ -107,7 +107,7 @@ fn with_clear_paths(standing: Camp, pitch: Int, name: Str, edit tries_left: Int)
   :clear(next)
 }
 
-// Whether every door can be reached without crossing a rope. This is much quicker than finding the
+// Whether every door can be reached without touching a rope. This is much quicker than finding the
 // routes themselves.
 fn is_clear(land: Ground, ropes: [Line]) -> Bool {
   var reached = Set.of([land.washroom]), waiting: List<Point> = [land.washroom]
@@ -115,7 +115,7 @@ fn is_clear(land: Ground, ropes: [Line]) -> Bool {
     for side in Direction.all {
       to = moved(from, side, 2)
       if reached.has(to) or not land.lawn.has(to) { continue }
-      if ropes.any(rope => rope.crosses(Line { from, to })) { continue }
+      if ropes.any(rope => rope.touches(Line { from, to })) { continue }
       reached.add(to)
       waiting.push(to)
     }

@@ -1,4 +1,4 @@
-// Why the search in `best_routes` can't miss a better walk, and why no rope can end on a step.
+// Why the search in `best_routes` can't miss a better walk.
 part of routes
 
 // Whether no neighbor of `square` would gain by stepping onto it and following its route.
@@ -35,12 +35,4 @@ proof fn no_walk_is_better(
   claim best.get(walk[0]) is some(route) and is_no_worse(route, trips_along(ropes, walk), walk.size)
 
   if walk.size > 1 { no_walk_is_better(lawn, ropes, goal, best, walk[1..]) }
-}
-
-// If a point is `part / whole` of the way through a step, it's halfway.
-proof fn only_the_middle_is_within_a_step(point: Point, step: Line, part: Int, whole: Int) {
-  require is_step(step.from, step.to) and 0 < part < whole
-  require point.x * whole == step.from.x * whole + (step.to.x - step.from.x) * part
-  require point.y * whole == step.from.y * whole + (step.to.y - step.from.y) * part
-  claim 2 * point.x == step.from.x + step.to.x and 2 * point.y == step.from.y + step.to.y
 }
