@@ -12,8 +12,8 @@ pub fn with_ropes(land: Ground, ropes: [Line]) -> Forecast {
   claim is_fair(result.tally, land, ropes)
   claim result.paths.size == land.pitches.size
   claim every i, path in result.paths {
-    path.squares == night.camper_routes(land, ropes)[i].squares
-      and path.trips.size == trips_along(ropes, path.squares)
+    path.points == night.camper_routes(land, ropes)[i].points
+      and path.trips.size == trips_along(ropes, path.points)
   }
 
   // Nobody is shown to trip and then scored as safe, or shown a clear path and then scored as hurt.

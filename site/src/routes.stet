@@ -4,8 +4,8 @@ import ./ground { Direction, moved }
 
 part proofs/routes
 
-// The squares that a camper stands on, from first to last, and how often they cross a rope.
-pub data Route { squares: List<Point>, trips: Int }
+// The points that a camper passes, from first to last, and how often they touch a rope.
+pub data Route { points: List<Point>, trips: Int }
 
 // A step goes to the next square to the north, east, south or west.
 pub spec fn is_step(from: Point, to: Point) -> Bool {
@@ -29,20 +29,20 @@ pub spec fn touches_no_rope(ropes: [Line], points: [Point]) -> Bool {
   }
 }
 
-pub spec fn trips_along(ropes: [Line], squares: [Point]) -> Int {
+pub spec fn trips_along(ropes: [Line], points: [Point]) -> Int {
   claim result >= 0
 
-  if squares.size <= 1 { return 0 }
-  trips_between(ropes, squares[0], squares[1]) + trips_along(ropes, squares[1..])
+  if points.size <= 1 { return 0 }
+  trips_between(ropes, points[0], points[1]) + trips_along(ropes, points[1..])
 }
 
 pub fn trips_between(ropes: [Line], from: Point, to: Point) -> Int {
   ropes.count(rope => rope.touches(Line { from, to }))
 }
 
-// Fewer trips always win, and the number of squares only breaks a tie.
-pub spec fn is_no_worse(route: Route, trips: Int, squares: Int) -> Bool {
-  route.trips < trips or (route.trips == trips and route.squares.size <= squares)
+// Fewer trips always win, and the number of points only breaks a tie.
+pub spec fn is_no_worse(route: Route, trips: Int, points: Int) -> Bool {
+  route.trips < trips or (route.trips == trips and route.points.size <= points)
 }
 
 pub spec fn is_route_from(
@@ -52,9 +52,9 @@ pub spec fn is_route_from(
   start: Point,
   route: Route,
 ) -> Bool {
-  is_walk(lawn, route.squares, goal)
-    and route.squares[0] == start
-    and route.trips == trips_along(ropes, route.squares)
+  is_walk(lawn, route.points, goal)
+    and route.points[0] == start
+    and route.trips == trips_along(ropes, route.points)
 }
 
 // The best route to `goal` from every square that has one.
@@ -69,7 +69,7 @@ pub fn best_routes(lawn: Set<Point>, ropes: [Line], goal: Point) -> Map<Point, R
   }
 
   var best = Map<Point, Route>()
-  best[goal] = Route { squares: [goal], trips: 0 }
+  best[goal] = Route { points: [goal], trips: 0 }
 
   // These squares have a better route than their neighbors have heard of.
   var waiting: List<Point> = [goal]
@@ -113,12 +113,12 @@ fn offer(
   onward: Route,
 ) {
   if not lawn.has(start) { return }
-  trips = trips_between(ropes, start, onward.squares[0]) + onward.trips
+  trips = trips_between(ropes, start, onward.points[0]) + onward.trips
   if best.get(start) is some(known)
-      and (known.trips, known.squares.size) <= (trips, onward.squares.size + 1) {
+      and (known.trips, known.points.size) <= (trips, onward.points.size + 1) {
     return
   }
 
-  best[start] = Route { squares: [start] + onward.squares, trips }
+  best[start] = Route { points: [start] + onward.points, trips }
   waiting.push(start)
 }

@@ -22,19 +22,19 @@ fn route_from(start: Point, ropes: [Line]) -> Route? {
 
 test "with no ropes, a camper takes the shortest way" {
   expect route_from(at(1, 1), [])
-    == Route { squares: [at(1, 1), at(3, 1), at(5, 1), at(7, 1)], trips: 0 }
+    == Route { points: [at(1, 1), at(3, 1), at(5, 1), at(7, 1)], trips: 0 }
 }
 
 test "a camper goes the long way round a rope" {
   route = route_from(at(3, 1), [Line { from: at(4, 0), to: at(4, 2) }])
-  expect route == Route { squares: [at(3, 1), at(3, 3), at(5, 3), at(5, 1), at(7, 1)], trips: 0 }
-    or route == Route { squares: [at(3, 1), at(3, 3), at(5, 3), at(7, 3), at(7, 1)], trips: 0 }
+  expect route == Route { points: [at(3, 1), at(3, 3), at(5, 3), at(5, 1), at(7, 1)], trips: 0 }
+    or route == Route { points: [at(3, 1), at(3, 3), at(5, 3), at(7, 3), at(7, 1)], trips: 0 }
 }
 
 test "a camper who has to trip goes over one rope and not two" {
   ropes = [Line { from: at(4, 0), to: at(4, 2) }, Line { from: at(4, 0), to: at(4, 4) }]
   expect route_from(at(3, 1), ropes)?.trips == 1
-  expect route_from(at(3, 1), ropes)?.squares.size == 5
+  expect route_from(at(3, 1), ropes)?.points.size == 5
 }
 
 test "nobody crosses water, or squeezes between two corners of it" {
@@ -43,7 +43,7 @@ test "nobody crosses water, or squeezes between two corners of it" {
 }
 
 test "the washroom's own doormat is no walk at all" {
-  expect route_from(at(7, 1), []) == Route { squares: [at(7, 1)], trips: 0 }
+  expect route_from(at(7, 1), []) == Route { points: [at(7, 1)], trips: 0 }
 }
 
 test "crossing the same rope twice counts twice" {

@@ -10,7 +10,7 @@ pub view Trails(walks: List<Walk>) {
     // Each path's dots are shifted along a little, so that campers who share a way all show.
     <polyline
       class="trail camper-{number}"
-      points={walk.squares.map(square => drawing.pair(square)).join(" ")}
+      points={walk.points.map(point => drawing.pair(point)).join(" ")}
       stroke-dashoffset={-number * dot_spacing / walks.size}
     />
   }

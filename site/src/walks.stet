@@ -10,7 +10,7 @@ const seconds_on_the_ground = 1.1
 pub data Spot { x: F64, y: F64 }
 
 // `trips` has how many steps along the route each rope lies, in order.
-pub data Walk { squares: List<Point>, trips: List<F64> }
+pub data Walk { points: List<Point>, trips: List<F64> }
 
 pub type Stage = asleep | walking | fallen | arrived
 
@@ -18,16 +18,16 @@ pub type Stage = asleep | walking | fallen | arrived
 pub data Pose { stage: Stage, spot: Spot, heading: F64, falls: Int }
 
 pub fn along(route: Route, ropes: [Line]) -> Walk {
-  claim result.squares == route.squares
-  claim result.trips.size == trips_along(ropes, route.squares)
+  claim result.points == route.points
+  claim result.trips.size == trips_along(ropes, route.points)
 
   var trips = List<F64>()
-  for i in 1..route.squares.size {
+  for i in 1..route.points.size {
     // The trips so far, and those still ahead, make up the route's.
-    invariant trips.size + trips_along(ropes, route.squares[i - 1..])
-      == trips_along(ropes, route.squares)
+    invariant trips.size + trips_along(ropes, route.points[i - 1..])
+      == trips_along(ropes, route.points)
 
-    step = Line { from: route.squares[i - 1], to: route.squares[i] }
+    step = Line { from: route.points[i - 1], to: route.points[i] }
     spec earlier = trips.size
     for at, rope in ropes {
       invariant trips.size == earlier + ropes[..at].count(passed => passed.touches(step))
@@ -36,7 +36,7 @@ pub fn along(route: Route, ropes: [Line]) -> Walk {
     }
   }
 
-  Walk { squares: route.squares, trips: trips.sorted() }
+  Walk { points: route.points, trips: trips.sorted() }
 }
 
 // How much of a step is taken before it meets a rope that touches it.
@@ -45,7 +45,7 @@ fn part_before(rope: Line, step: Line) -> F64 {
   F64(before) / F64(before - after)
 }
 
-fn Walk.steps(self) -> F64 { F64(@squares.size - 1) }
+fn Walk.steps(self) -> F64 { F64(@points.size - 1) }
 
 pub fn Walk.seconds(self) -> F64 {
   @steps() / steps_a_second + F64(@trips.size) * seconds_on_the_ground
@@ -53,8 +53,8 @@ pub fn Walk.seconds(self) -> F64 {
 
 // The step that's under way once this many have been taken.
 fn Walk.step_at(self, steps: F64) -> Line {
-  i = steps.floor().to_int_clamped(0, max(@squares.size - 2, 0))
-  Line { from: @squares[i], to: @squares[min(i + 1, @squares.size - 1)] }
+  i = steps.floor().to_int_clamped(0, max(@points.size - 2, 0))
+  Line { from: @points[i], to: @points[min(i + 1, @points.size - 1)] }
 }
 
 pub fn Walk.spot_at(self, steps: F64) -> Spot {

@@ -4,7 +4,7 @@ import ./routes { Route }
 // Two steps east and one south, with a rope a quarter of the way through the second.
 const walk = along(
   Route {
-    squares: [
+    points: [
       Point { x: 1, y: 1 },
       Point { x: 3, y: 1 },
       Point { x: 5, y: 1 },
@@ -30,7 +30,7 @@ test "a camper sleeps, walks, lies where they fell, and then goes on" {
 }
 
 test "two ropes on one step are two falls, in the order that they're met" {
-  step = Route { squares: [Point { x: 1, y: 1 }, Point { x: 3, y: 1 }], trips: 2 }
+  step = Route { points: [Point { x: 1, y: 1 }, Point { x: 3, y: 1 }], trips: 2 }
   far = Line { from: Point { x: 2, y: 4 }, to: Point { x: 3, y: -2 } }
   near = Line { from: Point { x: 2, y: 0 }, to: Point { x: 1, y: 2 } }
   twice = along(step, [far, near])

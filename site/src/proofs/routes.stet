@@ -15,7 +15,7 @@ spec fn is_passed_on(
         and is_no_worse(
           known,
           trips_between(ropes, neighbor, square) + route.trips,
-          route.squares.size + 1,
+          route.points.size + 1,
         )
     }
   }
