@@ -15,22 +15,15 @@ tents and best scores.
 
 It's written in Stet, whose pages are experimental. It has only been tried in Chromium.
 
-## Questions for the owner
-
-- Should a rope between a door and its doormat trip the camper? Today it doesn't, since a walk starts on
-  the mat. To see one, name Bo's tent AGED in The Orchard, and look at Cleo's door. Counting it would
-  lower some scores, and change some days' wild sites.
-- Should an unfinished wild site outlast midnight? Today it stays until the player reloads or chooses a
-  site, and then there's no way back to it.
-- Should there be a Redo, or a way back to the best night's tents? Today an undone name has to be typed
-  again, and only the best score is kept.
-
 ## The rules
 
 - A name is a word of 3 to 8 letters from the built-in list.
 - Each letter in turn takes the nearest free peg that bears it. A peg holds one rope.
 - A tent stands only when its pegs enclose its center.
-- Campers step north, south, east or west over the lawn, from their doormat to the washroom's. They take
+- A walk begins at the door, which is the middle of the tent's front edge, and goes straight to the middle
+  of the doormat. Each rope that touches that stretch is one trip, even one that lies along the front
+  edge. A rope under the tent, behind its door, trips nobody. A pitch with no tent yet has a door too.
+- From there, campers step north, south, east or west over the lawn to the washroom's doormat. They take
   a route that crosses the fewest ropes, and the shortest of those.
 - A camper who never trips is worth 100. If nobody trips, each rope adds 10. The stars are for getting
   half of the campers there safely, for all of them, and for doing that with the site's par in ropes.
@@ -46,7 +39,12 @@ The brief left these open:
 - Two tents may have the same name.
 - Night falls only when every tent stands and no name is half typed. Until morning, nothing can be
   pitched, struck, undone or typed.
-- The wild site changes at midnight where the player is, and is the same for everyone on that date.
+- The wild site changes at midnight where the player is, and is the same for everyone on that date. An
+  unfinished one stays until the player reloads or chooses a site, and then there's no way back to it.
+- There's no Redo. An undone name has to be typed again, and a best night keeps its score and stars but
+  not its tents.
+- A saved best score and its stars are believed, even if they were edited by hand, or their tents would
+  trip someone today.
 - Two tabs on the same site share its tents and its Undo. A tab where it's night catches up in the
   morning.
 - A saved move that the rules refuse, or that names a tent the site doesn't have, does nothing. Undo
@@ -73,19 +71,17 @@ Pitching:
 
 Walking:
 
-- A rope crosses a step just when the two have a point in common that's an end of neither, and they don't
-  lie along each other.
-- Nobody slips past by standing on a rope or grazing its end: a step that touches a rope at all crosses
-  it. This needs the pegs, tents and lawn to be where the map format puts them, which is only tested.
-- Each camper's route is a real walk over the lawn from their doormat to the washroom's, its count of
-  trips is the sum of its steps' crossings, and no other walk has fewer, or as few in fewer steps.
-- The path that's handed to the page is that route, with one trip for each crossing, and a camper who
+- A rope is a trip on a stretch of a walk just when the two have a point in common, even an end of either.
+- Each camper's route is a real walk from their door to their doormat, and over the lawn to the
+  washroom's. Its count of trips is the sum of its stretches', and no other such walk has fewer, or as
+  few in fewer steps.
+- The path that's handed to the page is that route, with each of its trips, and a camper who
   arrives has fallen once for each. Where and when they fall is only tested.
 
 Scoring:
 
-- A camper is counted safe just when there's a way from their doormat that crosses no rope, and the
-  count equals the number of paths that show no trip. At night, the ropes are those of the pitched tents.
+- A camper is counted safe just when there's a way from their door to the washroom's doormat that touches
+  no rope, and just then does their path show no trip. At night, the ropes are those of the pitched tents.
 - The score and the stars follow the rules above. On one site, a night with more safe campers always
   scores more, however many ropes the other had.
 - The only score and stars that a night can save are that count's, under its own site. They replace only
@@ -104,10 +100,11 @@ Playing:
 
 ## What's only tested
 
-- That maps are read and mirrored correctly, with each doormat in front of its door, and with ties going
-  the way that the rules say. Ties are tested on the nine maps and on each land that a wild site uses.
+- That maps are read and mirrored correctly, with each door on its tent's front edge and its doormat just
+  outside, and with ties going the way that the rules say. Ties are tested on the nine maps and on each
+  land that a wild site uses.
 - That no door is walled in, and that each of the nine sites can be won with three stars. The wild site
-  is tested for that on 60 days.
+  is tested for that on 60 days, and on each land with the tour's own letters, which it falls back on.
 - Which day's wild site a player gets, in time zones on either side of UTC.
 - Turning what's typed into a name, and which tent is selected next.
 - The warden's hints and the words on offer. For the last tent, the warden tries every word. With more

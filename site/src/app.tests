@@ -107,12 +107,12 @@ test "striking tents frees their pegs, and Undo puts them back" {
 
 test "the paths bend round the ropes as a name is typed" {
   tab = open_tab("/")
-  expect (tab.attribute(css(".trail.camper-0"), "points") else "").words().list().size == 2 * 4
+  expect (tab.attribute(css(".trail.camper-0"), "points") else "").words().list().size == 2 * 5
   tab.type("Name Ada's tent", "sleep")
 
   // Ada goes east to get round the E peg at (360, 180), and then back west.
   points = tab.attribute(css(".trail.camper-0"), "points") else ""
-  expect points.starts_with("210 210 270 210 330 210 390 210 390 150 ")
+  expect points.starts_with("180 210 210 210 270 210 330 210 390 210 390 150 ")
     and points.ends_with(" 270 90")
   expect tab.texts(css(".forecast")) == ["clear", "clear"] and tab.count(css(".trip")) == 0
 }

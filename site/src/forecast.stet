@@ -18,6 +18,9 @@ pub fn with_ropes(land: Ground, ropes: [Line]) -> Forecast {
 
   // Nobody is shown to trip and then scored as safe, or shown a clear path and then scored as hurt.
   claim result.tally.safe == result.paths.count(path => path.trips.is_empty())
+  claim every i, path in result.paths {
+    path.trips.is_empty() == has_clear_way(land, ropes, land.pitches[i])
+  }
 
   walked = night.camper_routes(land, ropes)
   Forecast {

@@ -1,6 +1,7 @@
 import random
 import ./geometry { Line, Point }
 import ./ground { Pitch }
+import ./helpers { every_rope }
 import ./routes
 import ./sites
 import ./walks { Spot }
@@ -43,10 +44,6 @@ fn expect_trips_from_the_doors(land: Ground, ropes: [Line]) -> Int {
   }
 
   at_doors
-}
-
-fn every_rope(land: Ground) -> List<Line> {
-  land.pitches.flat_map(place => land.pegs.keys().map(peg => Line { from: place.center, to: peg }))
 }
 
 test "any rope on the tour is one trip for each door that it touches, with a cross on the rope" {

@@ -2,7 +2,7 @@
 //
 // A square of the grid is two units wide. Campers walk between the middles of squares, where x and
 // y are both odd. Pegs are at corners, where both are even. A tent covers two squares, so its
-// center has one of each. That keeps every rope clear of the spots where a camper can stand.
+// center has one of each, and so has its door. That keeps every rope clear of the middles.
 import ./geometry { Coordinate, Line, Point, turn }
 
 pub type Letter = u8

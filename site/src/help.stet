@@ -36,7 +36,7 @@ pub view Help(on.close) {
         />
         <p>
           <strong>"Leave a way to the washroom. "</strong>
-          "At midnight a camper sets out from every doormat, square by square, on the route that crosses the fewest ropes. The dots show it, and a red cross is a trip."
+          "At midnight a camper sets out from every door, onto its doormat and then square by square, on the route that crosses the fewest ropes. The dots show it, and a red cross is a trip."
         </p>
       </li>
     </ol>

@@ -1,5 +1,5 @@
 import test_tabs { BrowserTab, css }
-import ./geometry { Point }
+import ./geometry { Line, Point }
 import ./ground { Direction, Ground, is_between_squares, is_corner, is_square, moved }
 import ./ropes
 
@@ -54,4 +54,8 @@ pub fn expect_on_the_grid(land: Ground) {
     expect land.obstacles.get(moved(place.door(), place.facing, -1)) == some(:canvas)
     expect moved(place.door(), place.facing, 1) == place.doormat()
   }
+}
+
+pub fn every_rope(land: Ground) -> List<Line> {
+  land.pitches.flat_map(place => land.pegs.keys().map(peg => Line { from: place.center, to: peg }))
 }

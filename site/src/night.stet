@@ -1,7 +1,7 @@
 // Who gets to the washroom, and what that's worth.
 import ./geometry { Line, Point }
 import ./ground { Ground, Pitch }
-import ./routes { Route, is_no_worse, is_route_from, is_walk, touches_no_rope, trips_along }
+import ./routes { Route, is_no_worse, is_walk, touches_no_rope, trips_along }
 
 pub const points_per_camper = 100
 pub const points_per_rope = 10
@@ -15,14 +15,15 @@ pub data Tally { campers: Size, safe: Size, ropes: Size } where safe <= campers
 pub fn camper_routes(ground: Ground, ropes: [Line]) -> List<Route> {
   claim result.size == ground.pitches.size
   claim every i, route in result {
-    is_route_from(ground.lawn, ropes, ground.washroom, ground.pitches[i].doormat(), route)
+    is_way_from(ground, ground.pitches[i], route.points)
+      and route.trips == trips_along(ropes, route.points)
   }
 
   // Nobody trips more than they have to, or walks further than they must to trip that little.
   claim every i, route in result {
-    every walk: List<Point> {
-      if is_walk(ground.lawn, walk, ground.washroom) and walk[0] == ground.pitches[i].doormat() {
-        is_no_worse(route, trips_along(ropes, walk), walk.size)
+    every way: List<Point> {
+      if is_way_from(ground, ground.pitches[i], way) {
+        is_no_worse(route, trips_along(ropes, way), way.size)
       }
     }
   }
@@ -32,15 +33,27 @@ pub fn camper_routes(ground: Ground, ropes: [Line]) -> List<Route> {
   }
 
   best = routes.best_routes(ground.lawn, ropes, ground.washroom)
-  ground.pitches.map(pitch => best.get(pitch.doormat()) else panic("a map has walled a tent in"))
+  ground.pitches.map(pitch => {
+    onward = best.get(pitch.doormat()) else panic("a map has walled a tent in")
+    Route {
+      points: [pitch.door()] + onward.points,
+      trips: routes.trips_between(ropes, pitch.door(), pitch.doormat()) + onward.trips,
+    }
+  })
+}
+
+// Whether these points lead from a door straight to its doormat, and on to the washroom's.
+pub spec fn is_way_from(ground: Ground, pitch: Pitch, way: [Point]) -> Bool {
+  way.size >= 2
+    and way[0] == pitch.door()
+    and way[1] == pitch.doormat()
+    and is_walk(ground.lawn, way[1..], ground.washroom)
 }
 
 // Whether there's any way at all from this door to the washroom that touches no rope.
 pub spec fn has_clear_way(ground: Ground, ropes: [Line], pitch: Pitch) -> Bool {
-  any walk: List<Point> {
-    is_walk(ground.lawn, walk, ground.washroom)
-      and walk[0] == pitch.doormat()
-      and touches_no_rope(ropes, [pitch.door()] + walk)
+  any way: List<Point> {
+    is_way_from(ground, pitch, way) and touches_no_rope(ropes, way)
   }
 }
 

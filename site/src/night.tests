@@ -5,7 +5,7 @@ test "a rope across a lane trips only the camper who has to use it" {
   lane = ground.read(". . . . . . . . .\n =>=     @   =<=\n. . . . . . . . .")
   ropes = [Line { from: Point { x: 6, y: 0 }, to: Point { x: 6, y: 2 } }]
   walked = camper_routes(lane, ropes)
-  expect walked.map(route => (route.points.size, route.trips)) == [(3, 1), (2, 0)]
+  expect walked.map(route => (route.points.size, route.trips)) == [(4, 1), (3, 0)]
   expect tally(walked, ropes) == Tally { campers: 2, safe: 1, ropes: 1 }
 }
 

@@ -31,6 +31,7 @@ pub spec fn touches_no_rope(ropes: [Line], points: [Point]) -> Bool {
 
 pub spec fn trips_along(ropes: [Line], points: [Point]) -> Int {
   claim result >= 0
+  claim (result == 0) == touches_no_rope(ropes, points)
 
   if points.size <= 1 { return 0 }
   trips_between(ropes, points[0], points[1]) + trips_along(ropes, points[1..])

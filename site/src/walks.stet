@@ -1,6 +1,6 @@
 // A route as it's acted out: where along it a camper trips, and where they are at each moment.
 import math { tau }
-import ./geometry { Line, Point, turn }
+import ./geometry { Line, Point, distance_squared, turn }
 import ./routes { Route, trips_along }
 
 const steps_a_second = 2.8
@@ -9,7 +9,8 @@ const seconds_on_the_ground = 1.1
 // A place on the ground that needn't be on the grid.
 pub data Spot { x: F64, y: F64 }
 
-// `trips` has how many steps along the route each rope lies, in order.
+// `trips` has how many steps along the route each rope lies, in order. From a door to its doormat
+// is half a step.
 pub data Walk { points: List<Point>, trips: List<F64> }
 
 pub type Stage = asleep | walking | fallen | arrived
@@ -21,7 +22,7 @@ pub fn along(route: Route, ropes: [Line]) -> Walk {
   claim result.points == route.points
   claim result.trips.size == trips_along(ropes, route.points)
 
-  var trips = List<F64>()
+  var trips = List<F64>(), taken = 0.0
   for i in 1..route.points.size {
     // The trips so far, and those still ahead, make up the route's.
     invariant trips.size + trips_along(ropes, route.points[i - 1..])
@@ -32,8 +33,10 @@ pub fn along(route: Route, ropes: [Line]) -> Walk {
     for at, rope in ropes {
       invariant trips.size == earlier + ropes[..at].count(passed => passed.touches(step))
 
-      if rope.touches(step) { trips.push(F64(i - 1) + part_before(rope, step)) }
+      if rope.touches(step) { trips.push(taken + part_before(rope, step) * steps_in(step)) }
     }
+
+    taken += steps_in(step)
   }
 
   Walk { points: route.points, trips: trips.sorted() }
@@ -45,21 +48,34 @@ fn part_before(rope: Line, step: Line) -> F64 {
   F64(before) / F64(before - after)
 }
 
-fn Walk.steps(self) -> F64 { F64(@points.size - 1) }
+fn steps_in(line: Line) -> F64 { F64(distance_squared(line.from, line.to)).sqrt() / 2.0 }
+
+fn Walk.leg(self, i: Int) -> Line { Line { from: @points[i], to: @points[i + 1] } }
+
+fn Walk.steps(self) -> F64 {
+  var steps = 0.0
+  for i in 0..@points.size - 1 { steps += steps_in(@leg(i)) }
+  steps
+}
 
 pub fn Walk.seconds(self) -> F64 {
   @steps() / steps_a_second + F64(@trips.size) * seconds_on_the_ground
 }
 
-// The step that's under way once this many have been taken.
-fn Walk.step_at(self, steps: F64) -> Line {
-  i = steps.floor().to_int_clamped(0, max(@points.size - 2, 0))
-  Line { from: @points[i], to: @points[min(i + 1, @points.size - 1)] }
+// The leg that's under way once this many steps have been taken, and how much of it is done.
+fn Walk.leg_at(self, steps: F64) -> (Line, F64) {
+  var left = steps, leg = Line { from: @points[0], to: @points[0] }
+  for i in 0..@points.size - 1 {
+    leg = @leg(i)
+    if left < steps_in(leg) { return (leg, left / steps_in(leg)) }
+    left -= steps_in(leg)
+  }
+
+  (leg, 1.0)
 }
 
 pub fn Walk.spot_at(self, steps: F64) -> Spot {
-  Line { from, to } = @step_at(steps)
-  part = if steps >= @steps() { 1.0 } else { steps - steps.floor() }
+  (Line { from, to }, part) = @leg_at(steps)
   Spot { x: F64(from.x) + F64(to.x - from.x) * part, y: F64(from.y) + F64(to.y - from.y) * part }
 }
 
@@ -84,7 +100,7 @@ pub fn Walk.pose_at(self, seconds: F64) -> Pose {
 }
 
 fn Walk.pose(self, stage: Stage, steps: F64, falls: Int) -> Pose {
-  Line { from, to } = @step_at(steps)
+  (Line { from, to }, _) = @leg_at(steps)
   heading = F64(to.y - from.y).atan2(F64(to.x - from.x)) * 360.0 / tau
   Pose { stage, spot: @spot_at(steps), heading, falls }
 }

@@ -39,3 +39,15 @@ test "two ropes on one step are two falls, in the order that they're met" {
   expect poses.map(pose => (pose.stage, pose.falls))
     == [(:walking, 0), (:fallen, 1), (:walking, 1), (:fallen, 2), (:walking, 2), (:arrived, 2)]
 }
+
+test "from a door to its doormat is half a step, and a rope may be in the door itself" {
+  points = [Point { x: 4, y: 3 }, Point { x: 5, y: 3 }, Point { x: 5, y: 5 }]
+  in_the_door = Line { from: Point { x: 4, y: 7 }, to: Point { x: 4, y: 0 } }
+  on_the_lawn = Line { from: Point { x: 9, y: 4 }, to: Point { x: 2, y: 4 } }
+  out = along(Route { points, trips: 2 }, [on_the_lawn, in_the_door])
+  expect out.trips == [0.0, 1.0] and out.steps() == 1.5
+  expect out.pose_at(0.0)
+    == Pose { stage: :fallen, spot: Spot { x: 4.0, y: 3.0 }, heading: 0.0, falls: 1 }
+  expect out.spot_at(0.25) == Spot { x: 4.5, y: 3.0 }
+    and out.spot_at(1.0) == Spot { x: 5.0, y: 4.0 }
+}

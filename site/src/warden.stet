@@ -4,6 +4,7 @@ import random
 import ./camp { Camp }
 import ./geometry { Line, Point }
 import ./ground { Direction, Ground, moved }
+import ./routes { trips_between }
 import ./words
 
 const tiny_names: List<Text> = vocabulary(3, 4)
@@ -110,6 +111,10 @@ fn with_clear_paths(standing: Camp, pitch: Int, name: Str, edit tries_left: Int)
 // Whether every door can be reached without touching a rope. This is much quicker than finding the
 // routes themselves.
 fn is_clear(land: Ground, ropes: [Line]) -> Bool {
+  if land.pitches.any(pitch => trips_between(ropes, pitch.door(), pitch.doormat()) > 0) {
+    return false
+  }
+
   var reached = Set.of([land.washroom]), waiting: List<Point> = [land.washroom]
   while waiting.pop() is some(from) {
     for side in Direction.all {

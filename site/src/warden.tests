@@ -1,5 +1,6 @@
 import time { Date }
 import ./camp { Camp }
+import ./helpers { every_rope }
 import ./night
 import ./sites { Site }
 import ./wild
@@ -96,4 +97,19 @@ test "there's always a hint for the last tent if some word would give a quiet ni
   }
 
   expect asked > 0
+}
+
+test "the quick check agrees with the routes on every rope that the tour could have" {
+  set_time_limit(120s)
+  land = sites.tour[each(0..sites.tour.size)].ground
+  for rope in every_rope(land) {
+    expect is_clear(land, [rope])
+      == night.camper_routes(land, [rope]).all(route => route.trips == 0)
+  }
+}
+
+test "there's no hint while another tent's rope is across a door" {
+  var standing = Camp(sites.find("orchard").ground)
+  expect standing.pitch(1, "AGED")
+  expect hint(standing, 0) is none and hint(standing, 2) is none
 }
