@@ -37,6 +37,9 @@ The brief left these open:
 - Ropes pass over water, hedges, trees and each other.
 - Renaming a tent pulls up its ropes first. Other tents' ropes stay put, even if a nearer peg comes free.
 - Two tents may have the same name.
+- A screen reader finds every peg in a list at the end of the panel, nearest to the selected tent first,
+  with ties as for ropes. Each line has the letter, the way there in squares from that tent's center, and
+  whose rope the map shows on it, even for a name that's only typed. The list is never announced.
 - Night falls only when every tent stands and no name is half typed. Until morning, nothing can be
   pitched, struck, undone or typed.
 - The wild site changes at midnight where the player is, and is the same for everyone on that date. An
@@ -68,6 +71,8 @@ Pitching:
 - A listed word whose ropes all find pegs and enclose the tent is accepted, on any map that has no peg
   at that tent's center. The tent goes up with the ropes that were shown for it. A name that's refused
   changes nothing, and pitching or striking one tent never changes another.
+- The list that's handed to the page for a screen reader has each peg once, nearest first. Its ties and
+  its words are only tested.
 
 Walking:
 
@@ -116,7 +121,7 @@ Playing:
 A few things are checked as they run, and would panic: that a site has a tent, that a tent which the page
 names is on the site, and that no door is walled in. The build checks the order and sizes of the words.
 
-Nothing tests how the sounds sound. The word list was written by hand, with plurals and tenses added by
+Nothing tests how the sounds sound, or uses a real screen reader. The word list was written by hand, with plurals and tenses added by
 rule, so it lacks some real words and may have a few odd ones.
 
 ## The code
@@ -130,7 +135,7 @@ It's all in site/src.
 | Other plain functions | advice, warden, drawing and campers |
 | The state | game, midnight and saved |
 | The map | board, scenery, rigging, trails and darkness |
-| The rest of the page | app, naming, ideas, roster, nightfall, report, stars, picker, help and sound |
+| The rest of the page | app, naming, ideas, roster, peg_list, nightfall, report, stars, picker, help and sound |
 
 The page uses Stet's look, dialog, toasts and icons. It leaves these parts:
 

@@ -6,6 +6,7 @@ import ./game
 import ./help { Help }
 import ./naming { NameForm }
 import ./nightfall { Nightfall }
+import ./peg_list { PegList }
 import ./picker { SitePicker }
 import ./report { Report }
 import ./roster { Roster }
@@ -63,5 +64,6 @@ view Panel() {
       <Roster/>
       <Nightfall/>
     }
+    <PegList/>
   </section>
 }

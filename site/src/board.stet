@@ -13,18 +13,6 @@ import ./trails { Trails, TripMarks }
 live land = game.site.ground
 live center = @land.pitches[game.selected].center
 
-// The pitch whose rope is on each peg.
-live holders: Map<Point, Int> = find_holders()
-
-fn find_holders() -> Map<Point, Int> {
-  var found = Map<Point, Int>()
-  for number, tent in game.tents {
-    for peg in tent.pegs { found[peg] = number }
-  }
-
-  found
-}
-
 // The pegs that the next letter can't have. A tent's old ropes come up once a new name is begun.
 live taken = game.camp.pegs_denied_to(game.selected) + (game.attempt?.tent.pegs else [])
 
@@ -82,8 +70,8 @@ view Pegs() {
     <Peg
       at={at}
       letter={letter}
-      holder={@holders.get(at)}
-      is_faded={not @holders.has(at) and not is_next_for_its_letter(at, letter)}
+      holder={game.holders.get(at)}
+      is_faded={not game.holders.has(at) and not is_next_for_its_letter(at, letter)}
       on.choose={game.add_letter("{Char(letter)}")}
     />
   }

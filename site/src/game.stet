@@ -2,6 +2,7 @@
 import locale
 import time
 import ./camp { Attempt, Tent }
+import ./geometry { Point }
 import ./play { Play }
 import ./saved
 import ./sites { Site }
@@ -22,6 +23,18 @@ pub live draft = @current.draft()
 pub live attempt: Attempt? = @current.attempt()
 pub live can_pitch = @current.can_pitch()
 pub live tents: Map<Int, Tent> = @current.shown_tents()
+
+// The pitch whose rope is on each peg.
+pub live holders: Map<Point, Int> = find_holders()
+
+fn find_holders() -> Map<Point, Int> {
+  var found = Map<Point, Int>()
+  for number, tent in @tents {
+    for peg in tent.pegs { found[peg] = number }
+  }
+
+  found
+}
 
 live outlook = @current.outlook()
 pub live paths: List<Walk> = @outlook.paths

@@ -70,6 +70,16 @@ pub fn nearest_free(
   nearest
 }
 
+// The sort is stable, so pegs that tie are in the order that ropes would take them.
+pub fn nearest_first(pegs: Map<Point, Letter>, center: Point) -> List<Point> {
+  claim is_permutation(result, pegs.keys())
+  claim every i in 1..result.size {
+    distance_squared(center, result[i - 1]) <= distance_squared(center, result[i])
+  }
+
+  pegs.keys().sorted_by(peg => distance_squared(center, peg))
+}
+
 // Runs a rope for each letter in turn, and gives the pegs that they reach. It stops short at a
 // letter that has no peg left.
 pub fn stretch(pegs: Map<Point, Letter>, taken: [Point], center: Point, name: Str) -> List<Point> {
