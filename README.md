@@ -52,8 +52,11 @@ The brief left these open:
   morning.
 - A saved move that the rules refuse, or that names a tent the site doesn't have, does nothing. Undo
   still takes one press to remove it.
-- Saved text that can't be read gives a fresh start on every site, with no notice. The browser keeps a
-  copy under the key guy-ropes.unread.
+- A site whose saved record can't be read starts afresh alone, and so does the choice of site or of sound.
+  If the text as a whole isn't a JSON object, as when it's cut short, everything starts afresh.
+- Either way the player is told once, in a notice that stays until it's dismissed, and the browser keeps
+  the latest such text under the key guy-ropes.unread. While there's no room for that, no save loses the
+  old text, and each reload tells the player again.
 
 ## What's proved
 
@@ -102,6 +105,8 @@ Playing:
   move.
 - Saving a move adds it to those that are saved already. Saving an Undo removes just the last one, and
   only if the saved moves are the ones that the tab was showing.
+- When the saved text is damaged, each site's record that's found in it is kept just when it can be read
+  by itself, whatever the others hold. Finding the records is only tested.
 
 ## What's only tested
 
@@ -116,6 +121,7 @@ Playing:
   to pitch, the search has a limit, so it can miss a way that exists.
 - That each move and each night reaches the browser's storage and comes back, and that two tabs show
   each other's moves.
+- That damaged text is copied, that the player is told, and that the settings outlast it.
 - What the page draws and says.
 
 A few things are checked as they run, and would panic: that a site has a tent, that a tent which the page

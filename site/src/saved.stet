@@ -1,6 +1,7 @@
 // What the browser remembers between visits.
 import json { Json }
 import storage
+import widgets/toasts
 import ./moves { Move }
 import ./night { Stars }
 import ./play { Earnings }
@@ -9,17 +10,35 @@ pub data Visit { moves: List<Move> = [], best_score: Int = 0, stars: Stars = 0 }
 Visit is Json
 
 // The visits are kept by their site's id.
-type Progress { last_site: Text = "", visits: Map<Text, Visit> = Map(), is_muted: Bool = false }
+type Progress {
+  last_site: Text = "",
+  visits: Map<Text, Visit> = Map(),
+  is_muted: Bool = false,
+  // Old text that couldn't all be read. It's saved with the rest until it has a key of its own, so
+  // that no save can lose it.
+  unread: Text? = none,
+}
   // Whatever a tab saves, and however far behind it is, no more is lost than one Undo would take.
   claim every method {
     every site: Text {
       loses_at_most_the_last((old self).visit(site).moves, @visit(site).moves)
     }
   }
+  claim every method { @unread == old @unread }
 
 Progress is Json
 
-live progress = storage.slot("guy-ropes", Progress {})
+live progress = storage.slot("guy-ropes", Progress {}, from_text: read)
+
+task report_damage {
+  restart on @progress.value.unread
+
+  text = copy @progress.value.unread else return
+  toasts.show("Some saved progress couldn't be read.", kind: :warning, duration: 0s)
+  if Storage.set(:local, "guy-ropes.unread", text) {
+    @progress.change(it => if it.unread == text { it.unread = none })
+  }
+}
 
 pub live last_site = @progress.value.last_site
 pub live is_muted = @progress.value.is_muted
@@ -35,6 +54,59 @@ pub fn add_move(site: Str, move: Move) { @progress.change(it => it.add_move(site
 pub fn undo(site: Str, shown: [Move]) { @progress.change(it => it.undo(site, shown)) }
 
 pub fn keep_result(earned: Earnings) { @progress.change(it => it.note_result(earned)) }
+
+// Keeps each setting and each site's record that can be read by itself.
+fn read(text: Str) -> Progress? {
+  claim if json.try_decode<Progress>(text) is some(whole) {
+    result == whole
+  } else {
+    // What becomes of a site depends on its own record, and on no other.
+    result is some(found) and found.unread == text and every site, record in records_in(text) {
+      found.visits.get(site) == json.try_decode<Visit>(record)
+    }
+  }
+
+  if json.try_decode<Progress>(text) is some(whole) { return whole }
+  parts = members_of(text)
+  Progress {
+    last_site: json.try_decode<Text>(parts.get("last_site") else "") else "",
+    visits: readable_visits(records_in(text)),
+    is_muted: parts.get("is_muted") == "true",
+    unread: text,
+  }
+}
+
+fn readable_visits(records: Map<Text, Text>) -> Map<Text, Visit> {
+  claim every site, record in records { result.get(site) == json.try_decode<Visit>(record) }
+
+  var visits = Map<Text, Visit>()
+  for site, record in records {
+    invariant every other, text in records {
+      visits.get(other) == if _rest.has(other) { none } else { json.try_decode<Visit>(text) }
+    }
+
+    if json.try_decode<Visit>(record) is some(readable) { visits[site] = readable }
+  }
+
+  visits
+}
+
+fn records_in(text: Str) -> Map<Text, Text> { members_of(members_of(text).get("visits") else "") }
+
+// The JSON of each member of an object, whatever is in it. Any other text has no members.
+fn members_of(text: Str) -> Map<Text, Text> {
+  options = json.Options { max_depth: 1, keep_deeper_raw: true, allow_duplicates: true }
+  var members = Map<Text, Text>()
+  {
+    for member in json.parse_with(text, options).root().entries() {
+      members[member.name] = member.value.json()
+    }
+  } catch _ {
+    return Map()
+  }
+
+  members
+}
 
 fn Progress.visit(self, site: Str) -> Visit { @visits.get(site) else Visit {} }
 

@@ -126,11 +126,21 @@ test "damage that comes while two tabs are open costs neither of them the other 
   damaged = with_one_replaced(0, bad_records[0])
   first.store(:local, "guy-ropes", damaged, is_heard: each(true, false))
   first.click("Undo")
-  expect times_told(first) == 1 and kept_copy(first) == damaged
+  expect times_told(first) + times_told(second) == 1 and kept_copy(first) == damaged
   expect names(first)[1] == "AGED" and names(second)[1] == "AGED"
   second.click("Undo")
   expect saved_text(first)
     == text_with([good_records[1], ("orchard", `{"moves":[],"best_score":420,"stars":2}`)])
+}
+
+test "damage that a tab only meets as it saves a move is copied and told of too" {
+  tab = tab_with(text_with(good_records))
+  damaged = with_one_replaced(0, bad_records[0])
+  tab.store(:local, "guy-ropes", damaged, is_heard: false)
+  tab.click("Undo")
+  expect times_told(tab) == 1 and kept_copy(tab) == damaged and names(tab)[1] == "AGED"
+  tab.reload()
+  expect times_told(tab) == 0 and names(tab)[1] == "AGED"
 }
 
 test "with no room for a copy, play goes on, and the old text is kept until there is" {
