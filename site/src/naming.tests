@@ -24,3 +24,28 @@ test "a key that isn't a letter leaves the caret where it was" {
   tab.press("a")
   expect shown(tab) == "SLTAEEP"
 }
+
+test "wherever the caret is, and whatever is selected, a stray key changes nothing" {
+  set_time_limit(120s)
+  (start, end) = each((0, 0), (2, 2), (5, 5), (1, 4), (0, 5))
+  name = each("sleep", "SLEEP", "Sleepers")
+  tab = tab_with_selection(name, start, end)
+  for key in ["1", "space", "-", "é", "?"] {
+    tab.press(key)
+    expect tab.value(field) == name
+  }
+
+  tab.press("t")
+  expect shown(tab) == "{name[..start]}t{name[end..]}".upper_ascii().first_bytes(8)
+}
+
+test "after any edit, the caret follows the letters that went in" {
+  set_time_limit(120s)
+  (start, end) = each((0, 0), (2, 2), (1, 4))
+  name = each("sleep", "sleepers")
+  (text, letters) = each(("a", "a"), ("é1a-b ", "ab"), ("1 2", ""))
+  tab = tab_with_selection(name, start, end)
+  if text.size == 1 { tab.press(text) } else { tab.paste(field, text) }
+  tab.press("t")
+  expect shown(tab) == "{name[..start]}{letters}t{name[end..]}".upper_ascii().first_bytes(8)
+}
