@@ -37,6 +37,8 @@ The brief left these open:
 - Ropes pass over water, hedges, trees and each other.
 - Renaming a tent pulls up its ropes first. Other tents' ropes stay put, even if a nearer peg comes free.
 - Two tents may have the same name.
+- A key that isn't a letter leaves the name, the caret and any selection as they were. Of a paste, only the
+  letters go in, and the caret follows them. Letters past the eighth drop off the end.
 - A screen reader finds every peg in a list at the end of the panel, nearest to the selected tent first,
   with ties as for ropes. Each line has the letter, the way there in squares from that tent's center, and
   whose rope the map shows on it, even for a name that's only typed. The list is never announced.
@@ -116,7 +118,7 @@ Playing:
 - That no door is walled in, and that each of the nine sites can be won with three stars. The wild site
   is tested for that on 60 days, and on each land with the tour's own letters, which it falls back on.
 - Which day's wild site a player gets, in time zones on either side of UTC.
-- Turning what's typed into a name, and which tent is selected next.
+- Turning what's typed into a name, where the caret goes, and which tent is selected next.
 - The warden's hints and the words on offer. For the last tent, the warden tries every word. With more
   to pitch, the search has a limit, so it can miss a way that exists.
 - That each move and each night reaches the browser's storage and comes back, and that two tabs show

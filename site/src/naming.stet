@@ -4,6 +4,7 @@ import ./advice { Advice }
 import ./campers
 import ./game
 import ./ideas { Ideas }
+import ./words
 
 live camper = campers.name(game.selected)
 
@@ -49,6 +50,20 @@ pub fn hear_key(event: KeyEvent) {
   Window.focus("name")
 }
 
+// This comes before the edit, so that even letters which are selected stay.
+fn refuse_stray_key(event: TextEvent) {
+  if not event.text.is_empty() and words.tidy(event.text).is_empty() { event.prevent_default() }
+}
+
+// A paste, a ninth letter or a phone's keyboard can still put in more than a name keeps. The field
+// is then rewritten, which would send the caret to its end.
+fn hear_edit(text: Str, event: TextEvent) {
+  game.write(text)
+  if game.typed != text and event.selection is some((_, caret)) {
+    Window.place_caret("name", words.tidy(text.first_bytes(caret)))
+  }
+}
+
 pub view NameForm() {
   <form class="camper-{game.selected}" on.submit={submit()}>
     <label for="name">"Name {@camper}'s tent"</label>
@@ -61,7 +76,8 @@ pub view NameForm() {
         placeholder={game.camp.tents.get(game.selected)?.name}
         aria-describedby="advice"
         value={game.typed}
-        on.input={game.write(value)}
+        on.beforeinput={refuse_stray_key(event)}
+        on.input={hear_edit(value, event)}
         on.keydown.escape={game.write("")}
       />
       <button
