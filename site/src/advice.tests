@@ -7,6 +7,7 @@ fn said(pitch: Int, name: Str) -> Text {
 }
 
 expect said(0, "SLEEP") == "SLEEP stands, and every path is clear."
+expect said(0, "ADMIT").starts_with("ADMIT stands") and said(1, "CATER").starts_with("CATER stands")
 
 expect about_paths("HUT", ["Ada", "Bo", "Dev"]).text
   == "HUT stands, but Ada, Bo and Dev would trip."

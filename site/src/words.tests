@@ -21,3 +21,9 @@ test "words are found by how they start" {
 
 expect tidy(" Guy-ropé 2!") == "GUYROP"
 expect tidy("washrooms") == "WASHROOM"
+
+test "ADMIT and CATER are listed, with their forms that fit" {
+  for word in ["ADMIT", "ADMITS", "ADMITTED", "CATER", "CATERS", "CATERED", "CATERING"] {
+    expect is_listed(word)
+  }
+}
