@@ -130,7 +130,8 @@ A few things are checked as they run, and would panic: that a site has a tent, t
 names is on the site, and that no door is walled in. The build checks the order and sizes of the words.
 
 Nothing tests how the sounds sound, or uses a real screen reader. The word list was written by hand, with plurals and tenses added by
-rule, so it lacks some real words and may have a few odd ones.
+rule, so it lacks some real words and may have a few odd ones. Before you add one of five letters or
+fewer, see `late_additions` in warden.stet.
 
 ## The code
 

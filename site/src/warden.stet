@@ -22,10 +22,16 @@ const hint_patience = 20_000
 const names_to_look_at = 60
 const names_to_follow_up = 2
 
+// One more word in the shuffle would move all the others, and so change the hints and many days'
+// wild sites. A short word that's added to words.txt goes here too, and is tried in a hint's last
+// search.
+const late_additions: List<Text> = ["ADMIT", "CATER"]
+
 // Words in an order that's mixed but always the same, with no plurals.
 fn vocabulary(shortest: Int, longest: Int) -> List<Text> {
   var names =
     words.all().filter(word => shortest <= word.size <= longest and not word.ends_with("S"))
+  names.retain(word => not late_additions.has(word))
   var rng = random.new(1)
   rng.shuffle(edit names)
   names

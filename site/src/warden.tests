@@ -113,3 +113,8 @@ test "there's no hint while another tent's rope is across a door" {
   expect standing.pitch(1, "AGED")
   expect hint(standing, 0) is none and hint(standing, 2) is none
 }
+
+test "a word that's added to the list doesn't shuffle the names that wild sites are dealt for" {
+  expect short_names.size == 4656 and short_names[..3] == ["FRONT", "GENRE", "PAGAN"]
+  expect par_names.size == 2510 and par_names[..3] == ["CHEWY", "DOTED", "TURBO"]
+}

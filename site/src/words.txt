@@ -6,7 +6,8 @@ accusing ace aces ache ached aches achieve achieved achieves aching acid acids a
 acquired acquires acre acres acrid across act acted acting action actions active activity actor
 actors acts actual actually acute adage adages adapt adapted adapting adapts add added adder adders
 adding addition address adds adept adieu adjacent adjust adjusted adjusts admiral admirals admire
-admired admires admiring adopt adopted adopting adopts adore adored adores adoring adorn adorned
+admired admires admiring admit admits admitted adopt adopted adopting adopts adore adored adores
+adoring adorn adorned
 adorning adorns adrift ads adult adults advance advanced advances advent advents adverb adverbs
 advert adverts advice advise advised advises advising aerial aerials afar affair affairs affect
 affected affects afford afforded affords afield afloat afoot afraid afresh aft after again against
@@ -152,7 +153,8 @@ carrot carrots carry carrying cars cart carted cartel cartels carting carton car
 cartoons carts carve carved carver carvers carves carving cascade cascades case cases cash cashed
 cashes cashew cashews cashier cashiers cashing casino casinos cask casket caskets casks cassette
 cast caste castes casting castle castles casts casual cat catch catches catchier catching catchy
-category caterer caterers catkin catkins catnip cats cattle catty caught cause caused causes causing
+category cater catered caterer caterers catering caters catkin catkins catnip cats cattle catty
+caught cause caused causes causing
 caution cave caved cavern caverns caves caviar caving cavities cavity cease ceased ceases ceasing
 cedar cedars cede ceded cedes ceding ceiling ceilings celery cell cellar cellars cello cellos cells
 cement cements censor censors cent center centered centers central centre centred centres centring
