@@ -31,11 +31,7 @@ test "taking every hint gives a quiet night, on every site and from every first 
 test "taking every hint gives a quiet night on each day's wild site too" {
   set_time_limit(120s)
   site = wild.site_for(Date.of(2027, 1, each(1..=31)) else panic("that's a date"))
-  for first in 0..site.ground.pitches.size {
-    // A deal only promises a way that starts with Ada. From Bo, this day's is beyond the search.
-    if site.id == "wild-2027-01-12" and first == 1 { continue }
-    expect_hints_lead_to_a_quiet_night(site, first)
-  }
+  for first in 0..site.ground.pitches.size { expect_hints_lead_to_a_quiet_night(site, first) }
 }
 
 test "there's no hint while another tent is in the way, but there is for that tent" {
