@@ -82,6 +82,8 @@ Pitching:
 Walking:
 
 - A rope is a trip on a stretch of a walk just when the two have a point in common, even an end of either.
+  No rope is in line with the middle of a square, where it would count for two stretches. That needs the
+  pegs and tents to be where the map format puts them, which is only tested.
 - Each camper's route is a real walk from their door to their doormat, and over the lawn to the
   washroom's. Its count of trips is the sum of its stretches', and no other such walk has fewer, or as
   few in fewer steps.
@@ -129,9 +131,10 @@ Playing:
 A few things are checked as they run, and would panic: that a site has a tent, that a tent which the page
 names is on the site, and that no door is walled in. The build checks the order and sizes of the words.
 
-Nothing tests how the sounds sound, or uses a real screen reader. The word list was written by hand, with plurals and tenses added by
-rule, so it lacks some real words and may have a few odd ones. Before you add one of five letters or
-fewer, see `late_additions` in warden.stet.
+Nothing tests how the sounds sound, or uses a real screen reader or a phone's keyboard.
+
+The word list was written by hand, with plurals and tenses added by rule, so it lacks some real words and
+may have a few odd ones. Before you add one of five letters or fewer, see `late_additions` in warden.stet.
 
 ## The code
 
