@@ -5,8 +5,8 @@ washroom.
 
 Choose a tent, and type a word or tap pegs to spell one. Each letter runs a rope to a peg, and the
 dotted paths bend round the ropes as you go. When every tent stands, let night fall and see who trips.
-There are nine sites, and a new one each day. If you're stuck, ask the warden. The browser keeps your
-tents and best scores.
+There are nine sites, and a new one each day. You can make your own too, and send it to a friend as a
+link. If you're stuck, ask the warden. The browser keeps your sites, tents and best scores.
 
     stet run --watch    # serves it at http://127.0.0.1:8080
     stet test           # some page tests need Chromium
@@ -27,12 +27,13 @@ It's written in Stet, whose pages are experimental. It has only been tried in Ch
   a route that crosses the fewest ropes, and the shortest of those.
 - A camper who never trips is worth 100. If nobody trips, each rope adds 10. The stars are for getting
   half of the campers there safely, for all of them, and for doing that with the site's par in ropes.
+- By day, the selected tent's ropes and pegs stand out from the others.
 
 The brief left these open:
 
 - A center that's exactly on the edge of the pegs' outline isn't enclosed.
 - Of two pegs that are equally near, a letter takes the more northerly, and then the one to the west. A
-  wild site is a mirror image, so there it's the one to the east.
+  wild site is a mirror image, so there it's the one to the east. On a copy of one it's the west again.
 - Crossing the same rope twice counts as two crossings.
 - Ropes pass over water, hedges, trees and each other.
 - Renaming a tent pulls up its ropes first. Other tents' ropes stay put, even if a nearer peg comes free.
@@ -59,6 +60,47 @@ The brief left these open:
 - Either way the player is told once, in a notice that stays until it's dismissed, and the browser keeps
   the latest such text under the key guy-ropes.unread. While there's no room for that, no save loses the
   old text, and each reload tells the player again.
+
+## Making and sending a site
+
+- A map begins as a copy of any site's, or as bare lawn, 6 to 13 squares wide and 5 to 10 deep.
+- It has up to 60 pegs, one to a corner, up to six pitches, one washroom, and trees, hedges and ponds.
+  Nothing may share a square, doormats included, or lie outside the fence.
+- Campers take the pitches in order of their centers, north first and then west. Peg ties go that way too.
+- A site can be played once it has a pitch, and a washroom that every camper can reach.
+- Par is the most ropes that its maker has had on a quiet night there. Until then there's no link.
+- Any change to the map clears the site's tents, their Undo, its best score, stars and par, after a
+  warning. A new title clears nothing.
+- A link holds the map, the title, the par and moves that earn it. One that's cut short, breaks these
+  rules or doesn't bear out its par is refused, and nothing saved changes.
+- Links with the same map, title and par are one site. A received site can be copied, sent on or deleted,
+  but never changes.
+- Made and received sites don't count toward the 27 stars, and their nights lead on to no other site.
+
+These always hold:
+
+- Every site that opens from a link can be won with three stars, even if the link was edited by hand.
+- A link opens exactly the site that was sent.
+- Making, opening, changing or deleting one site never alters another, or its progress.
+
+The ticket left these open:
+
+- A map keeps the size that it began with. Nothing is placed over something else, not even a peg over a peg.
+- A title's characters are counted as Unicode code points, without the spaces at its ends. While the field
+  holds one that won't do, the site keeps the last that did.
+- Making's Undo is for the map alone. It lasts until the tab reloads or edits another site, or another tab
+  changes this map. It's a change like any other, so it warns too, and never brings back what was cleared.
+- A change that's refused clears nothing, and nor does looking at the map in the editor.
+- A link bears out its par when its moves make a quiet night with exactly that many ropes. It leaves out
+  moves that made no difference. They're encoded, but not secret from someone who sets out to read them.
+- A maker who opens their own link gets a received site, apart from the one that they made.
+- "Newest" goes by when a site was made, or first received. Playing, editing or reopening doesn't move it.
+- A reload comes back to the editor if that's where the player was. So does choosing an unfinished site.
+- A tab that's playing a site follows another tab's changes to it by day, into the editor if the site can
+  no longer be played. A move or a night on a map that has since changed isn't saved. Deleting doesn't wait
+  for the morning.
+- A made or received site and its progress are one saved record, so if that can't be read, the site goes.
+  Its saved par is believed, as a best score is, but whoever opens its link checks it.
 
 ## What's proved
 
