@@ -11,4 +11,6 @@ svg {
   -webkit-tap-highlight-color: transparent;
 }
 
+.dimmed { opacity: 0.6 }
+
 svg.night { pointer-events: none }

@@ -5,7 +5,7 @@ import ./game
 import ./geometry { Line, Point, encloses }
 import ./ground { Letter }
 import ./midnight
-import ./rigging { Doormat, Peg, Rope, Spread, TentPitch }
+import ./rigging { BoldRope, Doormat, Peg, Rope, Spread, TentName, TentPitch }
 import ./ropes
 import ./scenery { Scenery }
 import ./trails { Trails, TripMarks }
@@ -15,6 +15,13 @@ live center = @land.pitches[game.selected].center
 
 // The pegs that the next letter can't have. A tent's old ropes come up once a new name is begun.
 live taken = game.camp.pegs_denied_to(game.selected) + (game.attempt?.tent.pegs else [])
+
+// The pegs whose ropes stand out.
+live bold: List<Point> = if game.is_night {
+  []
+} else {
+  game.tents.get(game.selected)?.pegs else []
+}
 
 fn is_next_for_its_letter(peg: Point, letter: Letter) -> Bool {
   ropes.nearest_free(@land.pegs, @taken, @center, letter) == peg
@@ -34,8 +41,9 @@ pub view Board() {
       <Spread pegs={attempt.tent.pegs} is_enclosing={encloses(attempt.tent.pegs, @center)}/>
     }
     if not game.is_night { <Trails walks={game.paths}/> }
-    <Ropes/>
+    <g class.dimmed={not @bold.is_empty()}><Ropes/></g>
     <Tents/>
+    if not @bold.is_empty() { <BoldRopes/> }
     <Pegs/>
     if game.is_night { <Darkness land={@land} poses={midnight.poses}/> }
     if not game.is_night or midnight.is_over { <TripMarks walks={game.paths}/> }
@@ -46,6 +54,17 @@ view Ropes() {
   for number, tent in game.tents key number {
     for peg in tent.pegs key (peg.x, peg.y) {
       <Rope number={number} line={Line { from: @land.pitches[number].center, to: peg }}/>
+    }
+  }
+}
+
+view BoldRopes() {
+  for peg in @bold key (peg.x, peg.y) {
+    <BoldRope number={game.selected} pitch={@land.pitches[game.selected]} peg={peg}/>
+  }
+  for number, tent in game.tents key number {
+    if number != game.selected {
+      <TentName number={number} pitch={@land.pitches[number]} name={tent.name}/>
     }
   }
 }
@@ -72,6 +91,7 @@ view Pegs() {
       letter={letter}
       holder={game.holders.get(at)}
       is_faded={not game.holders.has(at) and not is_next_for_its_letter(at, letter)}
+      is_bold={@bold.has(at)}
       on.choose={game.add_letter("{Char(letter)}")}
     />
   }

@@ -1,6 +1,7 @@
 // Turns places on the ground into SVG's coordinates.
+import math { tau }
 import ./geometry { Line, Point, turn }
-import ./ground { Ground }
+import ./ground { Ground, Pitch }
 import ./walks { Spot }
 
 // The size of one unit of the ground, which is half of a square.
@@ -19,6 +20,24 @@ pub fn place_spot(at: Spot) -> Text {
 }
 
 pub fn segment(line: Line) -> Text { "M {pair(line.from)} L {pair(line.to)}" }
+
+// How far a tent's canvas reaches from its center, toward its door and toward its sides.
+const half_length = 56.0
+const half_breadth = 26.0
+
+// The part of a rope that's clear of its own tent.
+pub fn from_tent_edge(pitch: Pitch, peg: Point) -> Text {
+  (dx, dy) = (F64(x(peg) - x(pitch.center)), F64(y(peg) - y(pitch.center)))
+  (along, across) = if pitch.facing.dx == 0 { (dy, dx) } else { (dx, dy) }
+  covered = 1.0 / max(along.abs() / half_length, across.abs() / half_breadth)
+  (left, top) = (F64(x(pitch.center)) + dx * covered, F64(y(pitch.center)) + dy * covered)
+  "M {left.to_fixed(1)} {top.to_fixed(1)} L {pair(peg)}"
+}
+
+// The way from one point to another, clockwise from east.
+pub fn degrees(from: Point, to: Point) -> Text {
+  (F64(to.y - from.y).atan2(F64(to.x - from.x)) * 360.0 / tau).to_fixed(1)
+}
 
 pub fn width(land: Ground) -> Int { land.columns * 2 * unit }
 pub fn height(land: Ground) -> Int { land.rows * 2 * unit }

@@ -36,6 +36,12 @@ text { text-anchor: middle; font-weight: 800 }
 .cord { stroke: var(--shade); stroke-width: 4.5 }
 .core { stroke: color-mix(in srgb, var(--tint) 60%, white); stroke-width: 2 }
 
+.bold-rope, .name-alone { pointer-events: none }
+.bold-rope > path { fill: none; stroke-dasharray: 1 }
+.glow { stroke: #fffdf2; stroke-width: 10 }
+.bold-rope .cord { stroke-width: 5.5 }
+.arrow { fill: var(--shade); stroke: #fffdf2; stroke-width: 4; stroke-linejoin: round; paint-order: stroke }
+
 .spread { color: #b3261e; pointer-events: none }
 .spread.enclosing { color: #fffdf2 }
 .spread polygon { fill: currentColor; fill-opacity: 0.16; stroke: currentColor; stroke-opacity: 0.5 }
@@ -49,10 +55,12 @@ text { text-anchor: middle; font-weight: 800 }
 .faded .shadow { opacity: 0.1 }
 .held .head { fill: var(--shade); stroke: var(--tint) }
 .held text { fill: #fff }
+.ring { fill: #fffdf2; stroke: var(--shade); stroke-width: 2.5 }
 
 /* On a phone the whole map is small, so the letters take more of it. */
 @media (max-width: 34rem) {
   .peg > :not(.reach) { scale: 1.35 }
+  .arrow { translate: -7px 0 }
 }
 
 @media (hover: hover) {
@@ -61,7 +69,7 @@ text { text-anchor: middle; font-weight: 800 }
 
 @media (prefers-reduced-motion: no-preference) {
   .canvas { animation: spring-up 0.45s cubic-bezier(0.3, 1.9, 0.5, 1) }
-  .rope path { animation: pay-out 0.25s ease-out }
+  .rope path, .bold-rope > path { animation: pay-out 0.25s ease-out }
 }
 
 @keyframes spring-up { from { transform: scale(0.85, 0.3) } }

@@ -2,7 +2,7 @@
 // Clicking these is a shortcut. The panel beside the map does the same for the keyboard.
 import ./campers
 import ./drawing { place }
-import ./geometry { Line, Point }
+import ./geometry { Line, Point, distance_squared }
 import ./ground { Direction, Letter, Pitch }
 
 table angle(facing: Direction) -> Int {
@@ -29,8 +29,6 @@ pub view TentPitch(
   is_selected: Bool,
   on.choose,
 ) {
-  live label = name else campers.name(number)
-
   <g
     class="pitch camper-{number}"
     class.up={is_up}
@@ -47,9 +45,20 @@ pub view TentPitch(
         <rect class="groundsheet" x="-54" y="-24" width="108" height="48" rx="7"/>
       }
     </g>
-    <g transform={if pitch.facing.dx == 0 { "rotate(-90)" }}>
-      <text class="label" class.long={@label.size > 6} y="6">{@label}</text>
-    </g>
+    <Label text={name else campers.name(number)} facing={pitch.facing}/>
+  </g>
+}
+
+view Label(text: Str, facing: Direction) {
+  <g transform={if facing.dx == 0 { "rotate(-90)" }}>
+    <text class="label" class.long={text.size > 6} y="6">{text}</text>
+  </g>
+}
+
+// A tent's name alone, to go over a rope that's drawn over the tent.
+pub view TentName(number: Int, pitch: Pitch, name: Str) {
+  <g class="name-alone up camper-{number}" transform={place(pitch.center)}>
+    <Label text={name} facing={pitch.facing}/>
   </g>
 }
 
@@ -71,6 +80,23 @@ pub view Rope(number: Int, line: Line) {
   </g>
 }
 
+// One of the selected tent's ropes. It's drawn over the other tents, so it starts at the edge of its
+// own. The arrow shows which peg it ends at, since it passes under any others.
+pub view BoldRope(number: Int, pitch: Pitch, peg: Point) {
+  path = drawing.from_tent_edge(pitch, peg)
+
+  <g class="bold-rope camper-{number}">
+    <path class="glow" pathLength="1" d={path}/>
+    <path class="cord" pathLength="1" d={path}/>
+    // A peg that touches the tent leaves no room for an arrow.
+    if distance_squared(pitch.center, peg) > 5 {
+      <g transform="{place(peg)} rotate({drawing.degrees(pitch.center, peg)})">
+        <path class="arrow" d="M -38 -10 l 20 10 l -20 10 z"/>
+      </g>
+    }
+  </g>
+}
+
 // The ground that a name's pegs take in. The tent stands if its center is inside.
 pub view Spread(pegs: List<Point>, is_enclosing: Bool) {
   <g class="spread" class.enclosing={is_enclosing}>
@@ -79,18 +105,20 @@ pub view Spread(pegs: List<Point>, is_enclosing: Bool) {
 }
 
 // `holder` is the pitch whose rope is on this peg. A peg is faded if its letter would go to
-// another.
-pub view Peg(at: Point, letter: Letter, holder: Int?, is_faded: Bool, on.choose) {
+// another, and bold if it holds one of the selected tent's ropes.
+pub view Peg(at: Point, letter: Letter, holder: Int?, is_faded: Bool, is_bold: Bool, on.choose) {
   <g
     class="peg camper-{holder else 0}"
     class.held={holder is not none}
     class.faded={is_faded}
+    class.bold={is_bold}
     role="presentation"
     transform={place(at)}
     on.click={on.choose()}
   >
     <circle class="reach" r="28"/>
     <circle class="shadow" cx="1" cy="3" r="15"/>
+    if is_bold { <circle class="ring" r="20"/> }
     <circle class="head" r="14.5"/>
     <text y="6.5">{Char(letter)}</text>
   </g>
