@@ -59,3 +59,9 @@ pub fn expect_on_the_grid(land: Ground) {
 pub fn every_rope(land: Ground) -> List<Line> {
   land.pitches.flat_map(place => land.pegs.keys().map(peg => Line { from: place.center, to: peg }))
 }
+
+// Columns and rows count from 1 at the northwest.
+pub fn square(column: Int, row: Int) -> Point { Point { x: 2 * column - 1, y: 2 * row - 1 } }
+
+// A corner is given as squares east and south of the northwest corner.
+pub fn corner(east: Int, south: Int) -> Point { Point { x: 2 * east, y: 2 * south } }

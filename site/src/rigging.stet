@@ -80,8 +80,8 @@ pub view Rope(number: Int, line: Line) {
   </g>
 }
 
-// One of the selected tent's ropes. It's drawn over the other tents, so it starts at the edge of its
-// own. The arrow shows which peg it ends at, since it passes under any others.
+// One of the selected tent's ropes. It's drawn over the other tents, so it starts at the edge of
+// its own. The arrow shows which peg it ends at, since it passes under any others.
 pub view BoldRope(number: Int, pitch: Pitch, peg: Point) {
   path = drawing.from_tent_edge(pitch, peg)
 
