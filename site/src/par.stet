@@ -1,0 +1,62 @@
+// The par of a site that a player made, with moves that show it can be reached. Names alone
+// wouldn't do, since a tent's pegs depend on what else stood when it was pitched.
+import ./ground { Ground }
+import ./moves { Move, replay }
+import ./night { has_clear_way }
+
+pub data Par { ropes: Int, moves: List<Move> }
+
+// Whether these moves pitch every tent, with this many ropes, and leave every camper a clear way.
+pub spec fn is_quiet_night(land: Ground, made: [Move], count: Int) -> Bool {
+  camp = replay(land, made)
+  (every pitch in 0..land.pitches.size { camp.tents.has(pitch) })
+    and camp.ropes().size == count
+    and every pitch in land.pitches { has_clear_way(land, camp.ropes(), pitch) }
+}
+
+// Nobody may be walled in on this land.
+pub fn Par.is_borne_out(self, land: Ground) -> Bool {
+  claim result == is_quiet_night(land, @moves, @ropes)
+
+  camp = replay(land, @moves)
+  ropes = camp.ropes()
+  camp.is_full()
+    and ropes.size == @ropes
+    and night.camper_routes(land, ropes).all(route => route.trips == 0)
+}
+
+// The par that a night after these moves would set, if it's a quiet one.
+pub fn set_by(land: Ground, made: [Move]) -> Par? {
+  spec count = replay(land, made).ropes().size
+  claim (result is not none) == is_quiet_night(land, made, count)
+  claim if result is some(par) {
+    par.ropes == count and is_quiet_night(land, par.moves, count)
+  }
+
+  par = Par { ropes: replay(land, made).ropes().size, moves: made }
+  if par.is_borne_out(land) { par.trimmed(land) } else { none }
+}
+
+// Drops moves that aren't needed, so that an afternoon's play still makes a short link. It tries
+// long runs of them first.
+pub fn Par.trimmed(self, land: Ground) -> Par {
+  claim result.ropes == @ropes
+  claim identical(result, self) or is_quiet_night(land, result.moves, @ropes)
+
+  var kept = self, run = @moves.size / 2
+  while run > 0 {
+    var at = 0
+    while at < kept.moves.size {
+      shorter = Par {
+        ..kept,
+        moves: kept.moves[..at] + kept.moves[min(at + run, kept.moves.size)..],
+      }
+
+      if shorter.is_borne_out(land) { kept = shorter } else { at += run }
+    }
+
+    run /= 2
+  }
+
+  kept
+}
