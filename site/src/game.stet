@@ -91,13 +91,11 @@ pub fn undo() {
   if @current.undo() { saved.undo(@site.id, shown) }
 }
 
-fn save_last_move() {
-  saved.add_move(@site.id, @current.made[@current.made.size - 1])
-}
+fn save_last_move() { saved.add_move(@site, @current.made[@current.made.size - 1]) }
 
 // The result is saved at once, so it counts even if nobody stays to watch.
 pub fn fall_asleep() {
-  if @current.fall_asleep() is some(earned) { saved.keep_result(earned) }
+  if @current.fall_asleep() is some(earned) { saved.keep_result(@site, earned, @current.made) }
 }
 
 pub fn wake_up() { @current.wake_up() }

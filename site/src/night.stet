@@ -84,21 +84,21 @@ pub fn Tally.score(self) -> Int {
   @safe * points_per_camper + @bonus()
 }
 
-// `par` is how many ropes the third star takes.
-pub fn Tally.stars(self, par: Int) -> Stars {
+// `par` is how many ropes the third star takes. If there's none yet, a quiet night sets it.
+pub fn Tally.stars(self, par: Int?) -> Stars {
   claim (result >= 1) == (@safe >= @campers - @safe)
   claim (result >= 2) == (@safe == @campers)
-  claim (result == 3) == (@safe == @campers and @ropes >= par)
+  claim (result == 3) == (@safe == @campers and if par is some(needed) { @ropes >= needed })
 
   if @is_quiet() {
-    return if @ropes >= par { 3 } else { 2 }
+    return if par is some(needed) and @ropes < needed { 2 } else { 3 }
   }
 
   if @safe * 2 >= @campers { 1 } else { 0 }
 }
 
 // It never pays to trip a camper, however long the names that do it.
-pub proof fn safety_comes_first(careful: Tally, careless: Tally, par: Int) {
+pub proof fn safety_comes_first(careful: Tally, careless: Tally, par: Int?) {
   require careful.campers == careless.campers and careful.safe > careless.safe
   claim careful.score() > careless.score()
   claim careful.stars(par) >= careless.stars(par)

@@ -8,12 +8,12 @@ pub view Nightfall() {
 
   <div class="goal">
     <span class="ropes"><strong>{game.tally.ropes.with_noun("rope", "ropes")}</strong></span>
-    <span class="muted">"{game.site.par} and no trips for ★★★"</span>
-    <meter
-      aria-label="Ropes toward the third star"
-      max={game.site.par}
-      value={game.tally.ropes}
-    ></meter>
+    if game.site.par is some(par) {
+      <span class="muted">"{par} and no trips for ★★★"</span>
+      <meter aria-label="Ropes toward the third star" max={par} value={game.tally.ropes}></meter>
+    } else {
+      <span class="muted">"No par yet"</span>
+    }
   </div>
   <button
     id="nightfall"

@@ -91,11 +91,14 @@ fn headline(tally: Tally) -> Str {
   }
 }
 
-fn next_goal(tally: Tally, par: Int) -> Text {
+fn next_goal(tally: Tally, par: Int?) -> Text {
   match tally.stars(par) {
     0 => "Get half of the campers there safely for a star."
     1 => "Get everyone there safely for the second star."
-    2 => "Use longer names, with {(par - tally.ropes).with_noun("more rope", "more ropes")}, for the third star."
+    2 => {
+      more = (par else panic("with no par, a quiet night has three stars")) - tally.ropes
+      "Use longer names, with {more.with_noun("more rope", "more ropes")}, for the third star."
+    }
     3 => "The warden is impressed."
   }
 }

@@ -1,15 +1,26 @@
 // What the browser remembers between visits.
 import json { Json }
+import page
 import storage
 import widgets/toasts
+import ./custom { Custom, Title }
 import ./moves { Move }
 import ./night { Stars }
+import ./plans { Plan }
 import ./play { Earnings }
+import ./sites { Site }
 
-pub data Visit { moves: List<Move> = [], best_score: Int = 0, stars: Stars = 0 }
+// A made or received site is kept with its progress, so the two always change together.
+pub data Visit {
+  moves: List<Move> = [],
+  best_score: Int = 0,
+  stars: Stars = 0,
+  custom: Custom? = none,
+}
+
 Visit is Json
 
-// The visits are kept by their site's id.
+// The visits are kept by their site's id, oldest first.
 type Progress {
   last_site: Text = "",
   visits: Map<Text, Visit> = Map(),
@@ -18,13 +29,20 @@ type Progress {
   // that no save can lose it.
   unread: Text? = none,
 }
-  // Whatever a tab saves, and however far behind it is, no more is lost than one Undo would take.
-  claim every method {
+  // Whatever a tab saves, and however far behind it is, no more is lost than one Undo would take,
+  // short of changing a site's map.
+  claim every method except [redraw] {
     every site: Text {
       loses_at_most_the_last((old self).visit(site).moves, @visit(site).moves)
     }
   }
   claim every method { @unread == old @unread }
+  // A received site's map, title and par never change.
+  claim every method {
+    every site, before in old @visits {
+      if before.custom is some(sent) and sent.is_received { @visit(site).custom == sent }
+    }
+  }
 
 Progress is Json
 
@@ -49,11 +67,33 @@ pub fn keep_last_site(site: Str) { @progress.change(it => it.last_site = site) }
 
 pub fn keep_muted(wants_quiet: Bool) { @progress.change(it => it.is_muted = wants_quiet) }
 
-pub fn add_move(site: Str, move: Move) { @progress.change(it => it.add_move(site, move)) }
+pub fn add_move(site: Site, move: Move) { @progress.change(it => it.add_move(site, move)) }
 
 pub fn undo(site: Str, shown: [Move]) { @progress.change(it => it.undo(site, shown)) }
 
-pub fn keep_result(earned: Earnings) { @progress.change(it => it.note_result(earned)) }
+// `made` has the moves that led to the night.
+pub fn keep_result(site: Site, earned: Earnings, made: [Move]) {
+  @progress.change(it => it.note_result(site, earned, made))
+}
+
+// The made and received sites, newest first.
+pub live custom_sites: List<Site> =
+  @progress.value.visits.keys().reversed().filter_map(id => visit(id).custom?.site(id))
+
+// Returns the new site's id.
+pub fn add_made(plan: Plan) -> Text {
+  id = "made-{page.uuid()}"
+  @progress.change(it => it.add(id, Custom { plan }))
+  id
+}
+
+pub fn retitle(site: Str, title: Title) { @progress.change(it => it.retitle(site, title)) }
+
+pub type Redrawing = done | needs_warning | out_of_date
+
+pub fn redraw(site: Str, shown: Plan, wanted: Plan, was_warned: Bool) -> Redrawing {
+  @progress.change(it => it.redraw(site, shown, wanted, was_warned))
+}
 
 // Keeps each setting and each site's record that can be read by itself.
 fn read(text: Str) -> Progress? {
@@ -110,12 +150,23 @@ fn members_of(text: Str) -> Map<Text, Text> {
 
 fn Progress.visit(self, site: Str) -> Visit { @visits.get(site) else Visit {} }
 
-fn Progress.add_move(edit self, site: Str, move: Move) {
-  spec before = (old self).visit(site)
-  claim @visit(site) == Visit { ..before, moves: before.moves + [move] }
-  claim only_visit_differs(old self, self, site)
+// A tab may be playing a map that another has since changed. What's done there isn't saved.
+fn Progress.still_has(self, site: Site) -> Bool {
+  site.origin == :built_in
+    or (@visits.get(site.id)?.custom is some(kept) and kept.plan.ground() == site.ground)
+}
 
-  @visits.get_or_insert(site, Visit {}).moves.push(move)
+fn Progress.add_move(edit self, site: Site, move: Move) {
+  spec before = (old self).visit(site.id)
+  claim if (old self).still_has(site) {
+    @visit(site.id) == Visit { ..before, moves: before.moves + [move] }
+  } else {
+    identical(self, old self)
+  }
+
+  claim only_visit_differs(old self, self, site.id)
+
+  if @still_has(site) { @visits.get_or_insert(site.id, Visit {}).moves.push(move) }
 }
 
 // `shown` has the moves that the player could see. If another tab has changed them since, the last
@@ -134,19 +185,85 @@ fn Progress.undo(edit self, site: Str, shown: [Move]) {
 }
 
 // A worse night never replaces a better one.
-fn Progress.note_result(edit self, earned: Earnings) {
-  spec before = (old self).visit(earned.site_id)
-  claim @visit(earned.site_id) == Visit {
-    ..before,
-    best_score: max(before.best_score, earned.score),
-    stars: max(before.stars, earned.stars),
+fn Progress.note_result(edit self, site: Site, earned: Earnings, made: [Move]) {
+  require earned.site_id == site.id
+  spec before = (old self).visit(site.id)
+  claim if (old self).still_has(site) {
+    @visit(site.id) == Visit {
+      ..before,
+      best_score: max(before.best_score, earned.score),
+      stars: max(before.stars, earned.stars),
+      custom: before.custom.map(kept => kept.after_night(made)),
+    }
+  } else {
+    identical(self, old self)
   }
 
-  claim only_visit_differs(old self, self, earned.site_id)
+  claim only_visit_differs(old self, self, site.id)
 
-  edit kept = @visits.get_or_insert(earned.site_id, Visit {})
+  if not @still_has(site) { return }
+  edit kept = @visits.get_or_insert(site.id, Visit {})
   kept.best_score = max(kept.best_score, earned.score)
   kept.stars = max(kept.stars, earned.stars)
+  kept.custom = kept.custom.map(own => own.after_night(made))
+}
+
+fn Progress.add(edit self, site: Str, custom: Custom) {
+  require not @visits.has(site)
+  claim @visit(site) == Visit { custom }
+  claim only_visit_differs(old self, self, site)
+
+  @visits[site] = Visit { custom }
+}
+
+fn Progress.made_here(self, site: Str) -> Custom? {
+  kept = try @visits.get(site)?.custom
+  if kept.is_received { none } else { kept }
+}
+
+fn Progress.retitle(edit self, site: Str, title: Title) {
+  claim if (old self).made_here(site) is some(before) {
+    @visit(site) == Visit { ..(old self).visit(site), custom: Custom { ..before, title } }
+  } else {
+    identical(self, old self)
+  }
+
+  claim only_visit_differs(old self, self, site)
+
+  kept = @made_here(site) else return
+  @visits[site].custom = Custom { ..kept, title }
+}
+
+// `shown` is the map that the maker could see. It's what's saved that decides on a warning, since
+// another tab may have played the site.
+fn Progress.redraw(edit self, site: Str, shown: Plan, wanted: Plan, was_warned: Bool) -> Redrawing {
+  spec before = (old self).visit(site)
+  claim (result == :out_of_date) == ((old self).made_here(site)?.plan != shown)
+  claim if result == :needs_warning { not was_warned and before.has_progress() }
+  claim if result == :done and wanted != shown {
+    before.custom is some(kept)
+      and @visit(site) == Visit { custom: Custom { title: kept.title, plan: wanted } }
+  } else {
+    identical(self, old self)
+  }
+
+  // Nothing that was played for is lost without a warning.
+  claim was_warned
+    or (@visit(site) == Visit { ..before, custom: @visit(site).custom }
+      and @visit(site).custom?.par == before.custom?.par)
+
+  claim only_visit_differs(old self, self, site)
+
+  kept = @made_here(site) else return :out_of_date
+  if kept.plan != shown { return :out_of_date }
+  if wanted == shown { return :done }
+  if @visit(site).has_progress() and not was_warned { return :needs_warning }
+  @visits[site] = Visit { custom: Custom { title: kept.title, plan: wanted } }
+  :done
+}
+
+fn Visit.has_progress(self) -> Bool {
+  not @moves.is_empty() or @best_score != 0 or @stars != 0 or @custom?.par is not none
 }
 
 spec fn only_visit_differs(before: Progress, after: Progress, site: Str) -> Bool {

@@ -2,8 +2,18 @@
 import ./ground { Ground }
 import ./maps
 
+pub type Origin = built_in | made | received
+
 // `id` is what a site's progress is saved under, and `par` is how many ropes its third star takes.
-pub data Site { key id: Text, title: Text, blurb: Text, par: Int, ground: Ground }
+// One that the player made has none until its first quiet night.
+pub data Site {
+  key id: Text,
+  title: Text,
+  blurb: Text,
+  par: Int?,
+  ground: Ground,
+  origin: Origin = :built_in,
+}
 
 pub const tour: List<Site> = [
   Site {

@@ -1,0 +1,51 @@
+// A site that a player made, whether in this browser or in one that sent it here.
+import ./moves { Move }
+import ./par { Par, is_quiet_night }
+import ./plans { Plan }
+import ./sites { Site }
+
+pub const longest_title = 24
+
+pub type Title = Text where it.char_count() <= longest_title and not it.is_blank()
+
+pub data Custom {
+  title: Title = "My site",
+  plan: Plan,
+  par: Par? = none,
+  is_received: Bool = false,
+}
+
+pub fn Custom.site(self, id: Str) -> Site {
+  claim result.id == id and result.title == @title and result.par == @par?.ropes
+  claim identical(result.ground, @plan.ground())
+
+  Site {
+    id,
+    title: @title,
+    blurb: if @is_received { "Somebody sent you this site." } else { "You made this site." },
+    par: @par?.ropes,
+    ground: @plan.ground(),
+    origin: if @is_received { :received } else { :made },
+  }
+}
+
+// A night has fallen after these moves. Par only rises, and only for the site's maker.
+pub fn Custom.after_night(self, made: [Move]) -> Custom {
+  spec land = @plan.ground()
+  spec count = moves.replay(land, made).ropes().size
+  spec is_record = not @is_received
+    and is_quiet_night(land, made, count)
+    and if @par is some(best) { count > best.ropes }
+
+  claim identical(result, Custom { ..self, par: result.par })
+  claim if is_record {
+    result.par is some(now) and now.ropes == count and is_quiet_night(land, now.moves, count)
+  } else {
+    identical(result, self)
+  }
+
+  if @is_received { return self }
+  reached = par.set_by(@plan.ground(), made) else return self
+  if @par is some(best) and best.ropes >= reached.ropes { return self }
+  Custom { ..self, par: reached }
+}
