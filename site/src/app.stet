@@ -11,6 +11,7 @@ import ./picker { SitePicker }
 import ./report { Report }
 import ./roster { Roster }
 import ./saved
+import ./sharing { Sharing }
 import ./sound { SoundSwitch }
 import ./stars { StarRow }
 
@@ -64,6 +65,7 @@ view Panel() {
       <Roster/>
       <Nightfall/>
     }
+    if game.kept is some(own) { <Sharing own={own}/> }
     <PegList/>
   </section>
 }

@@ -2,7 +2,9 @@
 import locale
 import time
 import ./camp { Attempt, Tent }
+import ./custom { Custom }
 import ./geometry { Point }
+import ./plans { Plan }
 import ./play { Play }
 import ./saved
 import ./sites { Site }
@@ -49,11 +51,28 @@ task catch_up {
   @current.catch_up(@saved_moves)
 }
 
+// What's saved of the site that's showing, if it was made or received.
+pub live kept: Custom? = saved.visit(@site.id).custom
+
+// By day, so do the title, the par and the map.
+task follow_changes {
+  restart on @kept, @is_night
+
+  own = @kept else return
+  latest = own.site(@site.id)
+  if @is_night or latest == @site { return }
+  var next = resume(latest)
+  next.select(@selected)
+  next.write(@typed)
+  @current = next
+}
+
 fn resume(chosen: Site) -> Play { Play(chosen, saved.visit(chosen.id).moves) }
 
 // Yesterday's wild site has gone, so someone who left off there gets today's.
 fn site_to_resume() -> Site {
-  if wild.is_id(saved.last_site) { todays_site() } else { sites.find(saved.last_site) }
+  id = saved.last_site
+  if wild.is_id(id) { todays_site() } else { saved.visit(id).custom?.site(id) else sites.find(id) }
 }
 
 pub fn todays_site() -> Site {
@@ -64,6 +83,11 @@ pub fn todays_site() -> Site {
 pub fn open(chosen: Site) {
   @current = resume(chosen)
   saved.keep_last_site(chosen.id)
+}
+
+pub fn make(plan: Plan) {
+  id = saved.add_made(plan)
+  open(Custom { plan }.site(id))
 }
 
 pub fn select(pitch: Int) { @current.select(pitch) }

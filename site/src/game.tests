@@ -1,6 +1,6 @@
 import random
-import test_tabs { BrowserTab, css, open_blank_tab, open_tab }
-import ./helpers { names }
+import test_tabs { BrowserTab, css, open_tab }
+import ./helpers { names, open_muted_tab }
 import ./play { Play }
 import ./sites
 
@@ -21,14 +21,6 @@ fn draw_step(edit rng: random.Rng) -> Step {
     5 | 6 => :sleep
     else => :name(camper, Name.all[rng.below(Name.all.size)])
   }
-}
-
-// With the sound off, a test doesn't need Chromium.
-fn open_muted_tab() -> BrowserTab {
-  tab = open_blank_tab()
-  tab.store(:local, "guy-ropes", `{"is_muted":true}`)
-  tab.visit("/")
-  tab
 }
 
 fn is_night_in(tab: BrowserTab) -> Bool { tab.count(css(".dark.app")) == 1 }

@@ -1,4 +1,4 @@
-import test_tabs { BrowserTab, css }
+import test_tabs { BrowserTab, css, open_blank_tab }
 import ./geometry { Line, Point }
 import ./ground { Direction, Ground, is_between_squares, is_corner, is_square, moved }
 import ./ropes
@@ -12,6 +12,55 @@ pub fn pitch(tab: BrowserTab, name: Str) {
   tab.type(css("#name"), name)
   tab.click("Pitch")
 }
+
+pub fn pitch_for(tab: BrowserTab, camper: Str, name: Str) {
+  tab.click(css(".who", text: camper))
+  pitch(tab, name)
+}
+
+// Lets night fall and wakes up again. Returns the score and the stars that the night showed.
+pub fn night_result(tab: BrowserTab) -> (Text, Text) {
+  tab.click("Let night fall")
+  tab.click("Skip ahead")
+  result = (tab.texts(css(".total dd"))[0], tab.name_of(css(".award .stars")))
+  tab.click("Back to daylight")
+  result
+}
+
+// With the sound off, a test doesn't need Chromium.
+pub fn open_muted_tab(browser: Str = "tab") -> BrowserTab {
+  tab = open_blank_tab(browser: browser)
+  tab.store(:local, "guy-ropes", `{"is_muted":true}`)
+  tab.visit("/")
+  tab
+}
+
+pub fn copy_site(tab: BrowserTab, title: Str) {
+  tab.click("Campsites")
+  tab.click("Make a site")
+  tab.click(css(".site strong", text: title))
+}
+
+// Copies Back Garden, and gives it a par of 11.
+pub fn make_garden(tab: BrowserTab) {
+  copy_site(tab, "Back Garden")
+  pitch_for(tab, "Bo", "hectic")
+  pitch_for(tab, "Ada", "dated")
+  expect night_result(tab) == ("310", "3 of 3 stars")
+}
+
+// What each card says under a heading of Campsites.
+pub fn shelf(tab: BrowserTab, heading: Str) -> List<Text> {
+  tab.click("Campsites")
+  titles = tab.texts(css("[aria-label='{heading}'] .site strong"))
+  facts = tab.texts(css("[aria-label='{heading}'] .site small"))
+  tab.click("Close")
+  List.filled_by(titles.size, i => "{titles[i]}: {facts[i]}")
+}
+
+pub fn title(tab: BrowserTab) -> Text { tab.texts(css(".panel h2")).join("") }
+
+pub fn par_line(tab: BrowserTab) -> Text { tab.texts(css(".sharing .par")).join("") }
 
 pub fn advice(tab: BrowserTab) -> Text { tab.texts(css("#advice")).join("") }
 

@@ -25,13 +25,14 @@ fn ask_warden() {
   }
 }
 
-// Every site has a way that starts with the first tent.
 fn what_to_try() -> Text {
   if game.camp.tents.any((pitch, _) => pitch != game.selected) {
-    "Try changing another tent."
-  } else {
-    "Try starting with {campers.name(0)}'s tent."
+    return "Try changing another tent."
   }
+
+  // Every built-in site has a way that starts with the first tent. The others needn't.
+  if game.site.origin == :built_in { return "Try starting with {campers.name(0)}'s tent." }
+  if game.site.par is none { "The map may need other pegs." } else { "There is a way, though." }
 }
 
 pub view Ideas() {

@@ -1,14 +1,19 @@
 .picker { inline-size: min(62rem, 100vw - 1rem); max-inline-size: none }
 
-header { display: flex; gap: 0.75rem; align-items: center; margin-block-end: 0.75rem }
+header { display: flex; flex-wrap: wrap; gap: 0.5rem 0.75rem; align-items: center; margin-block-end: 0.75rem }
 h2 { flex: 1; margin: 0; font-family: var(--font-heading); font-size: 1.5rem }
+
+h3 { margin: 1rem 0.4rem 0.25rem; font-family: var(--font-heading); font-size: 1.2rem }
+.shelf { margin: 0; outline: none }
+.shelf p { margin: 0 0.4rem }
 
 .cards { display: grid; grid-template-columns: repeat(auto-fill, minmax(min(10rem, 45%), 1fr)); gap: 0.5rem }
 
 .site { position: relative; display: grid; gap: 0.15rem; align-content: start; padding: 0.4rem; border-radius: 14px; text-align: start }
 .site:hover { background: #8882 }
 .site[aria-current="true"] { background: #6c9a5240 }
-.site > svg { inline-size: 100%; block-size: auto; aspect-ratio: 4 / 3; border-radius: 10px; pointer-events: none }
+.site > svg { inline-size: 100%; block-size: auto; aspect-ratio: 4 / 3; border-radius: 10px; background: #6c9a52; pointer-events: none }
+.site strong { overflow-wrap: anywhere }
 .facts { display: flex; align-items: center; justify-content: space-between }
 
 .note {
@@ -21,4 +26,8 @@ h2 { flex: 1; margin: 0; font-family: var(--font-heading); font-size: 1.5rem }
   color: #ffe9a3;
   font-size: 0.75rem;
   font-weight: 700;
+}
+
+@media (max-width: 34rem) {
+  .make { order: 1; inline-size: 100% }
 }

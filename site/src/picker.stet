@@ -3,35 +3,65 @@ import icons { Icon }
 import widgets/dialog { Dialog }
 import ./drawing
 import ./game
+import ./plans
 import ./rigging { TentPitch }
 import ./saved
 import ./scenery { Scenery }
-import ./sites { Site }
+import ./sites { Origin, Site }
 import ./stars { StarRow }
 
 pub view SitePicker(on.close) {
   var todays = game.todays_site()
+  // Whether the site that's chosen will be copied, to start a new one.
+  var is_making = false
   live earned = sites.tour.sum(site => Int(saved.visit(site.id).stars))
+  live heading = if @is_making { "Make a site" } else { "Campsites" }
 
-  fn open(site: Site) {
-    game.open(site)
+  fn choose(site: Site) {
+    if @is_making { game.make(plans.copy_of(site.ground)) } else { game.open(site) }
     on.close()
   }
 
-  <Dialog class="picker" aria-label="Campsites" on.close={on.close()}>
+  <Dialog class="picker" aria-label={@heading} on.close={on.close()}>
     <header>
-      <h2>"Campsites"</h2>
-      <span class="earned muted">"{@earned} of {3 * sites.tour.size} stars"</span>
+      <h2>{@heading}</h2>
+      if not @is_making {
+        <span class="earned muted">"{@earned} of {3 * sites.tour.size} stars"</span>
+        <button class="make" on.click={@is_making = true}>
+          <Icon name={icons.pencil_ruler}/>"Make a site"
+        </button>
+      }
       <button class="ghost icon" aria-label="Close" on.click={on.close()}>
         <Icon name={icons.x}/>
       </button>
     </header>
+    if @is_making { <h3>"Choose a map to copy"</h3> }
     <div class="cards">
-      for site in sites.tour { <Card site={site} on.choose={open(site)}/> }
-      // Midnight may have passed since this card was drawn.
-      <Card site={@todays} note="New every day" on.choose={open(game.todays_site())}/>
+      for site in sites.tour { <Card site={site} on.choose={choose(site)}/> }
+      // Midnight may have passed since this card was drawn. A copy is of the map that it shows.
+      <Card
+        site={@todays}
+        note="New every day"
+        on.choose={choose(if @is_making { @todays } else { game.todays_site() })}
+      />
     </div>
+    <Shelf origin={:made} heading="Your sites" on.choose={choose(value)}>
+      "The sites that you make will be kept here."
+    </Shelf>
   </Dialog>
+}
+
+// The children are what's said while the shelf is empty.
+view Shelf(origin: Origin, heading: Str, children: view(), on.choose: Site) {
+  live shown = saved.custom_sites.filter(site => site.origin == origin)
+
+  <section class="shelf {origin.name}" aria-label={heading} tabindex="-1">
+    <h3>{heading}</h3>
+    if @shown.is_empty() { <p class="muted">children()</p> }
+    <div class="cards">
+      for site in @shown { <Card site={site} on.choose={on.choose(site)}/> }
+    </div>
+  </section>
 }
 
 view Card(site: Site, note: Str? = none, on.choose) {
@@ -40,7 +70,7 @@ view Card(site: Site, note: Str? = none, on.choose) {
   <button class="plain site" aria-current={site.id == game.site.id} on.click={on.choose()}>
     <svg
       viewBox={drawing.view_box(site.ground)}
-      preserveAspectRatio="xMidYMid slice"
+      preserveAspectRatio={if site.origin == :built_in { "xMidYMid slice" } else { "xMidYMid meet" }}
       aria-hidden="true"
     >
       <Scenery land={site.ground}/>
@@ -56,7 +86,7 @@ view Card(site: Site, note: Str? = none, on.choose) {
         if @visit.best_score > 0 {
           "Best {@visit.best_score}"
         } else {
-          "{site.ground.pitches.size} tents"
+          {site.ground.pitches.size.with_noun("tent", "tents")}
         }
       </small>
     </span>

@@ -31,7 +31,7 @@ pub view Report() {
 }
 
 view Morning() {
-  live leads_on = game.tally.is_quiet() and not wild.is_id(game.site.id)
+  live leads_on = game.tally.is_quiet() and sites.tour.any(site => site.id == game.site.id)
 
   // The end of the tour leads to the day's wild site.
   live next = sites.after(game.site.id)
