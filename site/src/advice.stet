@@ -1,6 +1,7 @@
 // Tells the player, in a sentence, how a name is turning out.
 import math { tau }
 import ./camp { Attempt }
+import ./campers
 import ./geometry { Point }
 import ./ground { Ground, Letter }
 import ./words
@@ -28,11 +29,11 @@ pub fn about(attempt: Attempt, land: Ground, pitch: Int, tripped: [Text]) -> Adv
 }
 
 fn about_paths(name: Str, tripped: [Text]) -> Advice {
-  last = tripped.last()
-    else return Advice { tone: :good, text: "{name} stands, and every path is clear." }
-  others = tripped[..tripped.size - 1]
-  who = if others.is_empty() { last } else { "{others.join(", ")} and {last}" }
-  Advice { tone: :risky, text: "{name} stands, but {who} would trip." }
+  if tripped.is_empty() {
+    return Advice { tone: :good, text: "{name} stands, and every path is clear." }
+  }
+
+  Advice { tone: :risky, text: "{name} stands, but {campers.in_a_list(tripped)} would trip." }
 }
 
 fn about_missing_peg(land: Ground, letter: Letter) -> Text {
