@@ -27,6 +27,7 @@ main {
 }
 
 .panel {
+  position: relative;
   display: grid;
   gap: 0.65rem;
   padding: 1.1rem 1.25rem 1.25rem;

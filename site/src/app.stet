@@ -1,13 +1,17 @@
 // Mind the Guy Ropes: pitch tents by naming them, and leave a clear path to the washroom.
 import icons { Icon }
+import widgets/dialog
 import widgets/toasts
 import ./board { Board }
+import ./custom { Custom }
+import ./editor { EditorPanel }
 import ./game
 import ./help { Help }
 import ./naming { NameForm }
 import ./nightfall { Nightfall }
 import ./peg_list { PegList }
 import ./picker { SitePicker }
+import ./plot { Plot }
 import ./report { Report }
 import ./roster { Roster }
 import ./saved
@@ -18,13 +22,18 @@ import ./stars { StarRow }
 view Page() {
   <div
     class="app {if game.is_night { "dark" } else { "light" }}"
-    on.keydown={naming.hear_key(event)}
+    on.keydown={if game.editing is none { naming.hear_key(event) }}
   >
     <Masthead/>
     <main>
-      <Board key={game.site.id}/>
-      <Panel/>
+      if game.editing is some(id) {
+        if game.kept is some(own) { <Editor key={id} id={id} own={own}/> }
+      } else {
+        <Board key={game.site.id}/>
+        <Panel/>
+      }
     </main>
+    <dialog.ConfirmDialog/>
     <toasts.ToastList/>
   </div>
 }
@@ -47,6 +56,14 @@ view Masthead() {
   if @is_picking { <SitePicker on.close={@is_picking = false}/> }
 }
 
+view Editor(id: Text, own: Custom) {
+  <Plot plan={own.plan}/>
+  <section class="panel">
+    <h2>{own.title}</h2>
+    <EditorPanel id={id} own={own}/>
+  </section>
+}
+
 view Panel() {
   live visit = saved.visit(game.site.id)
 
@@ -57,6 +74,11 @@ view Panel() {
         <span class="best"><StarRow earned={@visit.stars}/>"Best {@visit.best_score}"</span>
       }
       <p class="muted">{game.site.blurb}</p>
+      if game.site.origin == :made and not game.is_night {
+        <button class="small" on.click={game.open_editor(game.site.id)}>
+          <Icon name={icons.pencil_ruler}/>"Edit map or title"
+        </button>
+      }
     </div>
     if game.is_night {
       <Report/>

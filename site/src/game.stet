@@ -1,6 +1,7 @@
 // The play that's on the screen, and the saving of it. Its rules are in play.stet.
 import locale
 import time
+import widgets/toasts
 import ./camp { Attempt, Tent }
 import ./custom { Custom }
 import ./geometry { Point }
@@ -13,6 +14,11 @@ import ./wild
 
 // Each tab has its own copy of the moves, so that another can't change a night that's under way.
 var current: Play = resume(site_to_resume())
+
+// The id of the made site that's in the editor, which then hides the play.
+pub var editing: Text? = editor_to_resume()
+
+pub live shown_id: Text = @editing else @site.id
 
 pub live site: Site = @current.site
 pub live camp = @current.camp
@@ -52,15 +58,20 @@ task catch_up {
 }
 
 // What's saved of the site that's showing, if it was made or received.
-pub live kept: Custom? = saved.visit(@site.id).custom
+pub live kept: Custom? = saved.visit(@shown_id).custom
 
 // By day, so do the title, the par and the map.
 task follow_changes {
   restart on @kept, @is_night
 
   own = @kept else return
-  latest = own.site(@site.id)
-  if @is_night or latest == @site { return }
+  latest = own.site(@shown_id)
+  if @editing is not none or @is_night or latest == @site { return }
+  if latest.ground != @site.ground {
+    toasts.show("This site's map was changed in another tab.")
+    return show(latest)
+  }
+
   var next = resume(latest)
   next.select(@selected)
   next.write(@typed)
@@ -72,7 +83,25 @@ fn resume(chosen: Site) -> Play { Play(chosen, saved.visit(chosen.id).moves) }
 // Yesterday's wild site has gone, so someone who left off there gets today's.
 fn site_to_resume() -> Site {
   id = saved.last_site
-  if wild.is_id(id) { todays_site() } else { saved.visit(id).custom?.site(id) else sites.find(id) }
+  if wild.is_id(id) { return todays_site() }
+  if saved.visit(id).custom is some(own) and own.plan.is_playable() {
+    own.site(id)
+  } else {
+    sites.find(id)
+  }
+}
+
+// This goes before a site's id in `saved.last_site`, if the player left off in its editor.
+const in_editor = "editing-"
+
+fn editor_to_resume() -> Text? {
+  id = saved.last_site.strip_prefix(in_editor) else saved.last_site
+  own = try saved.visit(id).custom
+  if not own.is_received and (id != saved.last_site or not own.plan.is_playable()) {
+    id
+  } else {
+    none
+  }
 }
 
 pub fn todays_site() -> Site {
@@ -81,14 +110,40 @@ pub fn todays_site() -> Site {
 }
 
 pub fn open(chosen: Site) {
-  @current = resume(chosen)
-  saved.keep_last_site(chosen.id)
+  show(chosen)
+  remember_place()
 }
 
-pub fn make(plan: Plan) {
-  id = saved.add_made(plan)
-  open(Custom { plan }.site(id))
+fn remember_place() {
+  saved.keep_last_site(if @editing is some(id) { "{in_editor}{id}" } else { @site.id })
 }
+
+// A site that can't be played yet goes to the editor. Only damage can do that to a received one.
+fn show(chosen: Site) {
+  own = saved.visit(chosen.id).custom
+  if own is some(unready) and not unready.plan.is_playable() {
+    if unready.is_received {
+      return toasts.show("That site is damaged, and can't be played.", kind: :warning)
+    }
+
+    return show_editor(chosen.id)
+  }
+
+  @current = resume(chosen)
+  @editing = none
+}
+
+fn show_editor(id: Str) {
+  @current.wake_up()
+  @editing = id
+}
+
+pub fn open_editor(id: Str) {
+  show_editor(id)
+  remember_place()
+}
+
+pub fn make(plan: Plan) { open_editor(saved.add_made(plan)) }
 
 pub fn select(pitch: Int) { @current.select(pitch) }
 

@@ -44,6 +44,7 @@ pub fn copy_site(tab: BrowserTab, title: Str) {
 // Copies Back Garden, and gives it a par of 11.
 pub fn make_garden(tab: BrowserTab) {
   copy_site(tab, "Back Garden")
+  tab.click("Play")
   pitch_for(tab, "Bo", "hectic")
   pitch_for(tab, "Ada", "dated")
   expect night_result(tab) == ("310", "3 of 3 stars")
@@ -114,3 +115,14 @@ pub fn square(column: Int, row: Int) -> Point { Point { x: 2 * column - 1, y: 2 
 
 // A corner is given as squares east and south of the northwest corner.
 pub fn corner(east: Int, south: Int) -> Point { Point { x: 2 * east, y: 2 * south } }
+
+pub fn click_square(tab: BrowserTab, column: Int, row: Int) {
+  tab.click(css("[aria-label^='column {column} of row {row}:']"))
+}
+
+pub fn click_corner(tab: BrowserTab, east: Int, south: Int) {
+  tab.click(css("[aria-label^='corner {east} east and {south} south:']"))
+}
+
+// The editor's list of what's on the map, for a screen reader.
+pub fn pieces(tab: BrowserTab) -> List<Text> { tab.texts(css("#pieces li")) }

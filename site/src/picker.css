@@ -7,6 +7,9 @@ h3 { margin: 1rem 0.4rem 0.25rem; font-family: var(--font-heading); font-size: 1
 .shelf { margin: 0; outline: none }
 .shelf p { margin: 0 0.4rem }
 
+.bare { display: flex; flex-flow: row wrap; gap: 0.5rem 0.75rem; align-items: end; margin-inline: 0.4rem }
+.bare > * { align-self: end; margin: 0 }
+
 .cards { display: grid; grid-template-columns: repeat(auto-fill, minmax(min(10rem, 45%), 1fr)); gap: 0.5rem }
 
 .site { position: relative; display: grid; gap: 0.15rem; align-content: start; padding: 0.4rem; border-radius: 14px; text-align: start }

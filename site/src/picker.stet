@@ -3,7 +3,7 @@ import icons { Icon }
 import widgets/dialog { Dialog }
 import ./drawing
 import ./game
-import ./plans
+import ./plans { Columns, Plan, Rows }
 import ./rigging { TentPitch }
 import ./saved
 import ./scenery { Scenery }
@@ -12,6 +12,7 @@ import ./stars { StarRow }
 
 pub view SitePicker(on.close) {
   var todays = game.todays_site()
+
   // Whether the site that's chosen will be copied, to start a new one.
   var is_making = false
   live earned = sites.tour.sum(site => Int(saved.visit(site.id).stars))
@@ -35,7 +36,15 @@ pub view SitePicker(on.close) {
         <Icon name={icons.x}/>
       </button>
     </header>
-    if @is_making { <h3>"Choose a map to copy"</h3> }
+    if @is_making {
+      <BareLawn
+        on.start={
+          game.make(value)
+          on.close()
+        }
+      />
+      <h3>"Or choose a map to copy"</h3>
+    }
     <div class="cards">
       for site in sites.tour { <Card site={site} on.choose={choose(site)}/> }
       // Midnight may have passed since this card was drawn. A copy is of the map that it shows.
@@ -51,6 +60,29 @@ pub view SitePicker(on.close) {
   </Dialog>
 }
 
+view BareLawn(on.start: Plan) {
+  var columns: Columns = 10
+  var rows: Rows = 7
+
+  <form class="bare" on.submit={on.start(Plan(@columns, @rows))}>
+    <label>
+      "Squares wide"
+      <select autofocus value={edit @columns}>
+        for count in plans.fewest_columns..=plans.most_columns {
+          <option value={count}>{count}</option>
+        }
+      </select>
+    </label>
+    <label>
+      "Squares deep"
+      <select value={edit @rows}>
+        for count in plans.fewest_rows..=plans.most_rows { <option value={count}>{count}</option> }
+      </select>
+    </label>
+    <button class="primary">"Start from bare lawn"</button>
+  </form>
+}
+
 // The children are what's said while the shelf is empty.
 view Shelf(origin: Origin, heading: Str, children: view(), on.choose: Site) {
   live shown = saved.custom_sites.filter(site => site.origin == origin)
@@ -59,7 +91,14 @@ view Shelf(origin: Origin, heading: Str, children: view(), on.choose: Site) {
     <h3>{heading}</h3>
     if @shown.is_empty() { <p class="muted">children()</p> }
     <div class="cards">
-      for site in @shown { <Card site={site} on.choose={on.choose(site)}/> }
+      for site in @shown {
+        is_unfinished = saved.visit(site.id).custom is some(own) and not own.plan.is_playable()
+        <Card
+          site={site}
+          note={if is_unfinished { "Unfinished" } else { none }}
+          on.choose={on.choose(site)}
+        />
+      }
     </div>
   </section>
 }
@@ -67,10 +106,12 @@ view Shelf(origin: Origin, heading: Str, children: view(), on.choose: Site) {
 view Card(site: Site, note: Str? = none, on.choose) {
   live visit = saved.visit(site.id)
 
-  <button class="plain site" aria-current={site.id == game.site.id} on.click={on.choose()}>
+  <button class="plain site" aria-current={site.id == game.shown_id} on.click={on.choose()}>
     <svg
       viewBox={drawing.view_box(site.ground)}
-      preserveAspectRatio={if site.origin == :built_in { "xMidYMid slice" } else { "xMidYMid meet" }}
+      preserveAspectRatio={
+        if site.origin == :built_in { "xMidYMid slice" } else { "xMidYMid meet" }
+      }
       aria-hidden="true"
     >
       <Scenery land={site.ground}/>

@@ -9,6 +9,7 @@ test "a copy has no par until a quiet night, and then has the most ropes of any"
   tab = open_muted_tab()
   pegs = tab.texts(css(".peg"))
   copy_site(tab, "Back Garden")
+  tab.click("Play")
   expect title(tab) == "My site" and tab.texts(css(".peg")) == pegs
   expect par_line(tab).starts_with("No par") and tab.is_visible("No par yet")
   pitch_for(tab, "Ada", "sleep")
@@ -54,6 +55,7 @@ test "your sites are listed newest first, however they're played" {
 test "a par that's set in one tab shows in another, and leaves its half-typed name alone" {
   first = open_muted_tab()
   copy_site(first, "Back Garden")
+  first.click("Play")
   second = open_tab("/")
   second.click(css(".who", text: "Bo"))
   second.type(css("#name"), "hu")

@@ -1,0 +1,159 @@
+import test_tabs { BrowserTab, css, open_blank_tab }
+import ./helpers {
+  click_corner, click_square, copy_site, go_to, names, night_result, open_muted_tab, par_line,
+  pieces, pitch, shelf, title,
+}
+
+with test_tabs
+
+fn start_bare(tab: BrowserTab, columns: Int, rows: Int) {
+  tab.click("Campsites")
+  tab.click("Make a site")
+  tab.type("Squares wide", "{columns}")
+  tab.type("Squares deep", "{rows}")
+  tab.click("Start from bare lawn")
+}
+
+fn said(tab: BrowserTab) -> Text { tab.texts(css(".said")).join("") }
+
+fn readiness(tab: BrowserTab) -> Text { tab.texts(css("#readiness")).join("") }
+
+const cat_site: List<Text> = [
+  "the washroom, on column 6 of row 1 and column 5 of row 1, with its doormat on column 6 of row 2",
+  "peg C on corner 1 east and 1 south",
+  "peg A on corner 3 east and 2 south",
+  "Ada's pitch, facing east, on column 2 of row 3 and column 3 of row 3, with its doormat on column 4 of row 3",
+  "peg T on corner 2 east and 4 south",
+]
+
+test "a site is made from bare lawn, and its first quiet night sets its par" {
+  set_time_limit(120s)
+  tab = open_muted_tab()
+  start_bare(tab, 6, 5)
+  expect readiness(tab) == "This site can't be played yet. It needs a pitch and a washroom."
+  expect tab.is_disabled("Play") and tab.count(css("[role=gridcell]")) == 7 * 6
+  for (letter, east, south) in [("C", 1, 1), ("A", 3, 2), ("T", 2, 4)] {
+    tab.type("Letter", letter)
+    click_corner(tab, east, south)
+  }
+
+  tab.click("Pitch")
+  click_square(tab, 2, 3)
+  tab.click("Washroom")
+  click_square(tab, 6, 1)
+  tab.click("Tree")
+  click_square(tab, 4, 3)
+  expect said(tab) == "That can't go there: column 4 of row 3 already has Ada's doormat."
+  expect pieces(tab) == cat_site and tab.texts(css(".peg")) == ["C", "A", "T"]
+  tab.click("Play")
+  pitch(tab, "cat")
+  expect night_result(tab) == ("130", "3 of 3 stars") and par_line(tab) == "Par 3"
+}
+
+fn press_all(tab: BrowserTab, keys: Str) {
+  for key in keys.words() { tab.press(key) }
+}
+
+test "the same site can be made by the keyboard alone" {
+  set_time_limit(120s)
+  tab = open_muted_tab()
+  start_bare(tab, 6, 5)
+  press_all(tab, "up left right down c right right down a left down down t")
+  expect tab.name_of(css(":focus")) == "corner 2 east and 4 south: peg T"
+  press_all(tab, "x")
+  expect said(tab) == "That can't go there: corner 2 east and 4 south already has peg T."
+  press_all(tab, "tab right shift+tab up up left enter")
+  expect tab.name_of(css(":focus")) == "column 2 of row 3: Ada's pitch, facing east"
+  press_all(tab, "tab right shift+tab up up end space")
+  expect pieces(tab) == cat_site and tab.count(css("[role=gridcell][tabindex='0']")) == 1
+  press_all(tab, "down delete")
+  expect said(tab) == "Removed the washroom." and readiness(tab).ends_with("It needs a washroom.")
+  press_all(tab, "ctrl+z tab tab tab tab tab enter")
+  press_all(tab, "c a t enter")
+  expect names(tab) == ["CAT"]
+}
+
+test "a site that cuts campers off says who, is kept, and leaves its model alone" {
+  set_time_limit(120s)
+  tab = open_muted_tab()
+  copy_site(tab, "Gap in the Hedge")
+  tab.click("Hedge")
+  click_square(tab, 7, 5)
+  cut_off = "This site can't be played yet. Ada and Cleo can't reach the washroom."
+  expect readiness(tab) == cut_off and tab.is_disabled("Play")
+  tab.reload()
+  expect readiness(tab) == cut_off and shelf(tab, "Your sites") == ["My site: 4 tents"]
+  go_to(tab, "Gap in the Hedge")
+  (hedge, trail) =
+    (tab.attribute(css(".hedge"), "d"), tab.attribute(css(".trail.camper-0"), "points"))
+  go_to(tab, "My site")
+  expect pieces(tab).has("a hedge on column 7 of row 5")
+    and tab.attribute(css(".hedge"), "d") != hedge
+  tab.click("Clear square")
+  click_square(tab, 7, 5)
+  expect readiness(tab) == "This site can be played."
+  expect tab.attribute(css(".hedge"), "d") == hedge
+  expect tab.attribute(css(".trail.camper-0"), "points") == trail
+  tab.reload()
+  tab.click("Play")
+  tab.reload()
+  expect title(tab) == "My site" and names(tab).size == 4
+}
+
+test "Undo goes back a change at a time, and takes no notice of refusals or of other sites" {
+  set_time_limit(120s)
+  tab = open_muted_tab()
+  start_bare(tab, 6, 5)
+  expect tab.is_disabled("Undo")
+  tab.click("Pitch")
+  tab.type("Facing", "north")
+  click_square(tab, 1, 2)
+  expect said(tab) == "That can't go there: part of it would be outside the fence."
+  click_square(tab, 1, 3)
+  tab.click("Washroom")
+  tab.type("Doormat", "west")
+  click_square(tab, 3, 3)
+  placed = pieces(tab)
+  expect placed[1].ends_with("row 3 and column 3 of row 4, with its doormat on column 2 of row 3")
+  tab.click("Clear square")
+  click_square(tab, 1, 1)
+  click_square(tab, 1, 1)
+  expect said(tab) == "There's nothing to remove on column 1 of row 1."
+  for expected in [placed, placed[..1], []] {
+    tab.click("Undo")
+    expect pieces(tab) == expected
+  }
+
+  expect tab.is_disabled("Undo")
+  tab.click("Pond")
+  click_square(tab, 1, 1)
+  copy_site(tab, "My site")
+  expect pieces(tab) == ["a pond on column 1 of row 1"] and tab.is_disabled("Undo")
+}
+
+test "the largest map fits a phone, and a finger lands on the place that's drawn under it" {
+  set_time_limit(120s)
+  tab = open_blank_tab()
+  tab.add_touch_screen()
+  tab.resize(360, 740)
+  tab.visit("/")
+  copy_site(tab, "Bank Holiday")
+  expect not tab.overflows_horizontally(css("html"))
+  tab.tap("Remove peg")
+  for drawn in [".peg[transform='translate(780 0)']", ".peg[transform='translate(300 600)']"] {
+    (peg, grid) = (tab.bounding_box(css("{drawn} .head")), tab.bounding_box(css(".plot")))
+    tab.finger_down(
+      css(".plot"),
+      peg.x + peg.width / 2.0 - grid.x,
+      peg.y + peg.height / 2.0 - grid.y,
+    )
+    tab.finger_up()
+    expect tab.count(css(drawn)) == 0
+  }
+
+  tab.tap("Clear square")
+  (mat, map) = (tab.bounding_box(css(".camper-5 .doormat")), tab.bounding_box(css(".plot")))
+  tab.finger_down(css(".plot"), mat.x + mat.width / 2.0 - map.x, mat.y + mat.height / 2.0 - map.y)
+  tab.finger_up()
+  expect said(tab) == "Removed Finn's pitch, facing west."
+}
