@@ -27,6 +27,9 @@ p { margin: 0 }
 #readiness { min-block-size: 2lh; color: #1d6b35; font-weight: 600 }
 #readiness.unready { color: #8a5300 }
 
+.title { display: grid; grid-template-columns: auto 1fr; gap: 0.1rem 0.6rem; align-items: center }
+.title small { grid-column: 1 / -1; justify-self: end }
+
 .keys { font-size: 0.85rem }
 
 /* On a phone, a refusal comes straight after the map, where it can be seen. */

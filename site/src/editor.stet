@@ -1,10 +1,12 @@
 // The screen on which a site is made.
 import icons { Icon }
-import ./custom { Custom }
+import unicode
+import ./custom { Custom, Title }
 import ./game
 import ./ground { Direction }
 import ./making { Tool }
 import ./plans { Capital }
+import ./saved
 import ./sharing { Sharing }
 import ./wording
 
@@ -30,6 +32,7 @@ pub view EditorPanel(id: Text, own: Custom) {
   <p id="readiness" class.unready={not own.plan.is_playable()} role="status">
     {wording.readiness(own.plan)}
   </p>
+  <TitleField id={id} title={own.title}/>
   <Sharing own={own}/>
   <p id="keys" class="muted keys">
     "On the map, the arrow keys move, Enter uses the tool, and Delete removes. With the Peg tool, a letter's key places its peg."
@@ -44,6 +47,34 @@ pub view EditorPanel(id: Text, own: Custom) {
       }
     </ul>
   </section>
+}
+
+view TitleField(id: Text, title: Text) {
+  // What's in the field may have spaces at its ends, or not be a title at all.
+  var typed: Text? = none
+  live is_refused = @typed is some(text) and Title.of(unicode.trim(text)) is none
+
+  fn hear_edit(text: Text) {
+    @typed = text
+    if Title.of(unicode.trim(text)) is some(wanted) { saved.retitle(id, wanted) }
+  }
+
+  <div class="title">
+    <label for="title">"Title"</label>
+    <input
+      id="title"
+      autocomplete="off"
+      aria-describedby="title-rule"
+      aria-invalid={@is_refused}
+      value={@typed else title}
+      on.input={hear_edit(value)}
+      on.blur={if not @is_refused { @typed = none }}
+    />
+    <small id="title-rule" class.refused={@is_refused} role="status">
+      if @is_refused { "Not saved. A title has " }
+      "1 to {custom.longest_title} characters"
+    </small>
+  </div>
 }
 
 view Tools() {

@@ -116,6 +116,8 @@ pub fn square(column: Int, row: Int) -> Point { Point { x: 2 * column - 1, y: 2 
 // A corner is given as squares east and south of the northwest corner.
 pub fn corner(east: Int, south: Int) -> Point { Point { x: 2 * east, y: 2 * south } }
 
+pub fn edit_map(tab: BrowserTab) { tab.click("Edit map or title") }
+
 pub fn click_square(tab: BrowserTab, column: Int, row: Int) {
   tab.click(css("[aria-label^='column {column} of row {row}:']"))
 }

@@ -9,15 +9,15 @@ import ./plans { Capital, Piece, Plan }
 import ./saved
 import ./wording
 
-pub table Tool | label: Str | is_for_corners: Bool | prompt: Str {
-  peg | "Peg" | true | "Choose a corner for the peg."
-  pitch | "Pitch" | false | "Choose the square for the back of the tent."
-  washroom | "Washroom" | false | "Choose the square for the half with the door."
-  tree | "Tree" | false | "Choose a square for the tree."
-  hedge | "Hedge" | false | "Choose a square for the hedge."
-  pond | "Pond" | false | "Choose a square for the pond."
-  remove_peg | "Remove peg" | true | "Choose a peg to remove."
-  clear_square | "Clear square" | false | "Choose a square, and what's on it will go."
+pub table Tool | label: Str     | is_for_corners: Bool | prompt: Str {
+  peg          | "Peg"          | true                 | "Choose a corner for the peg."
+  pitch        | "Pitch"        | false                | "Choose the square for the back of the tent."
+  washroom     | "Washroom"     | false                | "Choose the square for the half with the door."
+  tree         | "Tree"         | false                | "Choose a square for the tree."
+  hedge        | "Hedge"        | false                | "Choose a square for the hedge."
+  pond         | "Pond"         | false                | "Choose a square for the pond."
+  remove_peg   | "Remove peg"   | true                 | "Choose a peg to remove."
+  clear_square | "Clear square" | false                | "Choose a square, and what's on it will go."
 }
 
 pub var tool = Tool.peg
@@ -104,7 +104,9 @@ pub fn step_back() {
   change(wanted, earlier, "Took back the last change.")
 }
 
-fn say(tone: Tone, text: Str) { (@said, @times_said) = (Advice { tone, text }, @times_said + 1) }
+fn say(tone: Tone, text: Str) {
+  (@said, @times_said) = (Advice { tone, text }, @times_said + 1)
+}
 
 fn refuse(why: Str) { say(:bad, why) }
 
