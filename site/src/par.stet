@@ -2,7 +2,7 @@
 // wouldn't do, since a tent's pegs depend on what else stood when it was pitched.
 import ./ground { Ground }
 import ./moves { Move, replay }
-import ./night { has_clear_way }
+import ./night { Tally, has_clear_way, is_fair }
 
 pub data Par { ropes: Int, moves: List<Move> }
 
@@ -12,6 +12,13 @@ pub spec fn is_quiet_night(land: Ground, made: [Move], count: Int) -> Bool {
   (every pitch in 0..land.pitches.size { camp.tents.has(pitch) })
     and camp.ropes().size == count
     and every pitch in land.pitches { has_clear_way(land, camp.ropes(), pitch) }
+}
+
+// Such a night earns three stars, if that many ropes is the par.
+pub proof fn earns_three_stars(land: Ground, made: [Move], count: Int, counted: Tally) {
+  claim if is_quiet_night(land, made, count) and is_fair(counted, land, replay(land, made).ropes()) {
+    counted.stars(count) == 3
+  }
 }
 
 // Nobody may be walled in on this land.

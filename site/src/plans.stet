@@ -1,4 +1,5 @@
 // A map that a player has made, and the rules for what may go where on it.
+import bytes { Bytes }
 import json { Json }
 import ./geometry { Point }
 import ./ground { Direction, Ground, Obstacle, Pitch, is_corner, is_square, moved }
@@ -94,7 +95,7 @@ pub type Plan {
     every earlier in 0..later { @pieces[earlier].order() <= @pieces[later].order() }
   }
 
-pub Plan is Json
+pub Plan is Json, Bytes
 
 pub fn Plan.new(columns: Columns, rows: Rows) -> Plan { Plan { columns, rows, pieces: [] } }
 

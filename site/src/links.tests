@@ -1,0 +1,90 @@
+import ./helpers { expect_on_the_grid, square }
+import ./moves { Move }
+import ./play { Play }
+import ./plans { Piece }
+import ./sites
+
+const plot = plans.copy_of(sites.tour[0].ground)
+const earned = Par { ropes: 11, moves: [:pitch(1, "HECTIC"), :pitch(0, "DATED")] }
+
+fn code_of(plan: Plan, best: Par) -> Text {
+  write(Custom { plan, par: best }) else panic("it has a par")
+}
+
+fn expect_three_stars(found: Received) {
+  var played = Play(found.custom.site("sent"), [])
+  for move in found.custom.par?.moves else [] {
+    match move {
+      :pitch(number, name) => {
+        played.select(number)
+        played.write(name)
+        expect played.pitch()
+      }
+      :strike(number) => expect played.strike(number)
+      :strike_all => expect played.strike_all()
+    }
+  }
+
+  expect played.fall_asleep()?.stars == 3
+}
+
+test "a link reads back as the site that was sent, and doesn't show its names" {
+  site = Custom { title: "Zoë's <b>field</b> & #2", plan: plot, par: earned }
+  code = write(site) else panic("it has a par")
+  expect read(code)?.custom == Custom { ..site, is_received: true }
+  expect not code.upper_ascii().contains("HECTIC") and not code.upper_ascii().contains("DATED")
+  expect write(Custom { plan: plot }) is none
+}
+
+test "a link that's cut short anywhere is refused" {
+  code = code_of(plot, earned)
+  for size in 0..code.size { expect read(code.first_bytes(size)) is none }
+}
+
+test "a link that doesn't bear out its par is refused" {
+  claimed = each(
+    Par { ..earned, ropes: 17 },
+    Par { ..earned, ropes: 10 },
+    Par { ropes: 0, moves: [] },
+    Par { ropes: 6, moves: earned.moves[..1] },
+    Par { ropes: 9, moves: [:pitch(0, "SLEEP"), :pitch(1, "HOME")] },
+    Par { ropes: 11, moves: [:pitch(1, "HECTIC"), :pitch(0, "DATDE")] },
+  )
+  expect read(code_of(plot, claimed)) is none
+}
+
+test "a link to a map that can't be played is refused, and doesn't panic" {
+  walled = plot
+    .adding(Piece(square(4, 2), :pond))
+    .adding(Piece(square(6, 2), :tree))
+    .adding(Piece(square(5, 3), :hedge))
+  expect read(code_of(walled, earned)) is none
+  expect read(code_of(plot.clearing(square(5, 1)), earned)) is none
+  expect read(code_of(plot.clearing(square(2, 4)).clearing(square(7, 5)), Par {
+    ropes: 0,
+    moves: [],
+  })) is none
+}
+
+test "a link with any one byte changed is refused, or can be won with three stars" {
+  set_time_limit(120s)
+  whole = bytes.encode(Sent { title: "My site", plan: plot, par: earned })
+  var opened = 0
+  for at in 0..whole.size {
+    for change in [1, 2, 3, 4, 16, 32, 128] {
+      var edited = copy whole
+      edited[at] ^= u8(change)
+      found = read(codec.base64_url(edited)) else continue
+      expect_on_the_grid(found.custom.plan.ground())
+      expect_three_stars(found)
+      opened += 1
+    }
+  }
+
+  expect opened > 50
+}
+
+test "moves that pad a link aren't kept" {
+  padding = List.filled(5000, Move.pitch(0, "X".repeat(100)))
+  expect read(code_of(plot, Par { ..earned, moves: padding + earned.moves }))?.custom.par == earned
+}
