@@ -24,7 +24,8 @@ view Page() {
     class="app {if game.is_night { "dark" } else { "light" }}"
     on.keydown={if game.editing is none { naming.hear_key(event) }}
   >
-    <Masthead/>
+    // Opening a link closes any dialog that would hide its site.
+    <Masthead key={sharing.links_opened}/>
     <main>
       if game.editing is some(id) {
         if game.kept is some(own) { <Editor key={id} id={id} own={own}/> }

@@ -49,3 +49,11 @@ pub fn Custom.after_night(self, made: [Move]) -> Custom {
   if @par is some(best) and best.ropes >= reached.ropes { return self }
   Custom { ..self, par: reached }
 }
+
+// The moves that bear out the par don't come into it.
+pub fn Custom.is_same_site(self, other: Custom) -> Bool {
+  @is_received == other.is_received
+    and @title == other.title
+    and @plan == other.plan
+    and @par?.ropes == other.par?.ropes
+}

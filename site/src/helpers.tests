@@ -116,6 +116,9 @@ pub fn square(column: Int, row: Int) -> Point { Point { x: 2 * column - 1, y: 2 
 // A corner is given as squares east and south of the northwest corner.
 pub fn corner(east: Int, south: Int) -> Point { Point { x: 2 * east, y: 2 * south } }
 
+// The address in the link that's shown, without its host.
+pub fn shown_link(tab: BrowserTab) -> Text { "/#{tab.value("Link").cut('#').1 else ""}" }
+
 pub fn edit_map(tab: BrowserTab) { tab.click("Edit map or title") }
 
 pub fn click_square(tab: BrowserTab, column: Int, row: Int) {

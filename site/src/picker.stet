@@ -57,6 +57,9 @@ pub view SitePicker(on.close) {
     <Shelf origin={:made} heading="Your sites" on.choose={choose(value)}>
       "The sites that you make will be kept here."
     </Shelf>
+    <Shelf origin={:received} heading="Sent to you" on.choose={choose(value)}>
+      "Open a friend's link, and their site will be kept here."
+    </Shelf>
   </Dialog>
 }
 

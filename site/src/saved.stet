@@ -4,6 +4,7 @@ import page
 import storage
 import widgets/toasts
 import ./custom { Custom, Title }
+import ./links { Received }
 import ./moves { Move }
 import ./night { Stars }
 import ./plans { Plan }
@@ -85,6 +86,12 @@ pub fn add_made(plan: Plan) -> Text {
   id = "made-{page.uuid()}"
   @progress.change(it => it.add(id, Custom { plan }))
   id
+}
+
+// Returns the site's id.
+pub fn receive(found: Received) -> Text {
+  spare_id = "received-{page.uuid()}"
+  @progress.change(it => it.receive(spare_id, found))
 }
 
 pub fn retitle(site: Str, title: Title) { @progress.change(it => it.retitle(site, title)) }
@@ -215,6 +222,27 @@ fn Progress.add(edit self, site: Str, custom: Custom) {
 
   @visits[site] = Visit { custom }
 }
+
+fn Progress.receive(edit self, spare_id: Str, found: Received) -> Text {
+  require not @visits.has(spare_id)
+  claim @visit(result).holds(found)
+  claim if any _, known in old @visits { known.holds(found) } {
+    identical(self, old self)
+  } else {
+    result == spare_id and @visit(result) == Visit { custom: found.custom }
+  }
+
+  claim only_visit_differs(old self, self, spare_id)
+
+  for site, known in @visits {
+    if known.holds(found) { return site }
+  }
+
+  @add(spare_id, found.custom)
+  spare_id
+}
+
+fn Visit.holds(self, found: Received) -> Bool { @custom is some(kept) and kept.is_same_site(found.custom) }
 
 fn Progress.made_here(self, site: Str) -> Custom? {
   kept = try @visits.get(site)?.custom

@@ -1,7 +1,13 @@
-import test_tabs { css, open_tab }
+import test_tabs { BrowserTab, css, open_tab }
 import ./helpers {
-  copy_site, make_garden, names, night_result, open_muted_tab, par_line, pitch_for, shelf, title,
+  click_square, edit_map, go_to, shown_link, copy_site, make_garden, names, night_result,
+  open_muted_tab, par_line, pitch_for, shelf, title,
 }
+import ./custom { Title }
+import ./moves { Move }
+import ./par { Par }
+import ./plans
+import ./sites
 
 with test_tabs
 
@@ -64,4 +70,135 @@ test "a par that's set in one tab shows in another, and leaves its half-typed na
   first.click("Let night fall")
   expect second.is_visible("11 and no trips for ★★★") and second.value("Name Bo's tent") == "hu"
   expect names(second) == ["DATED", "HECTIC"]
+}
+
+// This is the link to Back Garden's map with a par of 11. Links that were sent have to go on
+// opening.
+const garden_link = "/#site=g2wtPm3ZcEdNeSBzaXRlgjQH8RNiwoP3AUZIRUNUSUPCg_cARURBVEVEC4PfMI-Qr5m4KAOLrfiyyLwQAMFQ2hhXAQHAXlkDAcBeWQkBwpOOwF0jwG9yEQHAXlkAAsFQ2hhEAgLBUNoYRQYCwVDaGE0OAsFQ2hhVEALBUNoYUgQEwVDaGEwGBMFQ2hhEDgTBUNoYRxIEwVDaGEEIBsFQ2hhOCgbBUNoYTAwGwVDaGEUEB8GD98BvcgoIwVDaGE8SCMFQ2hhIDgnBg_fAR6MCCsFQ2hhJBArBUNoYUwYKwVDaGEEICsFQ2hhDCgrBUNoYUwIMwVDaGFkEDMFQ2hhXBgzBUNoYVAgMwVDaGEMKDMFQ2hhQDAzBUNoYTg4MwVDaGEUSDMFQ2hhMAQ3AkWMDDcCRYwUNwJFjEQ3AXlkGDsFQ2hhUCA7BUNoYQgkH"
+
+fn elsewhere(link: Str, browser: Str = "elsewhere") -> BrowserTab {
+  tab = open_muted_tab(browser: browser)
+  tab.visit(link)
+  tab
+}
+
+fn garden_link_with(title: Title = "My site", best: Par) -> Text {
+  site = Custom { title, plan: plans.copy_of(sites.tour[0].ground), par: best }
+  "/#site={links.write(site) else panic("it has a par")}"
+}
+
+test "a link opens the site elsewhere with no tents, and opening it again keeps its progress" {
+  set_time_limit(120s)
+  maker = open_muted_tab()
+  pegs = maker.texts(css(".peg"))
+  make_garden(maker)
+  expect shown_link(maker) == garden_link
+  maker.click("Copy link")
+  expect maker.copied() == maker.value("Link") and maker.value("Link").starts_with("http")
+
+  friend = elsewhere(garden_link)
+  expect title(friend) == "My site" and friend.texts(css(".peg")) == pegs
+  expect names(friend) == ["not pitched", "not pitched"] and par_line(friend) == "Par 11"
+  expect not friend.screen().contains("HECTIC") and not friend.is_visible("Edit map or title")
+  pitch_for(friend, "Ada", "sleep")
+  pitch_for(friend, "Bo", "night")
+  expect night_result(friend) == ("300", "2 of 3 stars")
+  friend.click("Strike all")
+  pitch_for(friend, "Bo", "hectic")
+  pitch_for(friend, "Ada", "dated")
+  expect night_result(friend) == ("310", "3 of 3 stars")
+  go_to(friend, "Duck Pond")
+  friend.click("Campsites")
+  expect friend.is_visible("0 of 27 stars")
+
+  friend.visit(garden_link)
+  expect friend.count(css("dialog")) == 0 and shown_link(friend) == garden_link
+  expect names(friend) == ["DATED", "HECTIC"] and friend.texts(css(".best")) == ["Best 310"]
+  expect shelf(friend, "Sent to you") == ["My site: Best 310"] and shelf(friend, "Your sites") == []
+}
+
+test "a new title makes a new link, and a new map leaves the old link as it was" {
+  set_time_limit(120s)
+  tab = open_muted_tab()
+  make_garden(tab)
+  edit_map(tab)
+  tab.type("Title", "Zoë's <b>field</b> & #2")
+  expect title(elsewhere(shown_link(tab))) == "Zoë's <b>field</b> & #2"
+  tab.click("Pitch")
+  click_square(tab, 7, 2)
+  tab.click("Clear and change")
+  expect tab.count(css("#link")) == 0 and tab.texts(css(".pitch")) == ["Ada", "Bo", "Cleo"]
+  tab.visit(garden_link)
+  expect title(tab) == "My site" and names(tab).size == 2 and par_line(tab) == "Par 11"
+  expect shelf(tab, "Sent to you") == ["My site: 2 tents"]
+  expect shelf(tab, "Your sites") == ["Zoë's <b>field</b> & #2: 3 tents"]
+}
+
+test "a par that needed a tent to be renamed can be sent, after the tents are struck" {
+  set_time_limit(120s)
+  made = [("Bo", "night"), ("Ada", "adept"), ("Bo", "lunch")]
+  tab = open_muted_tab()
+  copy_site(tab, "Back Garden")
+  tab.click("Play")
+  for (camper, name) in made { pitch_for(tab, camper, name) }
+  expect night_result(tab) == ("300", "3 of 3 stars")
+  tab.click("Strike all")
+  friend = elsewhere(shown_link(tab))
+  expect par_line(friend) == "Par 10"
+  for (camper, name) in made { pitch_for(friend, camper, name) }
+  expect night_result(friend) == ("300", "3 of 3 stars")
+
+  // Its par stays, even when it's beaten.
+  friend.click("Strike all")
+  pitch_for(friend, "Bo", "hectic")
+  pitch_for(friend, "Ada", "dated")
+  expect night_result(friend) == ("310", "3 of 3 stars") and shown_link(friend) == shown_link(tab)
+}
+
+test "a link that's cut short or altered is refused, and nothing saved changes" {
+  set_time_limit(120s)
+  tab = open_muted_tab()
+  go_to(tab, "The Orchard")
+  pitch_for(tab, "Bo", "aged")
+  before = tab.stored(:local, "guy-ropes")
+  too_high =
+    garden_link_with(best: Par { ropes: 17, moves: [:pitch(1, "HECTIC"), :pitch(0, "DATED")] })
+  for link in [
+    garden_link.first_bytes(garden_link.size - 10),
+    too_high,
+    "/#sit",
+    "/#site=",
+    "/#site=%E0%A4",
+  ] {
+    opened = open_tab(link)
+    expect opened.has_text(css(".toast"), "That link can't be opened.")
+    expect title(opened) == "The Orchard" and names(opened)[1] == "AGED"
+    expect opened.stored(:local, "guy-ropes") == before
+    opened.reload()
+    expect opened.count(css(".toast")) == 0
+    opened.close()
+  }
+
+  expect shelf(tab, "Sent to you") == []
+}
+
+test "links are one site just when their map, title and par are the same" {
+  set_time_limit(120s)
+  (hero, night) = (Move.pitch(1, "HERO"), Move.pitch(1, "NIGHT"))
+  tab = elsewhere(garden_link_with(best: Par { ropes: 9, moves: [:pitch(0, "SLEEP"), hero] }))
+  pitch_for(tab, "Ada", "mist")
+  tab.visit(garden_link_with(best: Par { ropes: 9, moves: [:pitch(0, "SLEET"), hero] }))
+  expect names(tab)[0] == "MIST"
+  tab.visit(garden_link_with(best: Par { ropes: 10, moves: [:pitch(0, "SLEEP"), night] }))
+  expect names(tab)[0] == "not pitched"
+  tab.visit(garden_link_with(title: "Yours", best: Par {
+    ropes: 9,
+    moves: [:pitch(0, "SLEEP"), hero],
+  }))
+
+  expect shelf(tab, "Sent to you") == ["Yours: 2 tents", "My site: 2 tents", "My site: 2 tents"]
+
+  // A copy is the player's own, with nothing but the map.
+  copy_site(tab, "Yours")
+  expect title(tab) == "My site" and par_line(tab).starts_with("No par")
 }
