@@ -60,11 +60,12 @@ task catch_up {
 // What's saved of the site that's showing, if it was made or received.
 pub live kept: Custom? = saved.visit(@shown_id).custom
 
-// By day, so do the title, the par and the map.
+// By day, the title, the par and the map follow what's saved. A deleted site goes even at night.
 task follow_changes {
-  restart on @kept, @is_night
+  restart on @shown_id, @kept, @is_night
 
-  own = @kept else return
+  if @editing is none and @site.origin == :built_in { return }
+  own = @kept else return show(sites.tour[0])
   latest = own.site(@shown_id)
   if @editing is not none or @is_night or latest == @site { return }
   if latest.ground != @site.ground {
@@ -120,16 +121,14 @@ fn remember_place() {
 
 // A site that can't be played yet goes to the editor. Only damage can do that to a received one.
 fn show(chosen: Site) {
-  own = saved.visit(chosen.id).custom
-  if own is some(unready) and not unready.plan.is_playable() {
-    if unready.is_received {
-      return toasts.show("That site is damaged, and can't be played.", kind: :warning)
-    }
-
-    return show_editor(chosen.id)
+  if saved.visit(chosen.id).custom is some(own) and not own.plan.is_playable() {
+    if not own.is_received { return show_editor(chosen.id) }
+    toasts.show("That site is damaged, and can't be played.", kind: :warning)
+    @current = resume(sites.tour[0])
+  } else {
+    @current = resume(chosen)
   }
 
-  @current = resume(chosen)
   @editing = none
 }
 

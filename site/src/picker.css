@@ -19,6 +19,9 @@ h3 { margin: 1rem 0.4rem 0.25rem; font-family: var(--font-heading); font-size: 1
 .site strong { overflow-wrap: anywhere }
 .facts { display: flex; align-items: center; justify-content: space-between }
 
+.kept { position: relative; display: grid }
+.delete { position: absolute; inset-block-start: 0.6rem; inset-inline-end: 0.6rem; background: var(--paper) }
+
 .note {
   position: absolute;
   inset-block-start: 0.7rem;

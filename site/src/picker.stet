@@ -54,10 +54,10 @@ pub view SitePicker(on.close) {
         on.choose={choose(if @is_making { @todays } else { game.todays_site() })}
       />
     </div>
-    <Shelf origin={:made} heading="Your sites" on.choose={choose(value)}>
+    <Shelf origin={:made} heading="Your sites" can_delete={not @is_making} on.choose={choose(value)}>
       "The sites that you make will be kept here."
     </Shelf>
-    <Shelf origin={:received} heading="Sent to you" on.choose={choose(value)}>
+    <Shelf origin={:received} heading="Sent to you" can_delete={not @is_making} on.choose={choose(value)}>
       "Open a friend's link, and their site will be kept here."
     </Shelf>
   </Dialog>
@@ -87,8 +87,20 @@ view BareLawn(on.start: Plan) {
 }
 
 // The children are what's said while the shelf is empty.
-view Shelf(origin: Origin, heading: Str, children: view(), on.choose: Site) {
+view Shelf(origin: Origin, heading: Str, can_delete: Bool, children: view(), on.choose: Site) {
   live shown = saved.custom_sites.filter(site => site.origin == origin)
+
+  action ask_to_delete(site: Site) {
+    skip if running
+
+    is_agreed = await dialog.confirm(
+      "Delete “{site.title}”?",
+      detail: "Its map, tents, best score and stars will go from this browser. Any link to it will still work.",
+      accept: "Delete",
+      is_destructive: true,
+    )
+    if is_agreed { saved.delete(site.id) }
+  }
 
   <section class="shelf {origin.name}" aria-label={heading} tabindex="-1">
     <h3>{heading}</h3>
@@ -96,11 +108,14 @@ view Shelf(origin: Origin, heading: Str, children: view(), on.choose: Site) {
     <div class="cards">
       for site in @shown {
         is_unfinished = saved.visit(site.id).custom is some(own) and not own.plan.is_playable()
-        <Card
-          site={site}
-          note={if is_unfinished { "Unfinished" } else { none }}
-          on.choose={on.choose(site)}
-        />
+        <div class="kept">
+          <Card site={site} note={if is_unfinished { "Unfinished" } else { none }} on.choose={on.choose(site)}/>
+          if can_delete {
+            <button class="icon small delete" aria-label="Delete {site.title}" on.click={ask_to_delete(site)}>
+              <Icon name={icons.trash_2}/>
+            </button>
+          }
+        </div>
       }
     </div>
   </section>

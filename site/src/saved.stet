@@ -31,15 +31,15 @@ type Progress {
   unread: Text? = none,
 }
   // Whatever a tab saves, and however far behind it is, no more is lost than one Undo would take,
-  // short of changing a site's map.
-  claim every method except [redraw] {
+  // short of changing a site's map or deleting it.
+  claim every method except [redraw, delete] {
     every site: Text {
       loses_at_most_the_last((old self).visit(site).moves, @visit(site).moves)
     }
   }
   claim every method { @unread == old @unread }
   // A received site's map, title and par never change.
-  claim every method {
+  claim every method except [delete] {
     every site, before in old @visits {
       if before.custom is some(sent) and sent.is_received { @visit(site).custom == sent }
     }
@@ -95,6 +95,8 @@ pub fn receive(found: Received) -> Text {
 }
 
 pub fn retitle(site: Str, title: Title) { @progress.change(it => it.retitle(site, title)) }
+
+pub fn delete(site: Str) { @progress.change(it => it.delete(site)) }
 
 pub type Redrawing = done | needs_warning | out_of_date
 
@@ -157,7 +159,7 @@ fn members_of(text: Str) -> Map<Text, Text> {
 
 fn Progress.visit(self, site: Str) -> Visit { @visits.get(site) else Visit {} }
 
-// A tab may be playing a map that another has since changed. What's done there isn't saved.
+// A tab may be playing a map that another has since changed or deleted. What's done there isn't saved.
 fn Progress.still_has(self, site: Site) -> Bool {
   site.origin == :built_in
     or (@visits.get(site.id)?.custom is some(kept) and kept.plan.ground() == site.ground)
@@ -288,6 +290,14 @@ fn Progress.redraw(edit self, site: Str, shown: Plan, wanted: Plan, was_warned: 
   if @visit(site).has_progress() and not was_warned { return :needs_warning }
   @visits[site] = Visit { custom: Custom { title: kept.title, plan: wanted } }
   :done
+}
+
+fn Progress.delete(edit self, site: Str) {
+  claim if (old self).visit(site).custom is none { identical(self, old self) } else { not @visits.has(site) }
+  claim only_visit_differs(old self, self, site)
+
+  // Unlike `swap_remove`, this keeps the others in order.
+  if @visit(site).custom is not none { @visits.retain((other, _) => other != site) }
 }
 
 fn Visit.has_progress(self) -> Bool {

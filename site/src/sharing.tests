@@ -1,7 +1,7 @@
 import test_tabs { BrowserTab, css, open_tab }
 import ./helpers {
-  click_square, edit_map, go_to, shown_link, copy_site, make_garden, names, night_result,
-  open_muted_tab, par_line, pitch_for, shelf, title,
+  click_corner, click_square, edit_map, go_to, shown_link, copy_site, make_garden, names,
+  night_result, open_muted_tab, par_line, pitch_for, shelf, title,
 }
 import ./custom { Title }
 import ./moves { Move }
@@ -201,4 +201,87 @@ test "links are one site just when their map, title and par are the same" {
   // A copy is the player's own, with nothing but the map.
   copy_site(tab, "Yours")
   expect title(tab) == "My site" and par_line(tab).starts_with("No par")
+}
+
+test "a received site stays deleted, and its link brings it back afresh" {
+  set_time_limit(120s)
+  tab = elsewhere(garden_link)
+  pitch_for(tab, "Bo", "hectic")
+  pitch_for(tab, "Ada", "dated")
+  _ = night_result(tab)
+  go_to(tab, "Duck Pond")
+  tab.reload()
+  expect title(tab) == "Duck Pond"
+  tab.click("Campsites")
+  tab.click("Delete My site")
+  tab.click("Cancel")
+  expect tab.count(css(".received .site")) == 1
+  tab.click("Delete My site")
+  tab.click("Delete")
+  tab.reload()
+  expect title(tab) == "Duck Pond" and shelf(tab, "Sent to you") == []
+  tab.visit(garden_link)
+  expect names(tab) == ["not pitched", "not pitched"] and tab.count(css(".best")) == 0
+}
+
+test "every tab that's showing a deleted site goes to Back Garden, and the other sites stay in order" {
+  set_time_limit(120s)
+  deleting = open_muted_tab()
+  make_garden(deleting)
+  (asleep, editing) = (open_tab("/"), open_tab("/"))
+  asleep.click("Let night fall")
+  edit_map(editing)
+  editing.type("Title", "Doomed")
+  click_corner(editing, 0, 0)
+  other = open_tab("/")
+  for model in ["Duck Pond", "Bank Holiday"] { copy_site(other, model) }
+  deleting.click("Campsites")
+  deleting.click("Delete Doomed")
+  deleting.click("Delete")
+  deleting.click("Close")
+  for tab in [deleting, asleep, editing] {
+    expect title(tab) == "Back Garden" and names(tab) == ["not pitched", "not pitched"]
+    expect tab.count(css("dialog")) == 0
+  }
+
+  expect shelf(other, "Your sites") == ["My site: 6 tents", "My site: 3 tents"]
+}
+
+test "a move in a tab that missed a deletion doesn't bring the site back" {
+  tab = elsewhere(garden_link)
+  tab.store(:local, "guy-ropes", `{"is_muted":true}`, is_heard: false)
+  pitch_for(tab, "Ada", "sleep")
+  expect title(tab) == "Back Garden" and names(tab) == ["not pitched", "not pitched"]
+  expect not (tab.stored(:local, "guy-ropes") else "").contains("SLEEP")
+}
+
+test "a made or received site that can't be read costs only itself" {
+  set_time_limit(120s)
+  tab = open_muted_tab()
+  pitch_for(tab, "Ada", "sleep")
+  copy_site(tab, "Duck Pond")
+  tab.visit(garden_link)
+  (part, spoiled, made, sent) = each(
+    (`"columns":10`, `"columns":6`, 0, 1),
+    (`"ropes":11`, `"ropes":"11"`, 1, 0),
+    (`"pitch":"west"`, `"pitch":"north"`, 1, 0),
+  )
+  damaged = (tab.stored(:local, "guy-ropes") else "").replace(part, spoiled)
+  tab.store(:local, "guy-ropes", damaged, is_heard: false)
+  tab.reload()
+  expect tab.has_text(css(".toast"), "couldn't be read")
+    and tab.stored(:local, "guy-ropes.unread") == damaged
+  expect shelf(tab, "Your sites").size == made and shelf(tab, "Sent to you").size == sent
+  go_to(tab, "Back Garden")
+  expect names(tab) == ["SLEEP", "not pitched"]
+}
+
+test "a received site whose saved map has lost its washroom is neither played nor edited" {
+  tab = elsewhere(garden_link)
+  whole = tab.stored(:local, "guy-ropes") else ""
+  tab.store(:local, "guy-ropes", whole.replace(`{"washroom":["south","east"]}`, `"tree"`))
+  expect title(tab) == "Back Garden"
+  tab.reload()
+  go_to(tab, "My site")
+  expect title(tab) == "Back Garden" and tab.has_text(css(".toast"), "That site is damaged")
 }
