@@ -11,6 +11,12 @@ import ./sharing { Sharing }
 import ./wording
 
 pub view EditorPanel(id: Text, own: Custom) {
+  // The field isn't focused after a tap, since a phone's keyboard would then cover the map.
+  fn play(event: PointerEvent) {
+    game.open(own.site(id))
+    if not event.touch { Window.focus("name") }
+  }
+
   <Tools/>
   <p class="said" class.refused={making.said?.tone == some(:bad)} role="status">
     // The key has a screen reader say it again, even if the words are the same.
@@ -24,7 +30,7 @@ pub view EditorPanel(id: Text, own: Custom) {
       class="primary end"
       disabled={not own.plan.is_playable()}
       aria-describedby="readiness"
-      on.click={game.open(own.site(id))}
+      on.click={play(event)}
     >
       <Icon name={icons.tent}/>"Play"
     </button>

@@ -1,7 +1,7 @@
-import test_tabs { BrowserTab, css, open_blank_tab }
+import test_tabs { BrowserTab, css, open_blank_tab, wait }
 import ./helpers {
-  click_corner, click_square, copy_site, go_to, names, night_result, open_muted_tab, par_line,
-  pieces, pitch, shelf, title,
+  click_corner, click_square, copy_site, edit_map, go_to, make_garden, names, night_result,
+  open_muted_tab, par_line, pieces, pitch, shelf, title,
 }
 
 with test_tabs
@@ -69,6 +69,7 @@ test "the same site can be made by the keyboard alone" {
   press_all(tab, "down delete")
   expect said(tab) == "Removed the washroom." and readiness(tab).ends_with("It needs a washroom.")
   press_all(tab, "ctrl+z tab tab tab tab tab enter")
+  expect tab.is_focused("Name Ada's tent")
   press_all(tab, "c a t enter")
   expect names(tab) == ["CAT"]
 }
@@ -156,4 +157,50 @@ test "the largest map fits a phone, and a finger lands on the place that's drawn
   tab.finger_down(css(".plot"), mat.x + mat.width / 2.0 - map.x, mat.y + mat.height / 2.0 - map.y)
   tab.finger_up()
   expect said(tab) == "Removed Finn's pitch, facing west."
+}
+
+test "a wild site that's been open since yesterday can still be copied" {
+  set_time_limit(120s)
+  tab = open_muted_tab()
+  go_to(tab, "Wild Camping")
+  letters = tab.texts(css(".peg")).sorted()
+  wait(24h)
+  tab.click("Campsites")
+  tab.click("Make a site")
+  tab.click(css(".note", text: "Open now"))
+  expect title(tab) == "My site" and tab.texts(css(".peg")).sorted() == letters
+}
+
+test "a site can be made while the browser has no room, and is saved once it has" {
+  set_time_limit(120s)
+  tab = open_muted_tab()
+  tab.set_storage_full(true)
+  start_bare(tab, 6, 5)
+  click_corner(tab, 0, 0)
+  tab.set_storage_full(false)
+  click_corner(tab, 6, 5)
+  tab.reload()
+  expect tab.texts(css(".peg")) == ["A", "A"] and shelf(tab, "Your sites") == ["My site: 0 tents"]
+}
+
+test "the warden doesn't promise a way on a site that may have none" {
+  set_time_limit(120s)
+  tab = open_muted_tab()
+  start_bare(tab, 6, 5)
+  for (tool, column) in [("Pitch", 1), ("Washroom", 6)] {
+    tab.click(tool)
+    click_square(tab, column, 1)
+  }
+
+  tab.click("Play")
+  tab.click("Ask the warden")
+  expect tab.has_text(css(".toast"), "The map may need other pegs.")
+}
+
+test "no amount of clicking about breaks the editor" {
+  set_time_limit(120s)
+  tab = open_muted_tab()
+  make_garden(tab)
+  edit_map(tab)
+  tab.run_random_steps(80)
 }

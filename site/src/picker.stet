@@ -9,6 +9,7 @@ import ./saved
 import ./scenery { Scenery }
 import ./sites { Origin, Site }
 import ./stars { StarRow }
+import ./wild
 
 pub view SitePicker(on.close) {
   var todays = game.todays_site()
@@ -53,6 +54,10 @@ pub view SitePicker(on.close) {
         note="New every day"
         on.choose={choose(if @is_making { @todays } else { game.todays_site() })}
       />
+      // An earlier day's wild site can be copied for as long as it's open.
+      if @is_making and wild.is_id(game.shown_id) and game.shown_id != @todays.id {
+        <Card site={game.site} note="Open now" on.choose={choose(game.site)}/>
+      }
     </div>
     <Shelf origin={:made} heading="Your sites" can_delete={not @is_making} on.choose={choose(value)}>
       "The sites that you make will be kept here."
