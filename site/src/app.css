@@ -37,6 +37,7 @@ main {
 }
 
 .about { display: flex; flex-wrap: wrap; gap: 0 0.5rem; align-items: center; justify-content: space-between }
+.about button { margin-block-start: 0.3rem }
 .about p { inline-size: 100%; margin: 0 }
 h2 { margin: 0; font-family: var(--font-heading); font-size: 1.5rem; overflow-wrap: anywhere }
 .best { display: flex; gap: 0.3rem; align-items: center; font-size: 0.9rem }

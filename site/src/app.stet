@@ -75,10 +75,16 @@ view Panel() {
         <span class="best"><StarRow earned={@visit.stars}/>"Best {@visit.best_score}"</span>
       }
       <p class="muted">{game.site.blurb}</p>
-      if game.site.origin == :made and not game.is_night {
-        <button class="small" on.click={game.open_editor(game.site.id)}>
-          <Icon name={icons.pencil_ruler}/>"Edit map or title"
-        </button>
+      if game.kept is some(own) and not game.is_night {
+        if own.is_received {
+          <button class="small" on.click={game.make(own.plan)}>
+            <Icon name={icons.copy_plus}/>"Make a copy"
+          </button>
+        } else {
+          <button class="small" on.click={game.open_editor(game.site.id)}>
+            <Icon name={icons.pencil_ruler}/>"Edit map or title"
+          </button>
+        }
       }
     </div>
     if game.is_night {

@@ -199,7 +199,7 @@ test "links are one site just when their map, title and par are the same" {
   expect shelf(tab, "Sent to you") == ["Yours: 2 tents", "My site: 2 tents", "My site: 2 tents"]
 
   // A copy is the player's own, with nothing but the map.
-  copy_site(tab, "Yours")
+  if each(true, false) { copy_site(tab, "Yours") } else { tab.click("Make a copy") }
   expect title(tab) == "My site" and par_line(tab).starts_with("No par")
 }
 
@@ -284,4 +284,24 @@ test "a received site whose saved map has lost its washroom is neither played no
   tab.reload()
   go_to(tab, "My site")
   expect title(tab) == "Back Garden" and tab.has_text(css(".toast"), "That site is damaged")
+}
+
+test "a link is heard in a tab that has the game open, whatever it's in the middle of" {
+  set_time_limit(120s)
+  tab = open_muted_tab()
+  tab.type(css("#name"), "sle")
+  tab.visit("/#site=nonsense")
+
+  // A reload would have dropped the name.
+  expect tab.value(css("#name")) == "sle" and tab.has_text(css(".toast"), "can't be opened")
+  make_garden(tab)
+  edit_map(tab)
+  click_corner(tab, 0, 0)
+  expect tab.is_visible("Clear and change")
+  tab.visit(garden_link)
+  expect tab.count(css("dialog")) == 0 and tab.is_visible("Make a copy") and tab.address() == "/"
+  tab.click("Campsites")
+  tab.click(css(".made .delete"))
+  tab.visit(garden_link)
+  expect tab.count(css("dialog")) == 0 and shelf(tab, "Your sites") == ["My site: Best 310"]
 }
