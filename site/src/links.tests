@@ -1,4 +1,4 @@
-import ./helpers { expect_on_the_grid, square }
+import ./helpers { corner, expect_on_the_grid, square }
 import ./moves { Move }
 import ./play { Play }
 import ./plans { Piece }
@@ -87,4 +87,27 @@ test "a link with any one byte changed is refused, or can be won with three star
 test "moves that pad a link aren't kept" {
   padding = List.filled(5000, Move.pitch(0, "X".repeat(100)))
   expect read(code_of(plot, Par { ..earned, moves: padding + earned.moves }))?.custom.par == earned
+}
+
+test "the fullest map makes a link of under 2,000 characters, where the same moves do the same" {
+  solution: List<Move> = [
+    :pitch(2, "HOEING"), :pitch(1, "CRAFTS"), :pitch(0, "RAILED"), :pitch(3, "SHOVES"),
+    :pitch(5, "DILATE"), :pitch(4, "NEGATE"),
+  ]
+  var plan = plans.copy_of(sites.find("bank-holiday").ground)
+  for east in 5..11 { plan = plan.adding(Piece(corner(east, 1), :peg('Q'))) }
+  for at in plan.ground().lawn {
+    fuller = plan.adding(Piece(at, :tree)) catch _ { continue }
+    if fuller.is_playable() and par.set_by(fuller.ground(), solution) is not none { plan = fuller }
+  }
+
+  made = Custom { title: "🌲".repeat(24), plan }.after_night(solution)
+  code = write(made) else panic("that night was quiet")
+  found = read(code) else panic("the link is whole")
+  expect code.size < 2000 and plans.count_pegs(plan.pieces) == 60 and plan.pieces.size > 120
+  expect_three_stars(found)
+  for played in [solution, solution.reversed()] {
+    (here, there) = (Play(made.site("made"), played), Play(found.custom.site("sent"), played))
+    expect here.camp == there.camp and here.outlook() == there.outlook()
+  }
 }
