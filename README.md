@@ -85,14 +85,17 @@ These always hold:
 
 The ticket left these open:
 
+- In the editor, a pitch is placed by its back square, and the washroom by the half with its door. Either
+  goes whole when any of its squares is cleared. On the map, the arrow keys, Home and End move, Enter uses
+  the tool, Delete removes, and Ctrl+Z undoes. With the Peg tool, a letter's key places its peg.
 - A map keeps the size that it began with. Nothing is placed over something else, not even a peg over a peg.
 - A title's characters are counted as Unicode code points, without the spaces at its ends. While the field
   holds one that won't do, the site keeps the last that did.
 - Making's Undo is for the map alone. It lasts until the tab reloads or edits another site, or another tab
   changes this map. It's a change like any other, so it warns too, and never brings back what was cleared.
 - A change that's refused clears nothing, and nor does looking at the map in the editor.
-- A link bears out its par when its moves make a quiet night with exactly that many ropes. It leaves out
-  moves that made no difference. They're encoded, but not secret from someone who sets out to read them.
+- A link bears out its par when its moves make a quiet night with exactly that many ropes. They're those
+  of the maker's moves that it takes. They're encoded, but not secret from someone who sets out to read them.
 - A maker who opens their own link gets a received site, apart from the one that they made.
 - "Newest" goes by when a site was made, or first received. Playing, editing or reopening doesn't move it.
 - A reload comes back to the editor if that's where the player was. So does choosing an unfinished site.
@@ -149,10 +152,30 @@ Playing:
 - Whatever moves were saved, the selected tent is one that the site has.
 - The tents are always the ones that replaying the list of moves would give, and Undo drops just the last
   move.
-- Saving a move adds it to those that are saved already. Saving an Undo removes just the last one, and
-  only if the saved moves are the ones that the tab was showing.
+- Saving a move adds it to those that are saved already, unless its map has been changed or deleted. Saving
+  an Undo removes just the last one, and only if the saved moves are the ones that the tab was showing.
 - When the saved text is damaged, each site's record that's found in it is kept just when it can be read
   by itself, whatever the others hold. Finding the records is only tested.
+
+Making and sending:
+
+- No made map has two pieces on one square or corner, anything outside the fence, or too many pegs, pitches
+  or washrooms. A piece is refused just when it would break one of those rules or isn't a proper shape, and
+  placing or removing one leaves the rest. Which squares a piece covers, and turning the pieces into the
+  ground that's played on, are only tested.
+- A site counts as playable just when it has a pitch, a washroom, and a walk to it from each doormat. Those
+  who are said to be cut off are just the ones with no such walk.
+- A night raises a made site's par just when it's quiet and has more ropes, and the moves that are kept
+  then make a quiet night with that many.
+- Whatever a link's text is, it opens only with a playable map, and with moves that make a quiet night with
+  its par in ropes. That's checked on each link as it's opened, and such a night earns three stars.
+- The link to a playable site whose moves bear out its par is never refused, and gives the same map, title
+  and par. Putting it in an address, and taking it out again, are only tested.
+- Making, receiving, retitling, changing or deleting a site leaves every other site's saved record as it
+  was. A received site's map, title and par never change until it's deleted. Receiving one that's already
+  kept changes nothing, though telling which those are is only tested.
+- A new title changes nothing else. A new map clears the site's progress and par, and does so only if the
+  page says that it has warned, or there's nothing to lose. That the page does warn is only tested.
 
 ## What's only tested
 
@@ -168,10 +191,14 @@ Playing:
 - That each move and each night reaches the browser's storage and comes back, and that two tabs show
   each other's moves.
 - That damaged text is copied, that the player is told, and that the settings outlast it.
+- That a copy has its model's map, with campers and ties going north and then west.
+- That a link which is cut short anywhere is refused, and that the fullest map's is under 2,000 characters.
+- The editor's Undo, the order of the lists, and where a tab goes when its site is changed or deleted.
 - What the page draws and says.
 
 A few things are checked as they run, and would panic: that a site has a tent, that a tent which the page
-names is on the site, and that no door is walled in. The build checks the order and sizes of the words.
+names is on the site, that no door is walled in, that a map which is copied keeps the rules for making one,
+and that a new site's random id isn't in use. The build checks the order and sizes of the words.
 
 Nothing tests how the sounds sound, or uses a real screen reader or a phone's keyboard.
 
@@ -186,16 +213,24 @@ It's all in site/src.
 |-|-|
 | The rules | geometry, ground, words, ropes, camp, moves, routes, walks, night, forecast and play, with lemmas in proofs/ |
 | The sites | maps, sites and wild |
-| Other plain functions | advice, warden, drawing and campers |
-| The state | game, midnight and saved |
-| The map | board, scenery, rigging, trails and darkness |
-| The rest of the page | app, naming, ideas, roster, peg_list, nightfall, report, stars, picker, help and sound |
+| The rules for made sites | plans, par, custom and links |
+| Other plain functions | advice, wording, warden, drawing and campers |
+| The state | game, making, midnight and saved |
+| The map | board, plot, scenery, rigging, trails and darkness |
+| The rest of the page | app, naming, ideas, roster, peg_list, nightfall, report, stars, picker, editor, sharing, help and sound |
 
-The page uses Stet's look, dialog, toasts and icons. It leaves these parts:
+Links that have been sent have to go on opening. `stet check` guards their format, but not the rules that
+judge their moves, so taking a word out of the list, or changing how ropes run, can turn old links away.
 
-- extra/undo, because the saved list of moves is already the history, and it outlasts a reload.
+The page uses Stet's look, dialog, toasts and icons, and in the editor, extra/undo and list_keys. It leaves
+these parts:
+
+- extra/undo for the tents, because the saved list of moves is already the history, and it outlasts a reload.
 - widgets/combobox, because its list would cover the advice under the field, and the words on offer
   have to show while a name is spelled on the pegs, when the field doesn't have the focus.
-- extra/zoomable, because a rope can run anywhere, so the whole map has to stay in sight.
-- widgets/shortcuts, because every letter key spells a name.
-- extra/data_table, because the list of tents is a chooser of at most six buttons, and not a table.
+- extra/zoomable, because a rope can run anywhere, so the whole map has to stay in sight. In the editor,
+  its arrow keys and double click would also fight with those that place pieces.
+- widgets/shortcuts, because every letter key spells a name or places a peg.
+- widgets/tabs, because the editor's tools are a choice of one, which radio buttons give, and not panels.
+- extra/data_table, because the list of tents is a chooser of at most six buttons, and the editor's grid
+  lies over a picture. Neither is a table of records.
