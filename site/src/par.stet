@@ -16,7 +16,8 @@ pub spec fn is_quiet_night(land: Ground, made: [Move], count: Int) -> Bool {
 
 // Such a night earns three stars, if that many ropes is the par.
 pub proof fn earns_three_stars(land: Ground, made: [Move], count: Int, counted: Tally) {
-  claim if is_quiet_night(land, made, count) and is_fair(counted, land, replay(land, made).ropes()) {
+  claim if is_quiet_night(land, made, count)
+      and is_fair(counted, land, replay(land, made).ropes()) {
     counted.stars(count) == 3
   }
 }

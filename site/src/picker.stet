@@ -59,10 +59,20 @@ pub view SitePicker(on.close) {
         <Card site={game.site} note="Open now" on.choose={choose(game.site)}/>
       }
     </div>
-    <Shelf origin={:made} heading="Your sites" can_delete={not @is_making} on.choose={choose(value)}>
+    <Shelf
+      origin={:made}
+      heading="Your sites"
+      can_delete={not @is_making}
+      on.choose={choose(value)}
+    >
       "The sites that you make will be kept here."
     </Shelf>
-    <Shelf origin={:received} heading="Sent to you" can_delete={not @is_making} on.choose={choose(value)}>
+    <Shelf
+      origin={:received}
+      heading="Sent to you"
+      can_delete={not @is_making}
+      on.choose={choose(value)}
+    >
       "Open a friend's link, and their site will be kept here."
     </Shelf>
   </Dialog>
@@ -114,9 +124,17 @@ view Shelf(origin: Origin, heading: Str, can_delete: Bool, children: view(), on.
       for site in @shown {
         is_unfinished = saved.visit(site.id).custom is some(own) and not own.plan.is_playable()
         <div class="kept">
-          <Card site={site} note={if is_unfinished { "Unfinished" } else { none }} on.choose={on.choose(site)}/>
+          <Card
+            site={site}
+            note={if is_unfinished { "Unfinished" } else { none }}
+            on.choose={on.choose(site)}
+          />
           if can_delete {
-            <button class="icon small delete" aria-label="Delete {site.title}" on.click={ask_to_delete(site)}>
+            <button
+              class="icon small delete"
+              aria-label="Delete {site.title}"
+              on.click={ask_to_delete(site)}
+            >
               <Icon name={icons.trash_2}/>
             </button>
           }

@@ -159,8 +159,14 @@ fn members_of(text: Str) -> Map<Text, Text> {
 
 fn Progress.visit(self, site: Str) -> Visit { @visits.get(site) else Visit {} }
 
-// A tab may be playing a map that another has since changed or deleted. What's done there isn't saved.
+// A tab may be playing a map that another has since changed or deleted. What's done there isn't
+// saved.
 fn Progress.still_has(self, site: Site) -> Bool {
+  claim if site.origin == :built_in { result }
+  claim if site.origin != :built_in {
+    result == (@visit(site.id).custom is some(kept) and kept.site(site.id).ground == site.ground)
+  }
+
   site.origin == :built_in
     or (@visits.get(site.id)?.custom is some(kept) and kept.plan.ground() == site.ground)
 }
@@ -244,7 +250,9 @@ fn Progress.receive(edit self, spare_id: Str, found: Received) -> Text {
   spare_id
 }
 
-fn Visit.holds(self, found: Received) -> Bool { @custom is some(kept) and kept.is_same_site(found.custom) }
+fn Visit.holds(self, found: Received) -> Bool {
+  @custom is some(kept) and kept.is_same_site(found.custom)
+}
 
 fn Progress.made_here(self, site: Str) -> Custom? {
   kept = try @visits.get(site)?.custom
@@ -293,7 +301,12 @@ fn Progress.redraw(edit self, site: Str, shown: Plan, wanted: Plan, was_warned: 
 }
 
 fn Progress.delete(edit self, site: Str) {
-  claim if (old self).visit(site).custom is none { identical(self, old self) } else { not @visits.has(site) }
+  claim if (old self).visit(site).custom is none {
+    identical(self, old self)
+  } else {
+    not @visits.has(site)
+  }
+
   claim only_visit_differs(old self, self, site)
 
   // Unlike `swap_remove`, this keeps the others in order.
