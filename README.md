@@ -69,8 +69,8 @@ The brief left these open:
 - Campers take the pitches in order of their centers, north first and then west. Peg ties go that way too.
 - A site can be played once it has a pitch, and a washroom that every camper can reach.
 - Par is the most ropes that its maker has had on a quiet night there. Until then there's no link.
-- Any change to the map clears the site's tents, their Undo, its best score, stars and par, after a
-  warning. A new title clears nothing.
+- Placing or removing a piece clears the site's tents, their Undo, its best score, stars and par, after a
+  warning. A new title clears nothing, and nor does [moving the fence](#moving-the-fence).
 - A link holds the map, the title, the par and moves that earn it. One that's cut short, breaks these
   rules or doesn't bear out its par is refused, and nothing saved changes.
 - Links with the same map, title and par are one site. A received site can be copied, sent on or deleted,
@@ -88,11 +88,12 @@ The ticket left these open:
 - In the editor, a pitch is placed by its back square, and the washroom by the half with its door. Either
   goes whole when any of its squares is cleared. On the map, the arrow keys, Home and End move, Enter uses
   the tool, Delete removes, and Ctrl+Z undoes. With the Peg tool, a letter's key places its peg.
-- A map keeps the size that it began with. Nothing is placed over something else, not even a peg over a peg.
+- Nothing is placed over something else, not even a peg over a peg.
 - A title's characters are counted as Unicode code points, without the spaces at its ends. While the field
   holds one that won't do, the site keeps the last that did.
 - Making's Undo is for the map alone. It lasts until the tab reloads or edits another site, or another tab
-  changes this map. It's a change like any other, so it warns too, and never brings back what was cleared.
+  changes this map. Taking back a piece's change is a change like any other, so it warns too, and never
+  brings back what was cleared.
 - A change that's refused clears nothing, and nor does looking at the map in the editor.
 - A link bears out its par when its moves make a quiet night with exactly that many ropes. They're those
   of the maker's moves that it takes. They're encoded, but not secret from someone who sets out to read them.
@@ -104,6 +105,33 @@ The ticket left these open:
   for the morning.
 - A made or received site and its progress are one saved record, so if that can't be read, the site goes.
   Its saved par is believed, as a best score is, but whoever opens its link checks it.
+
+## Moving the fence
+
+- In the editor, each side moves out or in by a square at a time, and the new size is said. That adds a
+  strip of bare lawn, or takes one away. Columns, rows and corners count from the new northwest corner.
+- A move is refused, with the reason, if the map wouldn't be 6 to 13 squares wide and 5 to 10 deep, or if a
+  peg, a doormat or any other piece would be left outside. A peg may end up on the fence.
+- There's no warning. The site keeps its tents, their Undo, its best score, stars and par, and its link
+  holds the new map. The editor's Undo moves the side back on the same terms, so it can be refused too.
+- Another tab that's playing the site follows by day, with its tents and any half-typed name.
+
+These always hold:
+
+- Moving the fence never adds, removes or shifts a piece. Each camper keeps their pitch, and each rope its peg.
+- Moving a side out and straight back in leaves the same site as before.
+
+The ticket left these open:
+
+- **A side can't move in if the par needs that strip,** because on the night that set it, some camper had
+  no other clear way. The site would keep a par that perhaps nobody could reach, and its link wouldn't
+  open. The side does move if the tents that stand now make that par without the strip, and the link then
+  carries their moves. Placing or removing a piece clears the par, which also frees the side.
+- Nothing else about play holds a side back. Moving it in may trip the tents that stand, and on a site with
+  no par it may cut campers off. The tents and the best score then wait until the site can be played again.
+- A saved par that its own moves don't bear out, as after editing by hand, holds no side back. If moving a
+  side out makes it true, it counts from then on, even against moving straight back.
+- When several pieces are in the way, the refusal names the first, from the north and then the west.
 
 ## What's proved
 
