@@ -53,8 +53,12 @@ fn Piece.is_well_formed(self) -> Bool {
   }
 }
 
+fn is_within(place: Point, columns: Columns, rows: Rows) -> Bool {
+  0 <= place.x <= 2 * columns and 0 <= place.y <= 2 * rows
+}
+
 fn Piece.is_inside(self, columns: Columns, rows: Rows) -> Bool {
-  @places().all(place => 0 <= place.x <= 2 * columns and 0 <= place.y <= 2 * rows)
+  @places().all(place => is_within(place, columns, rows))
 }
 
 fn Piece.order(self) -> Int { 256 * Int(@y) + @x }
@@ -148,6 +152,40 @@ pub fn Plan.clearing(self, place: Point) -> Plan {
   claim result.pieces == @pieces.filter(piece => not piece.is_on(place))
 
   Plan { ..self, pieces: @pieces.filter(piece => not piece.is_on(place)) }
+}
+
+// One side of the fence goes out or in, by one square.
+pub data FenceMove { side: Direction, is_out: Bool }
+
+pub fn FenceMove.reversed(self) -> FenceMove { FenceMove { ..self, is_out: not @is_out } }
+
+// How many squares this side goes out by.
+fn FenceMove.gain(self, side: Direction) -> Int {
+  if side != @side { 0 } else if @is_out { 1 } else { -1 }
+}
+
+// What a place on the ground is called afterward, counting from the new northwest corner.
+pub fn FenceMove.recounted(self, place: Point) -> Point {
+  Point { x: place.x + 2 * @gain(:west), y: place.y + 2 * @gain(:north) }
+}
+
+// Why a side can't be moved.
+pub type Hindrance = width | depth | in_the_way(Point)
+
+pub fn Plan.moving_fence(self, move: FenceMove) -> Plan fails Hindrance {
+  columns = Columns.of(@columns + move.gain(:west) + move.gain(:east)) else fail Hindrance.width
+  rows = Rows.of(@rows + move.gain(:north) + move.gain(:south)) else fail Hindrance.depth
+  for piece in @pieces {
+    for place in piece.places() {
+      if not is_within(move.recounted(place), columns, rows) { fail Hindrance.in_the_way(place) }
+    }
+  }
+
+  Plan {
+    columns,
+    rows,
+    pieces: @pieces.map(piece => Piece(move.recounted(piece.at()), piece.thing)),
+  }
 }
 
 // With no washroom yet, its doormat is off the lawn, where nobody can reach it.

@@ -136,3 +136,59 @@ test "a plan that breaks a rule can't be read" {
   )
   expect good.contains(part) and json.try_decode<Plan>(good.replace(part, spoiled)) is none
 }
+
+fn inward(side: Direction) -> FenceMove { FenceMove { side, is_out: false } }
+
+test "the fence stops at 13 by 10, and at 6 by 5" {
+  (side, limit) =
+    each((Direction.north, Hindrance.depth), (:east, :width), (:south, :depth), (:west, :width))
+  expect Plan(13, 10).moving_fence(FenceMove { side, is_out: true }) fails limit
+  expect Plan(6, 5).moving_fence(inward(side)) fails limit
+}
+
+test "a side can come up to a peg, but can't pass one, or a doormat, or half of the washroom" {
+  for (side, piece, place) in [
+    (Direction.north, Piece(corner(3, 1), :peg('A')), corner(3, 0)),
+    (Direction.east, pitch_from(square(5, 3), :east), square(7, 3)),
+    (Direction.south, Piece(square(3, 5), :washroom(:west, :south)), square(3, 6)),
+    (Direction.west, Piece(square(2, 3), :pond), square(1, 3)),
+  ] {
+    tight = Plan(8, 7).adding(piece).moving_fence(inward(side))
+    expect tight.moving_fence(inward(side)) fails Hindrance.in_the_way(place)
+  }
+}
+
+// The fence's sides in a field whose own corner never moves, in the order of Direction.
+test "wherever the fence wanders in a field, the pieces stay put, and it's stopped only with cause" {
+  var plan = Plan(8, 7), rng = random.new(each(0..20)), moves_made = 0
+  for _ in 0..4 {
+    plan = plan.adding(draw_piece(edit rng)) catch _ { continue }
+  }
+
+  field = copy plan.pieces
+  var sides = [0, 8, 7, 0]
+  for _ in 0..100 {
+    move = FenceMove { side: Direction.all[rng.below(4)], is_out: rng.below(5) < 2 }
+    var wanted = sides
+    wanted[Int(move.side)] += (move.side.dx + move.side.dy) * (if move.is_out { 1 } else { -1 })
+    (north, east, south, west) = (wanted[0], wanted[1], wanted[2], wanted[3])
+    is_allowed = 6 <= east - west <= 13
+      and 5 <= south - north <= 10
+      and field.all(
+        piece => piece.places()
+          .all(at => 2 * west <= at.x <= 2 * east and 2 * north <= at.y <= 2 * south)
+      )
+    next = plan.moving_fence(move) catch _ {
+      expect not is_allowed
+      continue
+    }
+
+    expect is_allowed and (next.columns, next.rows) == (east - west, south - north)
+    expect next.pieces.map(piece => (piece.x + 2 * west, piece.y + 2 * north, piece.thing))
+      == field.map(piece => (Int(piece.x), Int(piece.y), piece.thing))
+    expect next.moving_fence(move.reversed()) == plan
+    (plan, sides, moves_made) = (next, wanted, moves_made + 1)
+  }
+
+  expect moves_made > 20
+}
