@@ -1,7 +1,7 @@
 // A site that a player made, whether in this browser or in one that sent it here.
 import ./moves { Move }
 import ./par { Par, is_quiet_night }
-import ./plans { Plan }
+import ./plans { FenceMove, Hindrance, Plan }
 import ./sites { Site }
 
 pub const longest_title = 24
@@ -48,6 +48,24 @@ pub fn Custom.after_night(self, made: [Move]) -> Custom {
   reached = par.set_by(@plan.ground(), made) else return self
   if @par is some(best) and best.ropes >= reached.ropes { return self }
   Custom { ..self, par: reached }
+}
+
+// The site keeps its par, so a side can't come in over a strip that the par needs. `made` has the
+// moves behind the tents that stand, which may make that par another way.
+pub fn Custom.moving_fence(self, move: FenceMove, made: [Move]) -> Custom fails Hindrance {
+  plan = @plan.moving_fence(move)
+  fenced = Custom { ..self, plan }
+
+  // More lawn can't spoil a quiet night.
+  if move.is_out or fenced.bears_out_its_par() or not @bears_out_its_par() { return fenced }
+  standing = Custom { ..fenced, par: @par.map(best => Par { ..best, moves: made }) }
+  if not standing.bears_out_its_par() { fail Hindrance.needed_for_par }
+  Custom { ..standing, par: standing.par.map(best => best.trimmed(plan.ground())) }
+}
+
+// Whether there's a link to it that opens.
+pub fn Custom.bears_out_its_par(self) -> Bool {
+  @par is some(best) and @plan.is_playable() and best.is_borne_out(@plan.ground())
 }
 
 // The moves that bear out the par don't come into it.

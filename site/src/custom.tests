@@ -1,3 +1,12 @@
+import random
+import ./camp { Camp }
+import ./geometry { Point }
+import ./ground { Direction }
+import ./helpers { square }
+import ./links
+import ./plans { Piece }
+import ./warden
+
 const garden = plans.copy_of(sites.tour[0].ground)
 
 test "par is the most ropes that the maker has had on a quiet night" {
@@ -24,4 +33,95 @@ test "a title has 1 to 24 characters, however many bytes they take" {
   }
 
   for bad in ["", "  ", "x".repeat(25), "é".repeat(25)] { expect Title.of(bad) is none }
+}
+
+const east_out = FenceMove { side: :east, is_out: true }
+const east_in = FenceMove { side: :east, is_out: false }
+
+// On Back Garden, these are only quiet with another strip to the east.
+const round_the_east: List<Move> = [:pitch(0, "SLEEP"), :pitch(1, "HEAL")]
+
+fn widened() -> Custom { Custom { plan: garden }.moving_fence(east_out, []) }
+
+fn opens(own: Custom) -> Bool {
+  links.write(own) is some(code) and links.read(code) is not none
+}
+
+test "a side can't come in over a strip that the par needs" {
+  own = widened().after_night(round_the_east)
+  tents: List<Move> = each(
+    round_the_east,
+    [],
+    [:pitch(0, "SLEEP"), :pitch(1, "HUT")],
+    [:pitch(0, "SLEEP"), :pitch(1, "NIGHT")],
+  )
+  expect own.par?.ropes == 9 and own.moving_fence(east_in, tents) fails Hindrance.needed_for_par
+}
+
+test "it can if the tents that stand make the par without it, and the link then has their moves" {
+  tents: List<Move> = [:pitch(0, "SLEEP"), :pitch(1, "HERO")]
+  own = widened().after_night(round_the_east).moving_fence(east_in, round_the_east + tents)
+  expect own == Custom { plan: garden, par: Par { ropes: 9, moves: tents } } and opens(own)
+}
+
+test "it can if only the tents that stand need it" {
+  tents: List<Move> = [:pitch(0, "SLEEP"), :pitch(1, "NIGHT")]
+  own = widened().after_night(tents).after_night(round_the_east)
+  expect own.moving_fence(east_in, round_the_east) == Custom { plan: garden }.after_night(tents)
+}
+
+test "a side can cut campers off only while there's no par" {
+  north_in = FenceMove { side: :north, is_out: false }
+  hedged = plans.copy_of(sites.find("hedge-gap").ground).adding(Piece(square(7, 5), :hedge))
+  own = Custom { plan: hedged }.moving_fence(north_in.reversed(), [])
+  tents = wardens_tents(own.plan)
+  expect own.moving_fence(north_in, tents) == Custom { plan: hedged }
+  expect own.after_night(tents).moving_fence(north_in, tents) fails Hindrance.needed_for_par
+}
+
+test "a saved par that its moves don't bear out holds no side back" {
+  own = Custom { plan: garden, par: Par { ropes: 12, moves: round_the_east } }
+  expect own.moving_fence(east_out, []).moving_fence(east_in, []) == own
+}
+
+fn wardens_tents(plan: Plan) -> List<Move> {
+  var standing = Camp(plan.ground()), made = List<Move>()
+  for number in 0..standing.ground.pitches.size {
+    name = warden.hint(standing, number) else panic("the warden finds a quiet night here")
+    expect standing.pitch(number, name)
+    made.push(:pitch(number, name))
+  }
+
+  made
+}
+
+// Each camper's name and pegs, measured from the washroom so that the fence doesn't come into it.
+fn rigging(plan: Plan, made: [Move]) -> List<(Int, Text, List<Point>)> {
+  land = plan.ground()
+  moves.replay(land, made).tents.map((number, tent) => {
+    ends = [land.pitches[number].center] + tent.pegs
+    (
+      number,
+      tent.name,
+      ends.map(at => Point { x: at.x - land.washroom.x, y: at.y - land.washroom.y }),
+    )
+  })
+}
+
+test "wherever the fence goes, each rope keeps its peg, and the link opens with the same par" {
+  set_time_limit(120s)
+  number = each(0..6)
+  var own = Custom { plan: plans.copy_of(sites.tour[number].ground) }, rng = random.new(number)
+  made = wardens_tents(own.plan)
+  own = own.after_night(made)
+  (rigged, earned) = (rigging(own.plan, made), copy own.par)
+  for _ in 0..20 {
+    move = FenceMove { side: Direction.all[rng.below(4)], is_out: rng.below(2) == 0 }
+    next = own.moving_fence(move, []) catch _ { continue }
+    expect rigging(next.plan, made) == rigged and next.par == earned and opens(next)
+    expect next.moving_fence(move.reversed(), []) == own
+    own = next
+  }
+
+  expect rigged.size > 1
 }
