@@ -5,6 +5,7 @@ import widgets/toasts
 import ./board { Board }
 import ./custom { Custom }
 import ./editor { EditorPanel }
+import ./fence { FenceBar }
 import ./game
 import ./help { Help }
 import ./naming { NameForm }
@@ -58,7 +59,10 @@ view Masthead() {
 }
 
 view Editor(id: Text, own: Custom) {
-  <Plot plan={own.plan}/>
+  <div>
+    <FenceBar plan={own.plan}/>
+    <Plot plan={own.plan}/>
+  </div>
   <section class="panel">
     <h2>{own.title}</h2>
     <EditorPanel id={id} own={own}/>

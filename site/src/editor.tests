@@ -1,22 +1,10 @@
 import test_tabs { BrowserTab, css, open_blank_tab, wait }
 import ./helpers {
   click_corner, click_square, copy_site, edit_map, go_to, make_garden, names, night_result,
-  open_muted_tab, par_line, pieces, pitch, shelf, title,
+  open_muted_tab, par_line, pieces, pitch, readiness, said, shelf, start_bare, title,
 }
 
 with test_tabs
-
-fn start_bare(tab: BrowserTab, columns: Int, rows: Int) {
-  tab.click("Campsites")
-  tab.click("Make a site")
-  tab.type("Squares wide", "{columns}")
-  tab.type("Squares deep", "{rows}")
-  tab.click("Start from bare lawn")
-}
-
-fn said(tab: BrowserTab) -> Text { tab.texts(css(".said")).join("") }
-
-fn readiness(tab: BrowserTab) -> Text { tab.texts(css("#readiness")).join("") }
 
 const cat_site: List<Text> = [
   "the washroom, on column 6 of row 1 and column 5 of row 1, with its doormat on column 6 of row 2",

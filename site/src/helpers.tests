@@ -41,6 +41,14 @@ pub fn copy_site(tab: BrowserTab, title: Str) {
   tab.click(css(".site strong", text: title))
 }
 
+pub fn start_bare(tab: BrowserTab, columns: Int, rows: Int) {
+  tab.click("Campsites")
+  tab.click("Make a site")
+  tab.type("Squares wide", "{columns}")
+  tab.type("Squares deep", "{rows}")
+  tab.click("Start from bare lawn")
+}
+
 // Copies Back Garden, and gives it a par of 11.
 pub fn make_garden(tab: BrowserTab) {
   copy_site(tab, "Back Garden")
@@ -116,6 +124,14 @@ pub fn square(column: Int, row: Int) -> Point { Point { x: 2 * column - 1, y: 2 
 // A corner is given as squares east and south of the northwest corner.
 pub fn corner(east: Int, south: Int) -> Point { Point { x: 2 * east, y: 2 * south } }
 
+pub fn elsewhere(link: Str, browser: Str = "elsewhere") -> BrowserTab {
+  tab = open_muted_tab(browser: browser)
+  tab.visit(link)
+  tab
+}
+
+pub fn saved_text(tab: BrowserTab) -> Text { tab.stored(:local, "guy-ropes") else "" }
+
 // The address in the link that's shown, without its host.
 pub fn shown_link(tab: BrowserTab) -> Text { "/#{tab.value("Link").cut('#').1 else ""}" }
 
@@ -128,6 +144,10 @@ pub fn click_square(tab: BrowserTab, column: Int, row: Int) {
 pub fn click_corner(tab: BrowserTab, east: Int, south: Int) {
   tab.click(css("[aria-label^='corner {east} east and {south} south:']"))
 }
+
+pub fn said(tab: BrowserTab) -> Text { tab.texts(css(".said")).join("") }
+
+pub fn readiness(tab: BrowserTab) -> Text { tab.texts(css("#readiness")).join("") }
 
 // The editor's list of what's on the map, for a screen reader.
 pub fn pieces(tab: BrowserTab) -> List<Text> { tab.texts(css("#pieces li")) }

@@ -5,7 +5,7 @@ import ./advice { Advice, Tone }
 import ./game
 import ./geometry { Point }
 import ./ground { Direction, moved }
-import ./plans { Capital, Piece, Plan }
+import ./plans { Capital, FenceMove, Piece, Plan }
 import ./saved
 import ./wording
 
@@ -30,7 +30,10 @@ pub var other_half = Direction.west
 pub var said: Advice? = none
 pub var times_said = 0
 
-var history = History<Plan>.new()
+// What one press of Undo does. Only a redrawing can cost the site its progress.
+type StepBack = redraw(Plan) | move_fence(FenceMove)
+
+var history = History<StepBack>.new()
 
 // The site and the map that `history` leads back from. If another tab changes that map, Undo has to
 // stop, or it would erase that tab's work.
@@ -96,12 +99,19 @@ pub fn remove(place: Point) {
   change_to(plan.clearing(place), "Removed {wording.piece_name(plan, piece)}.")
 }
 
+pub fn move_fence(move: FenceMove) {
+  change_fence(move, history_with(:move_fence(move.reversed())))
+}
+
 pub fn step_back() {
   if not @can_undo { return }
   (_, plan) = @showing else return
-  var wanted = copy plan, earlier = copy @history
-  earlier.undo(edit wanted)
-  change(wanted, earlier, "Took back the last change.")
+  var step = StepBack.redraw(plan), earlier = copy @history
+  earlier.undo(edit step)
+  match step {
+    :redraw(wanted) => change(wanted, earlier, "Took back the last change.")
+    :move_fence(move) => change_fence(move, earlier)
+  }
 }
 
 fn say(tone: Tone, text: Str) {
@@ -110,15 +120,21 @@ fn say(tone: Tone, text: Str) {
 
 fn refuse(why: Str) { say(:bad, why) }
 
+const out_of_date = "Another tab has just changed this map, so try that again."
+
+fn history_with(step: StepBack) -> History<StepBack> {
+  var later = if @latest == @showing { copy @history } else { History<StepBack>.new() }
+  later.record(step)
+  later
+}
+
 fn change_to(wanted: Plan, news: Str) {
   (_, plan) = @showing else return
-  var later = if @latest == @showing { copy @history } else { History<Plan>.new() }
-  later.record(plan)
-  change(wanted, later, news)
+  change(wanted, history_with(:redraw(plan)), news)
 }
 
 // `steps` is what the history becomes if the change is made.
-action change(wanted: Plan, steps: History<Plan>, news: Text) {
+action change(wanted: Plan, steps: History<StepBack>, news: Text) {
   skip if running
 
   (id, shown) = copy @showing else return
@@ -134,10 +150,18 @@ action change(wanted: Plan, steps: History<Plan>, news: Text) {
     outcome = saved.redraw(id, shown, wanted, was_warned: true)
   }
 
-  if outcome != :done {
-    return refuse("Another tab has just changed this map, so try that again.")
-  }
-
+  if outcome != :done { return refuse(out_of_date) }
   (@history, @latest) = (steps, (id, wanted))
   say(:plain, news)
+}
+
+fn change_fence(move: FenceMove, steps: History<StepBack>) {
+  (id, shown) = copy @showing else return
+  outcome = saved.move_fence(id, shown, move) catch reason {
+    return refuse(wording.hindrance(shown, move, reason))
+  }
+
+  now = outcome else return refuse(out_of_date)
+  (@history, @latest) = (steps, (id, now))
+  say(:plain, wording.fence_moved(now, move))
 }

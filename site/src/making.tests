@@ -1,7 +1,7 @@
 import test_tabs { BrowserTab, css, open_tab }
 import ./helpers {
   click_corner, click_square, copy_site, edit_map, make_garden, names, open_muted_tab, par_line,
-  pieces, pitch, pitch_for, shelf, title,
+  pieces, pitch, pitch_for, saved_text, shelf, title,
 }
 
 with test_tabs
@@ -9,8 +9,6 @@ with test_tabs
 fn is_warned(tab: BrowserTab) -> Bool {
   tab.count(css("dialog.confirm"), showing: "Change the map?") == 1
 }
-
-fn saved_text(tab: BrowserTab) -> Text { tab.stored(:local, "guy-ropes") else "" }
 
 test "a new title clears nothing, and one that won't do isn't saved" {
   set_time_limit(120s)

@@ -1,7 +1,8 @@
-/* This is the size of the map in play. */
+/* The map leaves room for the fence's buttons, and on a phone, for what's said about them. */
 .plot {
+  --reserved: 13rem;
   position: relative;
-  inline-size: min(100%, max(22rem, (100dvh - 6.5rem) * var(--shape)));
+  inline-size: min(100%, max(22rem * min(1, var(--shape)), (100dvh - var(--reserved)) * var(--shape)));
   margin-inline: auto;
   user-select: none;
 }
@@ -18,6 +19,14 @@ button { flex: 1; min-inline-size: 0; min-block-size: 0; padding: 0; border-radi
 button:focus-visible { outline: 3px solid #1b2759; outline-offset: -2px; box-shadow: 0 0 0 3px #fffdf2 }
 .corners button { border-radius: 50% }
 .corners button[aria-label$="no peg"] { background: radial-gradient(circle, #1d3a1f66 2px, transparent 3px) }
+
+@media (max-width: 52rem) {
+  .plot { --reserved: 15.5rem }
+}
+
+@media (min-width: 76rem) {
+  .plot { --reserved: 10rem }
+}
 
 @media (hover: hover) {
   button:hover { box-shadow: inset 0 0 0 3px #fffdf2 }

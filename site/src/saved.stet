@@ -7,7 +7,7 @@ import ./custom { Custom, Title }
 import ./links { Received }
 import ./moves { Move }
 import ./night { Stars }
-import ./plans { Plan }
+import ./plans { FenceMove, Hindrance, Plan }
 import ./play { Earnings }
 import ./sites { Site }
 
@@ -31,7 +31,7 @@ type Progress {
   unread: Text? = none,
 }
   // Whatever a tab saves, and however far behind it is, no more is lost than one Undo would take,
-  // short of changing a site's map or deleting it.
+  // short of changing a site's pieces or deleting it.
   claim every method except [redraw, delete] {
     every site: Text {
       loses_at_most_the_last((old self).visit(site).moves, @visit(site).moves)
@@ -102,6 +102,11 @@ pub type Redrawing = done | needs_warning | out_of_date
 
 pub fn redraw(site: Str, shown: Plan, wanted: Plan, was_warned: Bool) -> Redrawing {
   @progress.change(it => it.redraw(site, shown, wanted, was_warned))
+}
+
+// Returns the new map, or none if the saved one isn't the one that was shown.
+pub fn move_fence(site: Str, shown: Plan, move: FenceMove) -> Plan? fails Hindrance {
+  @progress.change(it => it.move_fence(site, shown, move))
 }
 
 // Keeps each setting and each site's record that can be read by itself.
@@ -298,6 +303,16 @@ fn Progress.redraw(edit self, site: Str, shown: Plan, wanted: Plan, was_warned: 
   if @visit(site).has_progress() and not was_warned { return :needs_warning }
   @visits[site] = Visit { custom: Custom { title: kept.title, plan: wanted } }
   :done
+}
+
+// It's what's saved that decides whether a side can move, since another tab may have set a par.
+fn Progress.move_fence(edit self, site: Str, shown: Plan, move: FenceMove) -> Plan?
+    fails Hindrance {
+  kept = try @made_here(site)
+  if kept.plan != shown { return none }
+  fenced = kept.moving_fence(move, @visit(site).moves)
+  @visits[site].custom = fenced
+  fenced.plan
 }
 
 fn Progress.delete(edit self, site: Str) {

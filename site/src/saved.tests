@@ -1,13 +1,11 @@
 import test_tabs { BrowserTab, css, open_blank_tab, open_tab }
-import ./helpers { go_to, names, pitch, square }
+import ./helpers { go_to, names, pitch, saved_text, square }
 
 with test_tabs
 
 const notice = "Some saved progress couldn't be read."
 
 fn times_told(tab: BrowserTab) -> Int { tab.count(css(".toast"), showing: notice) }
-
-fn saved_text(tab: BrowserTab) -> Text { tab.stored(:local, "guy-ropes") else "" }
 
 fn kept_copy(tab: BrowserTab) -> Text? { tab.stored(:local, "guy-ropes.unread") }
 

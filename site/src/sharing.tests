@@ -1,6 +1,6 @@
 import test_tabs { BrowserTab, css, open_tab }
 import ./helpers {
-  click_corner, click_square, edit_map, go_to, shown_link, copy_site, make_garden, names,
+  click_corner, click_square, edit_map, elsewhere, go_to, shown_link, copy_site, make_garden, names,
   night_result, open_muted_tab, par_line, pitch_for, shelf, title,
 }
 import ./custom { Title }
@@ -75,12 +75,6 @@ test "a par that's set in one tab shows in another, and leaves its half-typed na
 // This is the link to Back Garden's map with a par of 11. Links that were sent have to go on
 // opening.
 const garden_link = "/#site=g2wtPm3ZcEdNeSBzaXRlgjQH8RNiwoP3AUZIRUNUSUPCg_cARURBVEVEC4PfMI-Qr5m4KAOLrfiyyLwQAMFQ2hhXAQHAXlkDAcBeWQkBwpOOwF0jwG9yEQHAXlkAAsFQ2hhEAgLBUNoYRQYCwVDaGE0OAsFQ2hhVEALBUNoYUgQEwVDaGEwGBMFQ2hhEDgTBUNoYRxIEwVDaGEEIBsFQ2hhOCgbBUNoYTAwGwVDaGEUEB8GD98BvcgoIwVDaGE8SCMFQ2hhIDgnBg_fAR6MCCsFQ2hhJBArBUNoYUwYKwVDaGEEICsFQ2hhDCgrBUNoYUwIMwVDaGFkEDMFQ2hhXBgzBUNoYVAgMwVDaGEMKDMFQ2hhQDAzBUNoYTg4MwVDaGEUSDMFQ2hhMAQ3AkWMDDcCRYwUNwJFjEQ3AXlkGDsFQ2hhUCA7BUNoYQgkH"
-
-fn elsewhere(link: Str, browser: Str = "elsewhere") -> BrowserTab {
-  tab = open_muted_tab(browser: browser)
-  tab.visit(link)
-  tab
-}
 
 fn garden_link_with(title: Title = "My site", best: Par) -> Text {
   site = Custom { title, plan: plans.copy_of(sites.tour[0].ground), par: best }

@@ -1,8 +1,8 @@
-// Says what's where on a plan, why a piece was refused, and what a plan still needs.
+// Says what's where on a plan, why a change was refused, and what a plan still needs.
 import ./campers
 import ./geometry { Point }
 import ./ground { is_corner }
-import ./plans { Piece, Plan, Refusal }
+import ./plans { FenceMove, Hindrance, Piece, Plan, Refusal }
 
 pub fn place_name(place: Point) -> Text {
   if is_corner(place) {
@@ -56,6 +56,24 @@ pub fn refusal(plan: Plan, reason: Refusal) -> Text {
   }
 
   "That can't go there: {why}."
+}
+
+pub fn way(move: FenceMove) -> Str { if move.is_out { "out" } else { "in" } }
+
+pub fn fence_moved(now: Plan, move: FenceMove) -> Text {
+  "Moved the {move.side.name} side {way(move)}. The map is now {now.columns} wide and {now.rows} deep."
+}
+
+pub fn hindrance(plan: Plan, move: FenceMove, reason: Hindrance) -> Text {
+  limit = if move.is_out { "at most" } else { "at least" }
+  why: Text = match reason {
+    :width => "a map is {limit} {plan.columns} squares wide"
+    :depth => "a map is {limit} {plan.rows} squares deep"
+    :in_the_way(place) => "{contents(plan, place)} on {place_name(place)} would be left outside"
+    :needed_for_par => "your par needs that strip. Make par without it first"
+  }
+
+  "The {move.side.name} side can't move {way(move)}: {why}."
 }
 
 pub fn readiness(plan: Plan) -> Text {

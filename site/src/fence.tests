@@ -1,0 +1,252 @@
+import test_tabs { BrowserTab, css }
+import ./helpers {
+  click_corner, click_square, copy_site, edit_map, elsewhere, make_garden, names, night_result,
+  open_muted_tab, par_line, pieces, pitch, pitch_for, readiness, said, saved_text, shelf,
+  shown_link, start_bare,
+}
+
+with test_tabs
+
+// `how` is such as "west side out".
+fn move(tab: BrowserTab, how: Str) {
+  tab.click("Move the {how}")
+  expect tab.count(css("dialog")) == 0
+}
+
+fn expect_refusal(tab: BrowserTab, button: Str, why: Str) {
+  before = saved_text(tab)
+  tab.click(button)
+  expect said(tab) == why and saved_text(tab) == before and tab.count(css("dialog")) == 0
+}
+
+// The size of the lawn that's drawn, in the editor or in play.
+fn size(tab: BrowserTab) -> (Int, Int) {
+  lawn = css("main .lawn")
+  squares = ["width", "height"].map(name => (tab.attribute(lawn, name)?.to_int() else 0) / 60)
+  (squares[0], squares[1])
+}
+
+fn expect_progress(tab: BrowserTab, tents: [Text], best: Int, par: Int) {
+  expect names(tab) == tents and tab.texts(css(".best")) == ["Best {best}"]
+  expect tab.name_of(css(".best .stars")) == "3 of 3 stars" and par_line(tab) == "Par {par}"
+}
+
+fn make_cat_map(tab: BrowserTab, columns: Int, rows: Int, more: [(Text, Int, Int)]) {
+  start_bare(tab, columns, rows)
+  pegs: List<(Text, Int, Int)> = [("C", 1, 1), ("A", 3, 2), ("T", 2, 4)]
+  for (letter, east, south) in pegs + more {
+    tab.type("Letter", letter)
+    click_corner(tab, east, south)
+  }
+
+  tab.click("Pitch")
+  click_square(tab, 2, 3)
+  tab.click("Washroom")
+  click_square(tab, 6, 1)
+  tab.click("Play")
+  pitch(tab, "cat")
+  expect night_result(tab) == ("130", "3 of 3 stars")
+  edit_map(tab)
+}
+
+test "moving a side out keeps the site's progress, and its link holds the new map" {
+  set_time_limit(120s)
+  tab = open_muted_tab()
+  make_cat_map(tab, 6, 5, [])
+  first_link = shown_link(tab)
+  move(tab, "west side out")
+  expect said(tab) == "Moved the west side out. The map is now 7 wide and 5 deep."
+  expect tab.texts(css(".fence .size")) == ["7 wide and 5 deep"]
+  expect pieces(tab) == [
+    "the washroom, on column 7 of row 1 and column 6 of row 1, with its doormat on column 7 of row 2",
+    "peg C on corner 2 east and 1 south",
+    "peg A on corner 4 east and 2 south",
+    "Ada's pitch, facing east, on column 3 of row 3 and column 4 of row 3, with its doormat on column 5 of row 3",
+    "peg T on corner 3 east and 4 south",
+  ]
+  tab.click("Play")
+  expect_progress(tab, ["CAT"], 130, 3)
+  tab.reload()
+  expect_progress(tab, ["CAT"], 130, 3)
+  expect size(tab) == (7, 5)
+
+  friend = elsewhere(shown_link(tab))
+  pitch(friend, "cat")
+  expect size(friend) == (7, 5) and par_line(friend) == "Par 3"
+  expect night_result(friend) == ("130", "3 of 3 stars")
+  friend.visit(first_link)
+  expect size(friend) == (6, 5)
+  expect shelf(friend, "Sent to you") == ["My site: 1 tent", "My site: Best 130"]
+}
+
+test "sides come in as far as the pegs and the least size allow" {
+  set_time_limit(120s)
+  tab = open_muted_tab()
+  make_cat_map(tab, 8, 7, [("Z", 7, 3)])
+  move(tab, "east side in")
+  expect_refusal(
+    tab,
+    "Move the east side in",
+    "The east side can't move in: peg Z on corner 7 east and 3 south would be left outside.",
+  )
+  for _ in 0..2 { move(tab, "south side in") }
+  expect_refusal(
+    tab,
+    "Move the south side in",
+    "The south side can't move in: a map is at least 5 squares deep.",
+  )
+  move(tab, "west side in")
+  expect size(tab) == (6, 5) and pieces(tab).has("peg C on corner 0 east and 1 south")
+  tab.click("Play")
+  expect_progress(tab, ["CAT"], 130, 3)
+}
+
+test "each refusal says why, and leaves nothing to undo" {
+  set_time_limit(120s)
+  tab = open_muted_tab()
+  for (columns, rows, way, limit) in [(13, 10, "out", "at most"), (6, 5, "in", "at least")] {
+    start_bare(tab, columns, rows)
+    (deep, wide) = ("{rows} squares deep", "{columns} squares wide")
+    for (side, extent) in [("north", deep), ("east", wide), ("south", deep), ("west", wide)] {
+      expect_refusal(
+        tab,
+        "Move the {side} side {way}",
+        "The {side} side can't move {way}: a map is {limit} {extent}.",
+      )
+    }
+
+    expect tab.is_disabled("Undo")
+  }
+
+  copy_site(tab, "Back Garden")
+  for (side, piece) in [
+    ("north", "peg W on corner 8 east and 0 south"),
+    ("east", "a tree on column 9 of row 1"),
+    ("south", "a pond on column 1 of row 7"),
+    ("west", "a tree on column 1 of row 1"),
+  ] {
+    expect_refusal(
+      tab,
+      "Move the {side} side in",
+      "The {side} side can't move in: {piece} would be left outside.",
+    )
+  }
+
+  expect tab.is_disabled("Undo")
+}
+
+test "Undo moves the sides back with no warning, and the site is the same as before" {
+  set_time_limit(120s)
+  tab = open_muted_tab()
+  make_garden(tab)
+  first_link = shown_link(tab)
+  edit_map(tab)
+  for how in ["north side out", "north side out", "west side out"] { move(tab, how) }
+  expect size(tab) == (10, 9)
+  expect pieces(tab).any(
+    piece => piece.starts_with(
+      "Ada's pitch, facing east, on column 3 of row 6 and column 4 of row 6,"
+    )
+  )
+  tab.click("Play")
+  expect night_result(tab) == ("310", "3 of 3 stars")
+  edit_map(tab)
+  for news in [
+    "Moved the west side in. The map is now 9 wide and 9 deep.",
+    "Moved the north side in. The map is now 9 wide and 8 deep.",
+    "Moved the north side in. The map is now 9 wide and 7 deep.",
+  ] {
+    tab.click("Undo")
+    expect said(tab) == news and tab.count(css("dialog")) == 0
+  }
+
+  expect tab.is_disabled("Undo")
+  tab.click("Play")
+  expect_progress(tab, ["DATED", "HECTIC"], 310, 11)
+  expect size(tab) == (9, 7) and shown_link(tab) == first_link
+  friend = elsewhere(shown_link(tab))
+  friend.visit(first_link)
+  expect shelf(friend, "Sent to you") == ["My site: 2 tents"]
+}
+
+// Ends in play, with a par of 9 that needs a new strip to the east.
+fn make_par_round_the_east(tab: BrowserTab) {
+  copy_site(tab, "Back Garden")
+  tab.click("Play")
+  pitch_for(tab, "Ada", "sleep")
+  pitch_for(tab, "Bo", "heal")
+  expect tab.texts(css("li .forecast")) == ["1 trip", "1 trip"]
+  edit_map(tab)
+  move(tab, "east side out")
+  tab.click("Play")
+  expect names(tab) == ["SLEEP", "HEAL"] and tab.texts(css("li .forecast")) == ["clear", "clear"]
+  expect night_result(tab) == ("290", "3 of 3 stars") and par_line(tab) == "Par 9"
+}
+
+test "campers walk on the new strip, and the tents keep their Undo" {
+  set_time_limit(120s)
+  tab = open_muted_tab()
+  make_par_round_the_east(tab)
+  tab.click("Undo")
+  expect names(tab) == ["SLEEP", "not pitched"]
+}
+
+const needed_for_par =
+  "The east side can't move in: your par needs that strip. Make par without it first."
+
+test "neither a move nor Undo takes a strip that the par needs, until par is made without it" {
+  set_time_limit(120s)
+  tab = open_muted_tab()
+  make_par_round_the_east(tab)
+  edit_map(tab)
+  for button in ["Move the east side in", "Undo"] { expect_refusal(tab, button, needed_for_par) }
+  tab.click("Play")
+  pitch_for(tab, "Bo", "hero")
+  edit_map(tab)
+  tab.click("Undo")
+  friend = elsewhere(shown_link(tab))
+  expect size(friend) == (9, 7) and par_line(friend) == "Par 9"
+}
+
+test "a new strip can lead round a hedge" {
+  set_time_limit(120s)
+  tab = open_muted_tab()
+  copy_site(tab, "Gap in the Hedge")
+  tab.click("Hedge")
+  click_square(tab, 7, 5)
+  move(tab, "east side out")
+  expect readiness(tab) == "This site can't be played yet. Ada and Cleo can't reach the washroom."
+  move(tab, "north side out")
+  expect size(tab) == (13, 10) and readiness(tab) == "This site can be played."
+
+  // With no par, the side can come back in, and the tents wait.
+  tab.click("Play")
+  pitch_for(tab, "Ada", "road")
+  tents = names(tab)
+  edit_map(tab)
+  move(tab, "north side in")
+  tab.reload()
+  expect tab.is_disabled("Play")
+  move(tab, "north side out")
+  tab.click("Play")
+  expect names(tab) == tents and tents[0] == "ROAD"
+}
+
+test "one Undo goes through both kinds of change, and warns only for a piece" {
+  set_time_limit(120s)
+  tab = open_muted_tab()
+  copy_site(tab, "Back Garden")
+  original = pieces(tab)
+  move(tab, "west side out")
+  click_corner(tab, 0, 0)
+  move(tab, "north side out")
+  tab.click("Play")
+  pitch(tab, "sleep")
+  edit_map(tab)
+  tab.click("Undo")
+  expect size(tab) == (10, 7) and tab.count(css("dialog")) == 0
+  tab.click("Undo")
+  tab.click("Clear and change")
+  tab.click("Undo")
+  expect size(tab) == (9, 7) and pieces(tab) == original and tab.is_disabled("Undo")
+}
