@@ -1,4 +1,4 @@
-import test_tabs { BrowserTab, css }
+import test_tabs { BrowserTab, css, open_blank_tab }
 import ./helpers {
   click_corner, click_square, copy_site, edit_map, elsewhere, make_garden, names, night_result,
   open_muted_tab, par_line, pieces, pitch, pitch_for, readiness, said, saved_text, shelf,
@@ -249,4 +249,32 @@ test "one Undo goes through both kinds of change, and warns only for a piece" {
   tab.click("Clear and change")
   tab.click("Undo")
   expect size(tab) == (9, 7) and pieces(tab) == original and tab.is_disabled("Undo")
+}
+
+test "the keyboard moves the fence, and stays on the map when Undo takes its place away" {
+  set_time_limit(120s)
+  tab = open_muted_tab()
+  start_bare(tab, 6, 5)
+  for key in "shift+tab shift+tab enter space".words() { tab.press(key) }
+  expect tab.is_focused("Move the west side out")
+  expect tab.texts(css(".said[role=status]"))
+    == ["Moved the west side out. The map is now 8 wide and 5 deep."]
+  for key in "tab tab end ctrl+z".words() { tab.press(key) }
+  expect size(tab) == (7, 5) and tab.name_of(css(":focus")) == "corner 7 east and 0 south: no peg"
+}
+
+test "on a phone, the buttons stay under the finger, and what's said is in sight" {
+  set_time_limit(120s)
+  tab = open_blank_tab()
+  tab.add_touch_screen()
+  tab.resize(360, 640)
+  tab.visit("/")
+  start_bare(tab, 6, 5)
+  button = tab.bounding_box("Move the south side out")
+  for _ in 0..6 { tab.tap("Move the south side out") }
+  expect size(tab) == (6, 10) and said(tab).ends_with("at most 10 squares deep.")
+  expect tab.bounding_box("Move the south side out") == button and button.y >= 0.0
+  expect min(button.width, button.height) >= 36.0 and not tab.overflows_horizontally(css("html"))
+  words = tab.bounding_box(css(".said"))
+  expect words.y + words.height <= 640.0
 }

@@ -104,6 +104,8 @@ view Grid(plan: Plan, land: Ground, edit aim: Point?) {
     style.top="{share(@margin, drawing.height(land))}%"
     style.bottom="{share(@margin, drawing.height(land))}%"
     on.keydown={hear_key(event)}
+    // The grid itself gets the focus if the fence comes in over the place that had it.
+    on.focus={Window.focus("place-{@cursor.0}-{@cursor.1}")}
     on.pointerleave={@aim = none}
     on.focusout={@aim = none}
   >
