@@ -70,7 +70,8 @@ task follow_changes {
   if @editing is not none or @is_night or latest == @site { return }
   if latest.ground != @site.ground {
     toasts.show("This site's map was changed in another tab.")
-    return show(latest)
+    has_same_pieces = own.plan.layout() == plans.copy_of(@site.ground).layout()
+    if not has_same_pieces or not own.plan.is_playable() { return show(latest) }
   }
 
   var next = resume(latest)

@@ -1,4 +1,4 @@
-import test_tabs { BrowserTab, css, open_blank_tab }
+import test_tabs { BrowserTab, css, open_blank_tab, open_tab }
 import ./geometry { Line, Point }
 import ./ground { Direction, Ground, is_between_squares, is_corner, is_square, moved }
 import ./ropes
@@ -131,6 +131,15 @@ pub fn elsewhere(link: Str, browser: Str = "elsewhere") -> BrowserTab {
 }
 
 pub fn saved_text(tab: BrowserTab) -> Text { tab.stored(:local, "guy-ropes") else "" }
+
+// Makes a change, and has the tab miss it, as one that's frozen in the background would.
+pub fn behind_its_back(tab: BrowserTab, change: fn(BrowserTab)) {
+  other = open_tab("/", browser: "other")
+  other.store(:local, "guy-ropes", saved_text(tab))
+  other.reload()
+  change(other)
+  tab.store(:local, "guy-ropes", saved_text(other), is_heard: false)
+}
 
 // The address in the link that's shown, without its host.
 pub fn shown_link(tab: BrowserTab) -> Text { "/#{tab.value("Link").cut('#').1 else ""}" }

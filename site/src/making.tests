@@ -1,7 +1,7 @@
 import test_tabs { BrowserTab, css, open_tab }
 import ./helpers {
-  click_corner, click_square, copy_site, edit_map, make_garden, names, open_muted_tab, par_line,
-  pieces, pitch, pitch_for, saved_text, shelf, title,
+  behind_its_back, click_corner, click_square, copy_site, edit_map, make_garden, names,
+  open_muted_tab, par_line, pieces, pitch, pitch_for, saved_text, shelf, title,
 }
 
 with test_tabs
@@ -87,15 +87,6 @@ test "a tab that's playing follows another's changes, into the editor if it has 
   // Undo mustn't take back the other tab's work.
   click_corner(playing, 0, 0)
   expect editing.is_disabled("Undo") and pieces(editing) == pieces(playing)
-}
-
-// Makes a change, and has the tab miss it, as one that's frozen in the background would.
-fn behind_its_back(tab: BrowserTab, change: fn(BrowserTab)) {
-  other = open_tab("/", browser: "other")
-  other.store(:local, "guy-ropes", saved_text(tab))
-  other.reload()
-  change(other)
-  tab.store(:local, "guy-ropes", saved_text(other), is_heard: false)
 }
 
 test "a night in a tab that missed a change to the map gives the new map no par" {

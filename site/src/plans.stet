@@ -188,6 +188,12 @@ pub fn Plan.moving_fence(self, move: FenceMove) -> Plan fails Hindrance {
   }
 }
 
+// The pieces as they lie from the first of them, which is the same wherever the fence is.
+pub fn Plan.layout(self) -> List<(Int, Int, Thing)> {
+  first = @pieces.first() else return []
+  @pieces.map(piece => (Int(piece.x) - first.x, Int(piece.y) - first.y, piece.thing))
+}
+
 // With no washroom yet, its doormat is off the lawn, where nobody can reach it.
 pub fn Plan.ground(self) -> Ground {
   var land = Ground { columns: @columns, rows: @rows, washroom: Point { x: 0, y: 0 } }

@@ -186,7 +186,7 @@ test "wherever the fence wanders in a field, the pieces stay put, and it's stopp
     expect is_allowed and (next.columns, next.rows) == (east - west, south - north)
     expect next.pieces.map(piece => (piece.x + 2 * west, piece.y + 2 * north, piece.thing))
       == field.map(piece => (Int(piece.x), Int(piece.y), piece.thing))
-    expect next.moving_fence(move.reversed()) == plan
+    expect next.moving_fence(move.reversed()) == plan and next.layout() == plan.layout()
     (plan, sides, moves_made) = (next, wanted, moves_made + 1)
   }
 
