@@ -19,8 +19,9 @@ h3 { margin: 1rem 0.4rem 0.25rem; font-family: var(--font-heading); font-size: 1
 .site strong { overflow-wrap: anywhere }
 .facts { display: flex; align-items: center; justify-content: space-between }
 
-.kept { position: relative; display: grid }
-.delete { position: absolute; inset-block-start: 0.6rem; inset-inline-end: 0.6rem; background: var(--paper) }
+.kept { display: grid; grid-template-rows: 1fr auto; gap: 0.1rem }
+/* It's nearer to its own card than to the one below. */
+.delete { justify-self: end; margin-block-end: 0.9rem; margin-inline-end: 0.4rem }
 
 .note {
   position: absolute;

@@ -299,3 +299,19 @@ test "a link is heard in a tab that has the game open, whatever it's in the midd
   tab.visit(garden_link)
   expect tab.count(css("dialog")) == 0 and shelf(tab, "Your sites") == ["My site: Best 310"]
 }
+
+test "a delete button covers no part of its site's card" {
+  set_time_limit(120s)
+  tab = elsewhere(garden_link)
+  copy_site(tab, "Duck Pond")
+  tab.click("Campsites")
+  for width in [360, 1280] {
+    tab.resize(width, 800)
+    for heading in [".made", ".received"] {
+      (card, button) =
+        (tab.bounding_box(css("{heading} .site")), tab.bounding_box(css("{heading} .delete")))
+      expect button.y >= card.y + card.height
+      expect card.x <= button.x and button.x + button.width <= card.x + card.width
+    }
+  }
+}
