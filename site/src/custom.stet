@@ -53,6 +53,33 @@ pub fn Custom.after_night(self, made: [Move]) -> Custom {
 // The site keeps its par, so a side can't come in over a strip that the par needs. `made` has the
 // moves behind the tents that stand, which may make that par another way.
 pub fn Custom.moving_fence(self, move: FenceMove, made: [Move]) -> Custom fails Hindrance {
+  claim if succeeds {
+    @plan.moving_fence(move) returns wanted
+      and identical(result, Custom { ..self, plan: wanted, par: result.par })
+      and result.par?.ropes == @par?.ropes
+  }
+
+  // Taking a strip away never leaves the maker with a link that doesn't open.
+  claim if succeeds and not move.is_out and @bears_out_its_par() {
+    result.plan.is_playable()
+      and result.par is some(best)
+      and is_quiet_night(result.plan.ground(), best.moves, best.ropes)
+  }
+
+  // Nothing else holds a side back, or changes the par's moves.
+  claim if @plan.moving_fence(move) returns wanted {
+    if move.is_out
+        or not @bears_out_its_par()
+        or Custom { ..self, plan: wanted }.bears_out_its_par() {
+      succeeds and identical(result.par, @par)
+    } else {
+      succeeds
+        == (@par is some(best)
+          and wanted.is_playable()
+          and is_quiet_night(wanted.ground(), made, best.ropes))
+    }
+  }
+
   plan = @plan.moving_fence(move)
   fenced = Custom { ..self, plan }
 
@@ -63,8 +90,27 @@ pub fn Custom.moving_fence(self, move: FenceMove, made: [Move]) -> Custom fails 
   Custom { ..standing, par: standing.par.map(best => best.trimmed(plan.ground())) }
 }
 
+pub proof fn out_and_back_is_the_same_site(
+  site: Custom,
+  move: FenceMove,
+  made: [Move],
+  larger: Custom,
+) {
+  require move.is_out and (site.par is none or site.bears_out_its_par())
+  require site.moving_fence(move, made) returns there and there == larger
+  claim not (larger.moving_fence(move.reversed(), made) fails _)
+  claim if larger.moving_fence(move.reversed(), made) returns back { back == site }
+
+  proof plans.fence_moves_back(site.plan, move, larger.plan)
+}
+
 // Whether there's a link to it that opens.
 pub fn Custom.bears_out_its_par(self) -> Bool {
+  claim result
+    == (@par is some(best)
+      and @plan.is_playable()
+      and is_quiet_night(@plan.ground(), best.moves, best.ropes))
+
   @par is some(best) and @plan.is_playable() and best.is_borne_out(@plan.ground())
 }
 

@@ -173,6 +173,33 @@ pub fn FenceMove.recounted(self, place: Point) -> Point {
 pub type Hindrance = width | depth | in_the_way(Point) | needed_for_par
 
 pub fn Plan.moving_fence(self, move: FenceMove) -> Plan fails Hindrance {
+  spec step = if move.is_out { 1 } else { -1 }
+  spec wide = @columns + if move.side is :west | :east { step } else { 0 }
+  spec deep = @rows + if move.side is :north | :south { step } else { 0 }
+
+  // Where the new northwest corner is on the old map.
+  spec left = if move.side == :west { -2 * step } else { 0 }
+  spec top = if move.side == :north { -2 * step } else { 0 }
+  claim succeeds
+    == (6 <= wide <= 13 and 5 <= deep <= 10 and every piece in @pieces {
+      every place in piece.places() {
+        left <= place.x <= left + 2 * wide and top <= place.y <= top + 2 * deep
+      }
+    })
+
+  claim if succeeds { result.columns == wide and result.rows == deep }
+
+  // No piece is added, removed or shifted. They keep their order, which decides campers and ties.
+  claim if succeeds {
+    result.pieces.size == @pieces.size and every i, piece in result.pieces {
+      piece.thing == @pieces[i].thing
+        and left + piece.x == @pieces[i].x
+        and top + piece.y == @pieces[i].y
+    }
+  }
+
+  claim never panics
+
   columns = Columns.of(@columns + move.gain(:west) + move.gain(:east)) else fail Hindrance.width
   rows = Rows.of(@rows + move.gain(:north) + move.gain(:south)) else fail Hindrance.depth
   for piece in @pieces {
@@ -186,6 +213,21 @@ pub fn Plan.moving_fence(self, move: FenceMove) -> Plan fails Hindrance {
     rows,
     pieces: @pieces.map(piece => Piece(move.recounted(piece.at()), piece.thing)),
   }
+}
+
+// The opposite move is never refused, and gives the same map as before.
+pub proof fn fence_moves_back(plan: Plan, move: FenceMove, fenced: Plan) {
+  require plan.moving_fence(move) returns there and there == fenced
+  claim fenced.moving_fence(move.reversed()) returns back and back == plan
+
+  prove every i, piece in fenced.pieces {
+    every k in 0..3 {
+      move.reversed().recounted(piece.places()[k]) == plan.pieces[i].places()[k]
+    }
+  }
+
+  prove fenced.moving_fence(move.reversed()) returns _
+  prove every i, piece in fenced.moving_fence(move.reversed()).pieces { piece == plan.pieces[i] }
 }
 
 // The pieces as they lie from the first of them, which is the same wherever the fence is.

@@ -308,6 +308,21 @@ fn Progress.redraw(edit self, site: Str, shown: Plan, wanted: Plan, was_warned: 
 // It's what's saved that decides whether a side can move, since another tab may have set a par.
 fn Progress.move_fence(edit self, site: Str, shown: Plan, move: FenceMove) -> Plan?
     fails Hindrance {
+  spec before = (old self).visit(site)
+  claim (succeeds and result is none) == ((old self).made_here(site)?.plan != shown)
+
+  // The tents, their Undo, the best score and the stars all stay.
+  claim if succeeds and result is some(now) {
+    before.custom is some(own)
+      and own.moving_fence(move, before.moves) returns after
+      and @visit(site) == Visit { ..before, custom: after }
+      and now == after.plan
+  } else {
+    identical(self, old self)
+  }
+
+  claim only_visit_differs(old self, self, site)
+
   kept = try @made_here(site)
   if kept.plan != shown { return none }
   fenced = kept.moving_fence(move, @visit(site).moves)

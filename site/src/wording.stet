@@ -58,7 +58,9 @@ pub fn refusal(plan: Plan, reason: Refusal) -> Text {
   "That can't go there: {why}."
 }
 
-pub fn way(move: FenceMove) -> Str { if move.is_out { "out" } else { "in" } }
+pub fn way(move: FenceMove) -> Str {
+  if move.is_out { "out" } else { "in" }
+}
 
 pub fn fence_moved(now: Plan, move: FenceMove) -> Text {
   "Moved the {move.side.name} side {way(move)}. The map is now {now.columns} wide and {now.rows} deep."
