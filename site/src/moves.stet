@@ -34,7 +34,9 @@ pub fn replay(land: Ground, moves: [Move]) -> Camp {
 pub proof fn replay_ends_with_the_last_move(land: Ground, moves: [Move], more: [Move]) {
   require more.size == moves.size + 1 and more[..moves.size] == moves
   claim if replay(land, more) returns last {
-    replay(land, moves) returns _ and identical(last, after(replay(land, moves), more[moves.size]))
+    replay(land, moves) returns _
+      and after(replay(land, moves), more[moves.size]) returns _
+      and identical(last, after(replay(land, moves), more[moves.size]))
   } by {
     prove every count in 0..more.size {
       replay.given(land, moves).reaches(count)

@@ -238,8 +238,24 @@ pub fn Plan.layout(self) -> List<(Int, Int, Thing)> {
 
 // With no washroom yet, its doormat is off the lawn, where nobody can reach it.
 pub fn Plan.ground(self) -> Ground {
+  claim has_pegs(result, pegs_among(@pieces)) and has_pitches(result, pitches_among(@pieces))
+
   var land = Ground { columns: @columns, rows: @rows, washroom: Point { x: 0, y: 0 } }
-  for piece in @pieces { lay(edit land, piece) }
+  for at, piece in @pieces {
+    invariant has_pegs(land, pegs_among(@pieces[..at]))
+    invariant has_pitches(land, pitches_among(@pieces[..at]))
+
+    prove every earlier in 0..at { not @pieces[earlier].overlaps(piece) }
+    prove if piece.thing is :peg(_) {
+      every other in pegs_among(@pieces[..at]) { other.at() != piece.at() }
+    }
+
+    prove if piece.thing is :peg(_) { not land.pegs.has(piece.at()) }
+    prove pegs_among(@pieces[..at + 1]) == pegs_among(@pieces[..at]) + pegs_among([piece])
+    prove pitches_among(@pieces[..at + 1]) == pitches_among(@pieces[..at]) + pitches_among([piece])
+    lay(edit land, piece)
+  }
+
   for row in 0..@rows {
     for column in 0..@columns {
       square = Point { x: 2 * column + 1, y: 2 * row + 1 }
@@ -248,6 +264,27 @@ pub fn Plan.ground(self) -> Ground {
   }
 
   land
+}
+
+pub spec fn pegs_among(pieces: [Piece]) -> [Piece] {
+  pieces.filter(piece => piece.thing is :peg(_))
+}
+
+pub spec fn pitches_among(pieces: [Piece]) -> [Piece] {
+  pieces.filter(piece => piece.thing is :pitch(_))
+}
+
+// Whether the land has just these, in the same order.
+spec fn has_pegs(land: Ground, pegs: [Piece]) -> Bool {
+  land.pegs.keys() == pegs.map(piece => piece.at()) and every piece in pegs {
+    piece.thing is :peg(letter) and land.pegs.get(piece.at()) == letter
+  }
+}
+
+spec fn has_pitches(land: Ground, pitches: [Piece]) -> Bool {
+  land.pitches.size == pitches.size and every i, pitch in land.pitches {
+    pitch.center == pitches[i].at() and pitches[i].thing == :pitch(pitch.facing)
+  }
 }
 
 fn lay(edit land: Ground, piece: Piece) {
