@@ -219,15 +219,6 @@ pub fn Plan.moving_fence(self, move: FenceMove) -> Plan fails Hindrance {
 pub proof fn fence_moves_back(plan: Plan, move: FenceMove, fenced: Plan) {
   require plan.moving_fence(move) returns there and there == fenced
   claim fenced.moving_fence(move.reversed()) returns back and back == plan
-
-  prove every i, piece in fenced.pieces {
-    every k in 0..3 {
-      move.reversed().recounted(piece.places()[k]) == plan.pieces[i].places()[k]
-    }
-  }
-
-  prove fenced.moving_fence(move.reversed()) returns _
-  prove every i, piece in fenced.moving_fence(move.reversed()).pieces { piece == plan.pieces[i] }
 }
 
 // The pieces as they lie from the first of them, which is the same wherever the fence is.

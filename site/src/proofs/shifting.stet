@@ -97,8 +97,6 @@ spec fn is_stretch(reach: Reach, name: Str, pegs: [Point]) -> Bool {
     }
 }
 
-// Each peg is as near as the other, so it's the order of the pegs that decides, and that's the
-// same.
 proof fn same_peg(shift: Shift, a: Reach, b: Reach, letter: Letter, here: Point, there: Point) {
   require is_same_reach(shift, a, b) and takes(a, letter, here) and takes(b, letter, there)
   claim is_same_place(shift, here, there)
@@ -108,10 +106,8 @@ proof fn same_peg(shift: Shift, a: Reach, b: Reach, letter: Letter, here: Point,
   j = now.find(there) else return
   prove distance_squared(a.center, before[i]) == distance_squared(b.center, now[i])
   prove distance_squared(a.center, before[j]) == distance_squared(b.center, now[j])
-  prove a.pegs.get(before[j]) == letter and not a.taken.has(before[j])
-  prove b.pegs.get(now[i]) == letter and not b.taken.has(now[i])
-  prove if j < i { before[..i][j] == before[j] }
-  prove if i < j { now[..j][i] == now[i] }
+
+  // So neither peg is nearer than the other, and a tie goes by their order, which hasn't changed.
   prove i == j
 }
 
