@@ -114,7 +114,8 @@ The ticket left these open:
   peg, a doormat or any other piece would be left outside. A peg may end up on the fence.
 - There's no warning. The site keeps its tents, their Undo, its best score, stars and par, and its link
   holds the new map. The editor's Undo moves the side back on the same terms, so it can be refused too.
-- Another tab that's playing the site follows by day, with its tents and any half-typed name.
+- Another tab that's playing the site follows by day, with its tents and any half-typed name. As with
+  any change to the map, a move or a night in a tab that hasn't yet heard of it isn't saved.
 
 These always hold:
 
@@ -189,8 +190,8 @@ Making and sending:
 
 - No made map has two pieces on one square or corner, anything outside the fence, or too many pegs, pitches
   or washrooms. A piece is refused just when it would break one of those rules or isn't a proper shape, and
-  placing or removing one leaves the rest. Which squares a piece covers, and turning the pieces into the
-  ground that's played on, are only tested.
+  placing or removing one leaves the rest. The ground that's played on has just the map's pegs and pitches,
+  in their order. Its lawn and its washroom, and which squares a piece covers, are only tested.
 - A site counts as playable just when it has a pitch, a washroom, and a walk to it from each doormat. Those
   who are said to be cut off are just the ones with no such walk.
 - A night raises a made site's par just when it's quiet and has more ropes, and the moves that are kept
@@ -202,8 +203,20 @@ Making and sending:
 - Making, receiving, retitling, changing or deleting a site leaves every other site's saved record as it
   was. A received site's map, title and par never change until it's deleted. Receiving one that's already
   kept changes nothing, though telling which those are is only tested.
-- A new title changes nothing else. A new map clears the site's progress and par, and does so only if the
-  page says that it has warned, or there's nothing to lose. That the page does warn is only tested.
+- A new title changes nothing else. A change of pieces clears the site's progress and par, and does so only
+  if the page says that it has warned, or there's nothing to lose. That the page does warn is only tested.
+
+Moving the fence:
+
+- A side moves by one square, and the other three stay. No piece is added, removed or shifted on the ground.
+  Whatever moves were saved, each camper has the same pitch and the same tent, with each rope on the same peg.
+- A move is refused just when the size would be out of bounds, a piece would be outside, or it's a move in
+  and the par needs the strip. A refusal changes nothing, and nor does a move on a map that's out of date.
+- The site keeps its title, its moves, its best score, its stars and its par, and no other site changes.
+- If a site's par was borne out, it still is after a side moves in, which is checked on every such move.
+  That it still is after a side moves out is only tested.
+- After a side moves out, moving it straight back in is never refused, and gives the same site, down to
+  the moves in its link. That leaves out a site whose saved par wasn't borne out to begin with.
 
 ## What's only tested
 
@@ -222,6 +235,7 @@ Making and sending:
 - That a copy has its model's map, with campers and ties going north and then west.
 - That a link which is cut short anywhere is refused, and that the fullest map's is under 2,000 characters.
 - The editor's Undo, the order of the lists, and where a tab goes when its site is changed or deleted.
+- That the fence's buttons move the side that they name, and that a refusal gives the right reason.
 - What the page draws and says.
 
 A few things are checked as they run, and would panic: that a site has a tent, that a tent which the page
@@ -241,11 +255,11 @@ It's all in site/src.
 |-|-|
 | The rules | geometry, ground, words, ropes, camp, moves, routes, walks, night, forecast and play, with lemmas in proofs/ |
 | The sites | maps, sites and wild |
-| The rules for made sites | plans, par, custom and links |
+| The rules for made sites | plans, par, custom and links, with proofs/shifting for the fence |
 | Other plain functions | advice, wording, warden, drawing and campers |
 | The state | game, making, midnight and saved |
 | The map | board, plot, scenery, rigging, trails and darkness |
-| The rest of the page | app, naming, ideas, roster, peg_list, nightfall, report, stars, picker, editor, sharing, help and sound |
+| The rest of the page | app, naming, ideas, roster, peg_list, nightfall, report, stars, picker, editor, fence, sharing, help and sound |
 
 Links that have been sent have to go on opening. `stet check` guards their format, but not the rules that
 judge their moves, so taking a word out of the list, or changing how ropes run, can turn old links away.
