@@ -165,7 +165,7 @@ fn FenceMove.gain(self, side: Direction) -> Int {
 }
 
 // What a place on the ground is called afterward, counting from the new northwest corner.
-pub fn FenceMove.recounted(self, place: Point) -> Point {
+fn FenceMove.recounted(self, place: Point) -> Point {
   Point { x: place.x + 2 * @gain(:west), y: place.y + 2 * @gain(:north) }
 }
 

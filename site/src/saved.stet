@@ -310,6 +310,9 @@ fn Progress.move_fence(edit self, site: Str, shown: Plan, move: FenceMove) -> Pl
     fails Hindrance {
   spec before = (old self).visit(site)
   claim (succeeds and result is none) == ((old self).made_here(site)?.plan != shown)
+  claim if fails {
+    before.custom is some(own) and own.moving_fence(move, before.moves) fails _
+  }
 
   // The tents, their Undo, the best score and the stars all stay.
   claim if succeeds and result is some(now) {
