@@ -136,8 +136,12 @@ The ticket left these open:
 
 ## What's proved
 
-The proofs are about the rules' functions, for any map, and cover the calls that return. They stop at
-the page: game.stet and the views, which call those functions and draw their answers, are only tested.
+The proofs are about the rules' functions, and hold for any map. These gaps apply to all of them:
+
+- The page, which calls those functions and draws their answers, is only tested.
+- They don't rule out a panic, which the player sees as "Something went wrong".
+- "Saved" means put in the record that the page asks the browser to keep. That the browser keeps it is only
+  tested, and a tab that has found the storage full can lose its later work too (see REVIEWS.md).
 
 Pitching:
 
@@ -150,19 +154,17 @@ Pitching:
 - A listed word whose ropes all find pegs and enclose the tent is accepted, on any map that has no peg
   at that tent's center. The tent goes up with the ropes that were shown for it. A name that's refused
   changes nothing, and pitching or striking one tent never changes another.
-- The list that's handed to the page for a screen reader has each peg once, nearest first. Its ties and
-  its words are only tested.
+- The screen reader's list has each peg once, nearest first. Its ties and its words are only tested.
 
 Walking:
 
-- A rope is a trip on a stretch of a walk just when the two have a point in common, even an end of either.
-  No rope is in line with the middle of a square, where it would count for two stretches. That needs the
-  pegs and tents to be where the map format puts them, which is only tested.
+- A rope trips a camper on a step just when it touches that step, even at an end of either.
+- No rope passes over the middle of a square, where one crossing would count for two steps. That relies on
+  pegs being on corners and tents on squares, which is only tested.
 - Each camper's route is a real walk from their door to their doormat, and over the lawn to the
-  washroom's. Its count of trips is the sum of its stretches', and no other such walk has fewer, or as
-  few in fewer steps.
-- The path that's handed to the page is that route, with each of its trips, and a camper who
-  arrives has fallen once for each. Where and when they fall is only tested.
+  washroom's. No other such walk has fewer trips, or as few in fewer steps.
+- The dotted path is that route, with each of its trips, and a camper who arrives has fallen once for
+  each. Where and when they fall is only tested.
 
 Scoring:
 
@@ -170,14 +172,14 @@ Scoring:
   no rope, and just then does their path show no trip. At night, the ropes are those of the pitched tents.
 - The score and the stars follow the rules above. On one site, a night with more safe campers always
   scores more, however many ropes the other had.
-- The only score and stars that a night can save are that count's, under its own site. They replace only
-  lower ones, and saving moves or a score leaves every other site's alone. A best score that's read back
-  from the browser is taken on trust.
+- A night can save only the score and stars that it earned, under its own site, and they replace only
+  lower ones. Saving moves or a score leaves every other site's alone. A best score that's read back from
+  the browser is taken on trust.
 
 Playing:
 
-- Night falls just when it's asked for, every pitch has a tent and nothing is typed. Then only waking up
-  changes the play, short of choosing a site, which starts it afresh by day.
+- Asking for night works just when every pitch has a tent and nothing is typed. Then nothing can be
+  pitched, struck, undone or typed until the player wakes up or chooses a site, which opens by day.
 - Whatever moves were saved, the selected tent is one that the site has.
 - The tents are always the ones that replaying the list of moves would give, and Undo drops just the last
   move.
@@ -190,33 +192,38 @@ Making and sending:
 
 - No made map has two pieces on one square or corner, anything outside the fence, or too many pegs, pitches
   or washrooms. A piece is refused just when it would break one of those rules or isn't a proper shape, and
-  placing or removing one leaves the rest. The ground that's played on has just the map's pegs and pitches,
-  in their order. Its lawn and its washroom, and which squares a piece covers, are only tested.
+  placing or removing one leaves the rest. Which squares a piece covers is only tested.
+- In play, a made site has just the pegs and pitches that were placed, in the same order. That its lawn and
+  its washroom match the editor's is only tested.
 - A site counts as playable just when it has a pitch, a washroom, and a walk to it from each doormat. Those
   who are said to be cut off are just the ones with no such walk.
-- A night raises a made site's par just when it's quiet and has more ropes, and the moves that are kept
-  then make a quiet night with that many.
+- A night raises a made site's par just when it's quiet and has more ropes. The moves that are kept for the
+  link make a quiet night with that many, though not always with that night's tents.
 - Whatever a link's text is, it opens only with a playable map, and with moves that make a quiet night with
   its par in ropes. That's checked on each link as it's opened, and such a night earns three stars.
 - The link to a playable site whose moves bear out its par is never refused, and gives the same map, title
   and par. Putting it in an address, and taking it out again, are only tested.
 - Making, receiving, retitling, changing or deleting a site leaves every other site's saved record as it
-  was. A received site's map, title and par never change until it's deleted. Receiving one that's already
-  kept changes nothing, though telling which those are is only tested.
-- A new title changes nothing else. A change of pieces clears the site's progress and par, and does so only
-  if the page says that it has warned, or there's nothing to lose. That the page does warn is only tested.
+  was. A received site's map, title and par never change until it's deleted. Receiving a site again changes
+  nothing, though recognizing it as the same site is only tested.
+- A new title changes nothing else. Placing or removing a piece clears the site's progress and par. If there's
+  any to lose, the change waits for the page to say that it has warned. That it does warn is only tested.
 
 Moving the fence:
 
 - A side moves by one square, and the other three stay. No piece is added, removed or shifted on the ground.
   Whatever moves were saved, each camper has the same pitch and the same tent, with each rope on the same peg.
-- A move is refused just when the size would be out of bounds, a piece would be outside, or it's a move in
-  and the par needs the strip. A refusal changes nothing, and nor does a move on a map that's out of date.
+- A move is refused just when the size would be out of bounds, a piece would be outside, or a move in would
+  spoil the par. It spoils the par when the link's moves need the strip for their quiet night, unless the
+  tents that stand make one without it, with exactly the par in ropes.
+- The link's moves may pitch other tents than the night that set the par did. So a side can be held back
+  though that night never needed the strip (see REVIEWS.md).
+- A refusal changes nothing, and nor does a move in a tab that missed another tab's change to the map.
 - The site keeps its title, its moves, its best score, its stars and its par, and no other site changes.
-- If a site's par was borne out, it still is after a side moves in, which is checked on every such move.
-  That it still is after a side moves out is only tested.
+- If a site's link opened before a side moved in, its new link opens too, which is checked on every such
+  move. That the new link opens after a side moves out is only tested.
 - After a side moves out, moving it straight back in is never refused, and gives the same site, down to
-  the moves in its link. That leaves out a site whose saved par wasn't borne out to begin with.
+  the moves in its link. That leaves out a site whose saved par was never true, as after editing by hand.
 
 ## What's only tested
 
