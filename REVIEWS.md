@@ -65,3 +65,58 @@ README.md or the last ticket's closing note owns up to each of these, and each w
   it was, but its tents, best score, par and link are gone.
 - **Should "Unfinished" move off the picture?** On bare lawn of 10 by 7, it hides a washroom on columns 2 and 3
   of row 1, as the delete button used to.
+
+## 2027-01-09, again, of 5a67ed1
+
+The code is the same as above, so those three bugs stand. Here are three more, each seen in the released site in
+Chromium. Each case starts with nothing saved.
+
+### What was tried
+
+- Tabs that save at the same moment, a frozen tab, Back and Forward, restarting the browser, blocked storage,
+  plain HTTP, and a link and a save from before the fence could move.
+- The wild site on 730 days in a row, and in 1969, 2100 and 3122. Taking every hint always left every path
+  clear, and no step took half a second. Its date was right in seven locales, each in its own time zone.
+- About 18,000 random clicks, taps, hovers and keys, 1,200 damaged links, a link with 40,000 moves, and huge
+  numbers in a save. None panicked.
+- Fast typing on a slowed processor, composed input, tapping each peg and tent of four sites at a phone's size,
+  dark mode, high contrast, and the word list.
+- Not tried: a real phone or keyboard, a screen reader, sound, or any other browser.
+
+### Bugs, worst first
+
+**4. Links that open at the same moment lose each other's sites, and nothing is said.**
+
+- Input: put links to two different sites on a page, as in a friend's message. Ctrl+click one, and a second
+  later the other, while the game's script takes two seconds to arrive, as on a slow first visit.
+- Right answer: each tab shows its site, and both are under Sent to you. README.md says "A link opens exactly
+  the site that was sent", and that opening one site never alters another, or its progress.
+- What it did: in 8 tries of 8, only one site was kept. The other tab showed Back Garden, with no notice, and
+  its address no longer held the link. With three links and three seconds, two were lost, 8 times of 8. Opening
+  the links again, one at a time, brings them back.
+- With no delay, links that were opened together lost a site in 14 tries of 15, and 0.15 seconds apart, never.
+- It can lose play too. Type SLEEP in Back Garden, open a link in a background tab, and press Enter as that
+  loads. At 1 of 28 timings, the tent was gone from the page and the save. Work that was saved earlier was kept.
+
+**5. A reload goes to where another tab was.** Nothing is lost.
+
+- Input: copy Back Garden, and stay in its editor. In a second tab, choose The Orchard. Reload the first.
+- Right answer: the editor. README.md says "A reload comes back to the editor if that's where the player was",
+  and with one tab it does.
+- What it did: it showed The Orchard. It goes the other way too. Open the editor again in the first tab, and
+  reload the second, and that leaves The Orchard for the editor.
+
+**6. Ctrl+Z does nothing in the editor when Caps Lock makes its key a capital.**
+
+- Input: start from bare lawn, and press A to place a peg. Then press Ctrl+Z, arriving as "Z" without Shift.
+  That key was sent through Chromium's debugging protocol, and not from a real keyboard.
+- Right answer: the peg goes. README.md says "Ctrl+Z undoes", and pegs are capitals, so a maker may well have
+  Caps Lock on.
+- What it did: the peg stayed, and nothing was said. With "z" it went.
+
+### For the owner to decide
+
+- **Should the editor work in high contrast?** With forced colors, the chosen tool looks like the other seven.
+  With a tool for squares, white grid lines also cut through every peg's letter.
+- **Should the word list be filled out?** README.md owns up to gaps. CONTRAST, DECIMAL, ELECTRIC, EQUALITY,
+  INTERNET, READABLE and SOFTWARE are all missing. Long words are the ones that score.
