@@ -130,16 +130,47 @@ pub fn elsewhere(link: Str, browser: Str = "elsewhere") -> BrowserTab {
   tab
 }
 
-pub fn saved_text(tab: BrowserTab) -> Text { tab.stored(:local, "guy-ropes") else "" }
+// All that the tab's browser has saved, by key.
+pub fn stored(tab: BrowserTab) -> Map<Text, Text> {
+  Map.of(tab.stored_keys(:local), key => (key, tab.stored(:local, key) else ""))
+}
+
+// Does to the tab's storage what was done to turn `before` into `after`.
+fn pass_on(tab: BrowserTab, before: Map<Text, Text>, after: Map<Text, Text>, is_heard: Bool) {
+  for key in Set.of(before.keys() + after.keys()) {
+    if after.get(key) != before.get(key) {
+      tab.store(:local, key, after.get(key), is_heard: is_heard)
+    }
+  }
+}
+
+// A blank tab that starts with the same storage, but doesn't share it.
+pub fn twin_of(tab: BrowserTab) -> BrowserTab {
+  twin = open_blank_tab(browser: "twin")
+  pass_on(twin, stored(twin), stored(tab), is_heard: true)
+  twin
+}
 
 // Makes a change, and has the tab miss it, as one that's frozen in the background would.
 pub fn behind_its_back(tab: BrowserTab, change: fn(BrowserTab)) {
-  other = open_tab("/", browser: "other")
-  other.store(:local, "guy-ropes", saved_text(tab))
-  other.reload()
+  other = twin_of(tab)
+  other.visit("/")
   change(other)
-  tab.store(:local, "guy-ropes", saved_text(other), is_heard: false)
+  pass_on(tab, stored(tab), stored(other), is_heard: false)
+  other.close()
 }
+
+// A browser takes a moment to tell one tab what another has stored. Here that moment lasts for all
+// of `steps`. Then each hears of the other's writes, and where both wrote a key, the twin's stays.
+pub fn at_once(tab: BrowserTab, twin: BrowserTab, steps: fn()) {
+  before = stored(tab)
+  expect stored(twin) == before
+  steps()
+  pass_on(tab, before, stored(twin), is_heard: true)
+  pass_on(twin, stored(twin), stored(tab), is_heard: true)
+}
+
+pub fn saved_text(tab: BrowserTab) -> Text { tab.stored(:local, "guy-ropes") else "" }
 
 // The address in the link that's shown, without its host.
 pub fn shown_link(tab: BrowserTab) -> Text { "/#{tab.value("Link").cut('#').1 else ""}" }

@@ -1,7 +1,7 @@
-import test_tabs { BrowserTab, css, open_tab }
+import test_tabs { BrowserTab, css, open_blank_tab, open_tab }
 import ./helpers {
   click_corner, click_square, edit_map, elsewhere, go_to, shown_link, copy_site, make_garden, names,
-  night_result, open_muted_tab, par_line, pitch_for, shelf, title,
+  night_result, open_muted_tab, par_line, pitch_for, shelf, title, at_once, twin_of,
 }
 import ./custom { Title }
 import ./moves { Move }
@@ -313,5 +313,48 @@ test "a delete button covers no part of its site's card" {
       expect button.y >= card.y + card.height
       expect card.x <= button.x and button.x + button.width <= card.x + card.width
     }
+  }
+}
+
+fn link_titled(name: Title) -> Text {
+  garden_link_with(title: name, best: Par {
+    ropes: 11,
+    moves: [:pitch(1, "HECTIC"), :pitch(0, "DATED")],
+  })
+}
+
+test "links that open at the same moment each show their own site, and each site is kept once" {
+  set_time_limit(120s)
+  other: Title = each("Two", "One")
+  first = open_blank_tab()
+  second = twin_of(first)
+  at_once(first, second, () => {
+    first.visit(link_titled("One"))
+    second.visit(link_titled(other))
+  })
+
+  expect (title(first), title(second)) == ("One", other)
+  for tab in [first, second] {
+    expect par_line(tab) == "Par 11"
+    tab.reload()
+    expect shelf(tab, "Sent to you").sorted()
+      == if other == "One" { ["One: 2 tents"] } else { ["One: 2 tents", "Two: 2 tents"] }
+  }
+}
+
+test "a link that's loading doesn't cost another tab the tent that's pitched at that moment" {
+  set_time_limit(120s)
+  playing = open_muted_tab()
+  playing.type(css("#name"), "sleep")
+  loading = twin_of(playing)
+  at_once(playing, loading, () => {
+    playing.press("enter")
+    loading.visit(link_titled("One"))
+  })
+
+  for tab in [playing, loading] {
+    tab.reload()
+    go_to(tab, "Back Garden")
+    expect names(tab) == ["SLEEP", "not pitched"] and shelf(tab, "Sent to you") == ["One: 2 tents"]
   }
 }
