@@ -1,0 +1,101 @@
+// What must hold however several tabs' work falls together.
+import json
+import test_tabs { BrowserTab, css, open_blank_tab }
+import ./custom { Custom, Title }
+import ./helpers {
+  at_once, click_corner, copy_site, edit_map, go_to, names, night_result, par_line, pieces,
+  pitch_for, shelf, title, twin_of,
+}
+import ./links
+import ./moves { Move }
+import ./plans
+import ./saved { Visit }
+import ./sites
+
+with test_tabs
+
+const tents: List<Move> = [:pitch(0, "SLEEP"), :pitch(1, "HUT")]
+
+fn garden(name: Title) -> Custom {
+  Custom { title: name, plan: plans.copy_of(sites.tour[0].ground) }
+}
+
+// The player has made the sites Left and Right, and pitched their tents.
+fn tab_with_two_sites() -> BrowserTab {
+  records = ["Left", "Right"].map(
+    name => json.quote("made-{name}")
+      + ":"
+      + json.encode(Visit { moves: tents, custom: garden(name) })
+  )
+  tab = open_blank_tab()
+  tab.store(:local, "guy-ropes", `{"is_muted":true,"visits":{` + records.join(",") + "}}")
+  tab
+}
+
+// Each thing that a player can do to a site.
+type Deed = pitch | undo | sleep | retitle | place_peg | move_fence | make | receive | delete
+
+// It begins in play on the site that's called `name`.
+fn perform(tab: BrowserTab, deed: Deed, name: Title) {
+  if deed is :retitle | :place_peg | :move_fence { edit_map(tab) }
+  match deed {
+    :pitch => pitch_for(tab, "Bo", "hero")
+    :undo => tab.click("Undo")
+    :sleep => _ = night_result(tab)
+    :retitle => tab.paste("Title", "!")
+    :place_peg => {
+      click_corner(tab, 0, 0)
+      tab.click("Clear and change")
+    }
+    :move_fence => tab.click("Move the west side out")
+    :make => copy_site(tab, name)
+    :receive => {
+      code = links.write(garden(name).after_night(tents)) else panic("that night is quiet")
+      tab.visit("/#site={code}")
+    }
+    :delete => {
+      for button in ["Campsites", "Delete {name}", "Delete", "Close"] { tab.click(button) }
+    }
+  }
+}
+
+// What the tab shows of its site.
+fn shown(tab: BrowserTab) -> List<Text> {
+  [title(tab), par_line(tab)] + names(tab) + tab.texts(css(".best")) + pieces(tab)
+}
+
+fn count_sites(tab: BrowserTab) -> Int {
+  shelf(tab, "Your sites").size + shelf(tab, "Sent to you").size
+}
+
+fn sites_gained(deed: Deed) -> Int {
+  match deed {
+    :make | :receive => 1
+    :delete => -1
+    else => 0
+  }
+}
+
+test "whatever two tabs do to different sites at the same moment, both changes stay" {
+  set_time_limit(120s)
+  number = each(0..Deed.all.size)
+  (one, other) = (Deed.all[number], Deed.all[(number + each(0, 1)) % Deed.all.size])
+  first = tab_with_two_sites()
+  second = twin_of(first)
+  var seen = List<List<Text>>()
+  at_once(first, second, () => {
+    turns: List<(BrowserTab, Deed, Title)> = [(first, one, "Left"), (second, other, "Right")]
+    for (tab, deed, name) in turns {
+      tab.visit("/")
+      go_to(tab, name)
+      before = shown(tab)
+      perform(tab, deed, name)
+      expect shown(tab) != before
+      seen.push(shown(tab))
+    }
+  })
+
+  expect [shown(first), shown(second)] == seen
+  first.reload()
+  expect count_sites(first) == 2 + sites_gained(one) + sites_gained(other)
+}
