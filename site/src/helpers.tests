@@ -191,3 +191,14 @@ pub fn readiness(tab: BrowserTab) -> Text { tab.texts(css("#readiness")).join(""
 
 // The editor's list of what's on the map, for a screen reader.
 pub fn pieces(tab: BrowserTab) -> List<Text> { tab.texts(css("#pieces li")) }
+
+// Returns how many notices said that a save had failed, and dismisses them.
+pub fn dismiss_failures(tab: BrowserTab) -> Int {
+  var count = 0
+  while tab.has_text(css("body"), "Your changes couldn't be saved on this device.") {
+    tab.click("Dismiss")
+    count += 1
+  }
+
+  count
+}

@@ -1,10 +1,10 @@
 // What must hold however several tabs' work falls together.
 import json
-import test_tabs { BrowserTab, css, open_blank_tab }
+import test_tabs { BrowserTab, css, open_blank_tab, open_tab }
 import ./custom { Custom, Title }
 import ./helpers {
   at_once, click_corner, copy_site, edit_map, go_to, names, night_result, par_line, pieces,
-  pitch_for, shelf, title, twin_of,
+  pitch_for, shelf, title, twin_of, dismiss_failures, open_muted_tab,
 }
 import ./links
 import ./moves { Move }
@@ -98,4 +98,36 @@ test "whatever two tabs do to different sites at the same moment, both changes s
   expect [shown(first), shown(second)] == seen
   first.reload()
   expect count_sites(first) == 2 + sites_gained(one) + sites_gained(other)
+}
+
+test "once there's room, a tab's work is saved along with another tab's" {
+  set_time_limit(120s)
+  (first, second) = (open_muted_tab(), open_tab("/"))
+  go_to(second, "The Orchard")
+  first.set_storage_full(true)
+  pitch_for(first, "Ada", "sleep")
+  expect dismiss_failures(first) == 1
+  first.set_storage_full(false)
+  pitch_for(second, "Bo", "aged")
+  pitch_for(first, "Bo", "night")
+  expect night_result(first) == ("300", "3 of 3 stars")
+  copy_site(first, "Duck Pond")
+  first.click("Move the east side out")
+  expect dismiss_failures(first) == 0
+  first.reload()
+  expect first.texts(css(".fence .size")) == ["11 wide and 7 deep"]
+  go_to(first, "Back Garden")
+  expect names(first) == ["SLEEP", "NIGHT"] and first.texts(css(".best")) == ["Best 300"]
+  expect first.name_of(css(".best .stars")) == "3 of 3 stars"
+  go_to(first, "The Orchard")
+  expect names(first)[1] == "AGED"
+}
+
+test "the player is told again when a later change can't be saved" {
+  tab = open_muted_tab()
+  tab.set_storage_full(true)
+  for (camper, name) in [("Ada", "sleep"), ("Bo", "night")] {
+    pitch_for(tab, camper, name)
+    expect dismiss_failures(tab) == 1
+  }
 }
