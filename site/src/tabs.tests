@@ -1,10 +1,10 @@
 // What must hold however several tabs' work falls together.
 import json
-import test_tabs { BrowserTab, css, open_blank_tab, open_tab }
+import test_tabs { BrowserTab, css, open_blank_tab, open_tab, wait }
 import ./custom { Custom, Title }
 import ./helpers {
-  at_once, click_corner, copy_site, edit_map, go_to, names, night_result, par_line, pieces,
-  pitch_for, shelf, title, twin_of, dismiss_failures, open_muted_tab,
+  at_once, behind_its_back, click_corner, copy_site, edit_map, go_to, names, night_result, par_line,
+  pieces, pitch_for, shelf, title, twin_of, dismiss_failures, open_muted_tab,
 }
 import ./links
 import ./moves { Move }
@@ -130,4 +130,69 @@ test "the player is told again when a later change can't be saved" {
     pitch_for(tab, camper, name)
     expect dismiss_failures(tab) == 1
   }
+}
+
+test "whatever can't be saved is told of, even after an earlier notice, and saved once there's room" {
+  set_time_limit(120s)
+  deed = each(Deed.all)
+  first = tab_with_two_sites()
+  first.visit("/")
+  second = open_tab("/")
+  go_to(second, "Right")
+  go_to(first, "Left")
+  first.set_storage_full(true)
+  pitch_for(first, "Ada", "sleet")
+  expect dismiss_failures(first) == 1
+  perform(first, deed, "Left")
+  expect dismiss_failures(first) == 1
+  seen = shown(first)
+  first.set_storage_full(false)
+  is_shared = each(true, false)
+  if is_shared { pitch_for(second, "Bo", "hero") } else { wait(5s) }
+
+  // A new tab has only what was saved.
+  third = open_tab("/")
+  expect shown(third) == seen and count_sites(third) == 2 + sites_gained(deed)
+  go_to(third, "Right")
+  expect names(third) == ["SLEEP", if is_shared { "HERO" } else { "HUT" }]
+}
+
+test "unsaved moves go after those that another tab has saved on the same site" {
+  set_time_limit(120s)
+  tab = open_muted_tab()
+  tab.set_storage_full(true)
+  for name in ["sleep", "mist"] { pitch_for(tab, "Ada", name) }
+  tab.click("Undo")
+  behind_its_back(tab, other => {
+    pitch_for(other, "Ada", "sleet")
+    pitch_for(other, "Bo", "hero")
+    _ = night_result(other)
+  })
+
+  tab.set_storage_full(false)
+  wait(5s)
+  expect dismiss_failures(tab) == 0
+  tab.reload()
+  expect names(tab) == ["SLEEP", "HERO"] and tab.texts(css(".best")) == ["Best 290"]
+  tab.click("Undo")
+  expect names(tab) == ["SLEET", "HERO"]
+}
+
+test "the player is told of whatever isn't saved because another tab changed or deleted the site" {
+  set_time_limit(120s)
+  (deed, other_deed) = each(
+    (Deed.pitch, Deed.place_peg),
+    (Deed.undo, Deed.pitch),
+    (Deed.sleep, Deed.move_fence),
+    (Deed.retitle, Deed.delete),
+  )
+  tab = tab_with_two_sites()
+  tab.visit("/")
+  go_to(tab, "Left")
+  was_waiting_for_room = each(false, true)
+  tab.set_storage_full(was_waiting_for_room)
+  if was_waiting_for_room { perform(tab, deed, "Left") }
+  behind_its_back(tab, other => perform(other, other_deed, "Left"))
+  if was_waiting_for_room { wait(3s) } else { perform(tab, deed, "Left") }
+  expect tab.has_text(css(".toast"), "wasn't saved, since another tab")
 }
