@@ -1,5 +1,5 @@
 import test_tabs { BrowserTab, css, open_blank_tab, open_tab }
-import ./helpers { go_to, names, pitch, saved_text, square }
+import ./helpers { go_to, names, pitch, saved_text }
 
 with test_tabs
 
@@ -154,42 +154,4 @@ test "with no room for a copy, play goes on, and the old text is kept until ther
   tab.reload()
   expect names(tab)[1] == "AGED" and kept_copy(tab) == damaged
   expect saved_text(tab) == text_with(good_records[1..])
-}
-
-const plot = plans.copy_of(sites.tour[0].ground)
-
-fn site_in(kept: Progress, id: Str) -> Site {
-  kept.visit(id).custom?.site(id) else panic("it's kept")
-}
-
-fn win(edit kept: Progress, site: Site) {
-  var played = play.Play(site, [:pitch(1, "HECTIC"), :pitch(0, "DATED")])
-  for move in played.made { kept.add_move(site, move) }
-  kept.note_result(site, played.fall_asleep() else panic("the camp is full"), played.made)
-}
-
-test "a new map clears a site's progress after a warning, and a new title clears nothing" {
-  var kept = Progress {}
-  kept.add("mine", Custom { plan: plot })
-  win(edit kept, site_in(kept, "mine"))
-  kept.retitle("mine", "Ours")
-  expect kept.visit("mine") is Visit { moves: [_, _], best_score: 310, stars: 3, .. }
-  expect site_in(kept, "mine").par == 11
-
-  (before, treeless) = (copy kept, plot.clearing(square(1, 1)))
-  expect kept.redraw("mine", plot, treeless, false) == :needs_warning and kept == before
-  expect kept.redraw("mine", plot, plot, false) == :done and kept == before
-  expect kept.redraw("mine", treeless, plot, true) == :out_of_date and kept == before
-  expect kept.redraw("mine", plot, treeless, true) == :done
-  expect kept.visit("mine") == Visit { custom: Custom { title: "Ours", plan: treeless } }
-}
-
-test "moves and a night on a map that has since changed aren't saved" {
-  var kept = Progress {}
-  kept.add("mine", Custom { plan: plot })
-  stale = site_in(kept, "mine")
-  expect kept.redraw("mine", plot, plot.clearing(square(1, 1)), false) == :done
-  before = copy kept
-  win(edit kept, stale)
-  expect kept == before
 }

@@ -9,8 +9,8 @@ import ./helpers {
 import ./links
 import ./moves { Move }
 import ./plans
-import ./saved { Visit }
 import ./sites
+import ./visits { Visit }
 
 with test_tabs
 
