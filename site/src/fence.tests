@@ -1,8 +1,8 @@
 import test_tabs { BrowserTab, css, open_blank_tab, open_tab }
 import ./helpers {
   behind_its_back, click_corner, click_square, copy_site, edit_map, elsewhere, make_garden, names,
-  night_result, open_muted_tab, par_line, pieces, pitch, pitch_for, readiness, said, saved_text,
-  shelf, shown_link, start_bare,
+  night_result, open_muted_tab, par_line, pieces, pitch, pitch_for, readiness, said, stored, shelf,
+  shown_link, start_bare,
 }
 
 with test_tabs
@@ -14,9 +14,9 @@ fn move(tab: BrowserTab, how: Str) {
 }
 
 fn expect_refusal(tab: BrowserTab, button: Str, why: Str) {
-  before = saved_text(tab)
+  before = stored(tab)
   tab.click(button)
-  expect said(tab) == why and saved_text(tab) == before and tab.count(css("dialog")) == 0
+  expect said(tab) == why and stored(tab) == before and tab.count(css("dialog")) == 0
 }
 
 // The size of the lawn that's drawn, in the editor or in play.

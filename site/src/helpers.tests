@@ -170,7 +170,12 @@ pub fn at_once(tab: BrowserTab, twin: BrowserTab, steps: fn()) {
   pass_on(twin, stored(twin), stored(tab), is_heard: true)
 }
 
-pub fn saved_text(tab: BrowserTab) -> Text { tab.stored(:local, "guy-ropes") else "" }
+// The key of the one saved record that has `part` in it.
+pub fn key_with(tab: BrowserTab, part: Str) -> Text {
+  keys = tab.stored_keys(:local).filter(key => (tab.stored(:local, key) else "").contains(part))
+  expect keys.size == 1
+  keys[0]
+}
 
 // The address in the link that's shown, without its host.
 pub fn shown_link(tab: BrowserTab) -> Text { "/#{tab.value("Link").cut('#').1 else ""}" }

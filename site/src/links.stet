@@ -1,6 +1,7 @@
 // A whole site as the text that goes in a link. Anyone can edit that, so nothing in it is believed.
 import bytes { Bytes }
 import codec
+import sha256
 import ./custom { Custom, Title }
 import ./par { Par, is_quiet_night }
 import ./plans { Plan }
@@ -11,6 +12,14 @@ Sent is Bytes
 // A site that came from a link, and passed. Only this file can make one.
 pub type Received { pub readonly custom: Custom }
   claim @custom.is_received
+
+// Links to one site have the same fingerprint, whichever moves bear out its par.
+pub fn Received.fingerprint(self) -> Text {
+  par = Par { ropes: @custom.par?.ropes else panic("a link has a par"), moves: [] }
+  codec.hex(
+    sha256.sha256(bytes.encode(Sent { title: @custom.title, plan: @custom.plan, par }))[..16]
+  )
+}
 
 // It's none until the site has a par. Base64 keeps the maker's names from being read at a glance.
 pub fn write(site: Custom) -> Text? {

@@ -1,7 +1,7 @@
 import test_tabs { BrowserTab, css, open_tab }
 import ./helpers {
   behind_its_back, click_corner, click_square, copy_site, edit_map, make_garden, names,
-  open_muted_tab, par_line, pieces, pitch, pitch_for, saved_text, shelf, title,
+  open_muted_tab, par_line, pieces, pitch, pitch_for, stored, shelf, title,
 }
 
 with test_tabs
@@ -34,14 +34,14 @@ test "a change to the map asks first, and then clears the tents, their Undo, the
   tab = open_muted_tab()
   make_garden(tab)
   edit_map(tab)
-  before = saved_text(tab)
+  before = stored(tab)
   tab.click("Pitch")
   click_square(tab, 1, 1)
   expect not is_warned(tab)
   click_square(tab, 7, 2)
   expect is_warned(tab)
   tab.click("Cancel")
-  expect saved_text(tab) == before and par_line(tab) == "Par 11" and tab.is_disabled("Undo")
+  expect stored(tab) == before and par_line(tab) == "Par 11" and tab.is_disabled("Undo")
   click_square(tab, 7, 2)
   tab.click("Clear and change")
   expect par_line(tab).starts_with("No par")

@@ -146,12 +146,7 @@ test "a move in a tab that was left open doesn't wipe out the tents that another
 fn tab_that_missed(moves: Str) -> BrowserTab {
   tab = open_tab("/")
   pitch(tab, "sleep")
-  tab.store(
-    :local,
-    "guy-ropes",
-    `{"visits":{"back-garden":{"moves":` + moves + "}}}",
-    is_heard: false,
-  )
+  tab.store(:local, "guy-ropes/site/back-garden", `{"moves":` + moves + "}", is_heard: false)
   expect names(tab) == ["SLEEP", "not pitched"]
   tab
 }

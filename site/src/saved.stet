@@ -1,9 +1,9 @@
-// What the browser remembers between visits.
-import json { Json }
+// What the browser remembers between visits. The rules for that are in visits.stet and ledger.stet.
 import page
 import storage
 import widgets/toasts
 import ./custom { Custom, Title }
+import ./ledger { Key, Ledger }
 import ./links { Received }
 import ./moves { Move }
 import ./plans { FenceMove, Plan }
@@ -11,39 +11,49 @@ import ./play { Earnings }
 import ./sites { Site }
 import ./visits { Change, Outcome, Visit }
 
-// The visits are kept by their site's id, oldest first.
-type Progress {
-  last_site: Text = "",
-  visits: Map<Text, Visit> = Map(),
-  is_muted: Bool = false,
-  // Old text that couldn't all be read. It's saved with the rest until it has a key of its own, so
-  // that no save can lose it.
-  unread: Text? = none,
-}
-  claim every method { @unread == old @unread }
+var known = Ledger(stored_texts())
 
-Progress is Json
+// The damaged text that the player has been told of, until it's mended.
+var reported: Text? = none
 
-live progress = storage.slot("guy-ropes", Progress {}, from_text: read)
+live other_tabs = storage.watch(ledger.key_prefix, on.outside_change: catch_up())
 
-task report_damage {
-  restart on @progress.value.unread
+task check_for_damage { save() }
 
-  text = copy @progress.value.unread else return
-  toasts.show("Some saved progress couldn't be read.", kind: :warning, duration: 0s)
-  if Storage.set(:local, "guy-ropes.unread", text) {
-    @progress.change(it => if it.unread == text { it.unread = none })
+task wait_for_room {
+  run while not @known.is_saved()
+
+  loop {
+    await sleep(2s)
+    catch_up()
   }
 }
 
-pub live last_site = @progress.value.last_site
-pub live is_muted = @progress.value.is_muted
+task save_on_leaving {
+  run while not @known.is_saved()
 
-pub fn visit(site: Str) -> Visit { @progress.value.visit(site) }
+  loop {
+    await Window.wait_for(["pagehide"])
+    catch_up()
+  }
+}
 
-pub fn keep_last_site(site: Str) { @progress.change(it => it.last_site = site) }
+pub live last_site = @known.last_site()
+pub live is_muted = @known.is_muted()
 
-pub fn keep_muted(wants_quiet: Bool) { @progress.change(it => it.is_muted = wants_quiet) }
+pub fn visit(site: Str) -> Visit { @known.visit(site) }
+
+pub fn keep_last_site(site: Str) {
+  read_again()
+  @known.choose_last_site(site)
+  save_or_tell()
+}
+
+pub fn keep_muted(wants_quiet: Bool) {
+  read_again()
+  @known.choose_muted(wants_quiet)
+  save_or_tell()
+}
 
 pub fn add_move(site: Site, move: Move) { keep(site.id, :move(site, move)) }
 
@@ -56,19 +66,23 @@ pub fn keep_result(site: Site, earned: Earnings, made: [Move]) {
 
 // The made and received sites, newest first.
 pub live custom_sites: List<Site> =
-  @progress.value.visits.keys().reversed().filter_map(id => visit(id).custom?.site(id))
+  @known.sites().reversed().filter_map(id => visit(id).custom?.site(id))
 
 // Returns the new site's id.
 pub fn add_made(plan: Plan) -> Text {
-  id = "made-{page.uuid()}"
-  keep(id, :add(Custom { plan }))
-  id
+  read_again()
+  add("made-{page.uuid()}", Custom { plan })
 }
 
 // Returns the site's id.
 pub fn receive(found: Received) -> Text {
-  spare_id = "received-{page.uuid()}"
-  @progress.change(it => it.receive(spare_id, found))
+  read_again()
+  add(@known.id_for(found, "received-{page.uuid()}"), found.custom)
+}
+
+fn add(id: Str, custom: Custom) -> Text {
+  keep(id, :add(custom, @known.next_arrival(Clock.now())))
+  id
 }
 
 pub fn retitle(site: Str, title: Title) { keep(site, :retitle(title)) }
@@ -84,108 +98,77 @@ pub fn move_fence(site: Str, shown: Plan, move: FenceMove) -> Outcome {
 }
 
 fn keep(site: Str, change: Change) {
-  if attempt(site, change) != :done {
-    toasts.show(
-      "A change wasn't saved, since another tab had changed that site.",
-      kind: :warning,
-      duration: 0s,
-    )
-  }
+  if attempt(site, change) != :done { tell_of_clash() }
 }
 
-fn attempt(site: Str, change: Change) -> Outcome { @progress.change(it => it.make(site, change)) }
-
-// Keeps each setting and each site's record that can be read by itself.
-fn read(text: Str) -> Progress? {
-  claim if json.try_decode<Progress>(text) is some(whole) {
-    result == whole
-  } else {
-    // What becomes of a site depends on its own record, and on no other.
-    result is some(found) and found.unread == text and every site, record in records_in(text) {
-      found.visits.get(site) == json.try_decode<Visit>(record)
-    }
-  }
-
-  if json.try_decode<Progress>(text) is some(whole) { return whole }
-  parts = members_of(text)
-  Progress {
-    last_site: json.try_decode<Text>(parts.get("last_site") else "") else "",
-    visits: readable_visits(records_in(text)),
-    is_muted: parts.get("is_muted") == "true",
-    unread: text,
-  }
-}
-
-fn readable_visits(records: Map<Text, Text>) -> Map<Text, Visit> {
-  claim every site, record in records { result.get(site) == json.try_decode<Visit>(record) }
-
-  var visits = Map<Text, Visit>()
-  for site, record in records {
-    invariant every other, text in records {
-      visits.get(other) == if _rest.has(other) { none } else { json.try_decode<Visit>(text) }
-    }
-
-    if json.try_decode<Visit>(record) is some(readable) { visits[site] = readable }
-  }
-
-  visits
-}
-
-fn records_in(text: Str) -> Map<Text, Text> { members_of(members_of(text).get("visits") else "") }
-
-// The JSON of each member of an object, whatever is in it. Any other text has no members.
-fn members_of(text: Str) -> Map<Text, Text> {
-  options = json.Options { max_depth: 1, keep_deeper_raw: true, allow_duplicates: true }
-  var members = Map<Text, Text>()
-  {
-    for member in json.parse_with(text, options).root().entries() {
-      members[member.name] = member.value.json()
-    }
-  } catch _ {
-    return Map()
-  }
-
-  members
-}
-
-fn Progress.visit(self, site: Str) -> Visit { @visits.get(site) else Visit {} }
-
-fn Progress.make(edit self, site: Str, change: Change) -> Outcome {
-  require change.is_for(site)
-  claim only_visit_differs(old self, self, site)
-
-  var changed = @visit(site)
-  outcome = changed.apply(change)
-  if changed.is_blank() {
-    @visits.retain((other, _) => other != site)
-  } else {
-    @visits[site] = changed
-  }
-
+fn attempt(site: Str, change: Change) -> Outcome {
+  read_again()
+  outcome = @known.make(site, change)
+  if outcome == :done { save_or_tell() } else { save() }
   outcome
 }
 
-fn Progress.receive(edit self, spare_id: Str, found: Received) -> Text {
-  require not @visits.has(spare_id)
-  claim @visit(result).holds(found.custom)
-  claim if any _, known in old @visits { known.holds(found.custom) } {
-    identical(self, old self)
-  } else {
-    result == spare_id and @visit(result) == Visit { custom: found.custom }
+fn stored_texts() -> Map<Key, Text> {
+  var texts = Map<Key, Text>()
+  for name in Storage.keys(:local) {
+    key = ledger.key_named(name) else continue
+    texts[key] = Storage.get(:local, name) else continue
   }
 
-  claim only_visit_differs(old self, self, spare_id)
-
-  for site, known in @visits {
-    if known.holds(found.custom) { return site }
-  }
-
-  _ = @make(spare_id, :add(found.custom))
-  spare_id
+  texts
 }
 
-spec fn only_visit_differs(before: Progress, after: Progress, site: Str) -> Bool {
-  after.last_site == before.last_site and after.is_muted == before.is_muted and every other: Text {
-    other == site or after.visits.get(other) == before.visits.get(other)
+fn read_again() {
+  texts = stored_texts()
+  if texts != @known.texts and not @known.take_in(texts) { tell_of_clash() }
+}
+
+fn catch_up() {
+  read_again()
+  save()
+}
+
+fn save_or_tell() {
+  save()
+  if not @known.is_saved() { tell_of_failure() }
+}
+
+fn save() {
+  may_replace_damage = set_damage_aside()
+  for key in @known.due() {
+    if @known.is_damaged(key) and not may_replace_damage { continue }
+    if Storage.set(:local, key.name(), @known.text_for(key)) { @known.note_saved(key) }
   }
+
+  read_again()
+  if @known.unread() is none { @reported = none }
+  if @known.is_saved() { tell_of_failure.stop() }
+}
+
+// Returns false if there's text that can't be read, and no room for a copy of it.
+fn set_damage_aside() -> Bool {
+  unread = @known.unread()
+  if unread is not none and unread != @reported {
+    toasts.show("Some saved progress couldn't be read.", kind: :warning, duration: 0s)
+  }
+
+  @reported = unread
+  unread is none or Storage.set(:local, "guy-ropes.unread", unread)
+}
+
+action tell_of_failure() {
+  skip if running
+
+  notice = "Your changes couldn't be saved on this device."
+  while await toasts.show_with_button(notice, "Try again", kind: :error, duration: 0s) {
+    catch_up()
+  }
+}
+
+fn tell_of_clash() {
+  toasts.show(
+    "A change wasn't saved, since another tab had changed that site.",
+    kind: :warning,
+    duration: 0s,
+  )
 }

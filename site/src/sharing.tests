@@ -1,7 +1,8 @@
 import test_tabs { BrowserTab, css, open_blank_tab, open_tab }
 import ./helpers {
   click_corner, click_square, edit_map, elsewhere, go_to, shown_link, copy_site, make_garden, names,
-  night_result, open_muted_tab, par_line, pitch_for, shelf, title, at_once, twin_of,
+  night_result, open_muted_tab, par_line, pitch_for, shelf, title, at_once, key_with, stored,
+  twin_of,
 }
 import ./custom { Title }
 import ./moves { Move }
@@ -154,7 +155,7 @@ test "a link that's cut short or altered is refused, and nothing saved changes" 
   tab = open_muted_tab()
   go_to(tab, "The Orchard")
   pitch_for(tab, "Bo", "aged")
-  before = tab.stored(:local, "guy-ropes")
+  before = stored(tab)
   too_high =
     garden_link_with(best: Par { ropes: 17, moves: [:pitch(1, "HECTIC"), :pitch(0, "DATED")] })
   for link in [
@@ -167,7 +168,7 @@ test "a link that's cut short or altered is refused, and nothing saved changes" 
     opened = open_tab(link)
     expect opened.has_text(css(".toast"), "That link can't be opened.")
     expect title(opened) == "The Orchard" and names(opened)[1] == "AGED"
-    expect opened.stored(:local, "guy-ropes") == before
+    expect stored(opened) == before
     opened.reload()
     expect opened.count(css(".toast")) == 0
     opened.close()
@@ -243,10 +244,10 @@ test "every tab that's showing a deleted site goes to Back Garden, and the other
 
 test "a move in a tab that missed a deletion doesn't bring the site back" {
   tab = elsewhere(garden_link)
-  tab.store(:local, "guy-ropes", `{"is_muted":true}`, is_heard: false)
+  tab.store(:local, key_with(tab, "My site"), none, is_heard: false)
   pitch_for(tab, "Ada", "sleep")
   expect title(tab) == "Back Garden" and names(tab) == ["not pitched", "not pitched"]
-  expect not (tab.stored(:local, "guy-ropes") else "").contains("SLEEP")
+  expect stored(tab).all((_, text) => not text.contains("SLEEP"))
 }
 
 test "a made or received site that can't be read costs only itself" {
@@ -260,8 +261,9 @@ test "a made or received site that can't be read costs only itself" {
     (`"ropes":11`, `"ropes":"11"`, 1, 0),
     (`"pitch":"west"`, `"pitch":"north"`, 1, 0),
   )
-  damaged = (tab.stored(:local, "guy-ropes") else "").replace(part, spoiled)
-  tab.store(:local, "guy-ropes", damaged, is_heard: false)
+  key = key_with(tab, if made == 0 { `"is_received":false` } else { `"is_received":true` })
+  damaged = stored(tab)[key].replace(part, spoiled)
+  tab.store(:local, key, damaged, is_heard: false)
   tab.reload()
   expect tab.has_text(css(".toast"), "couldn't be read")
     and tab.stored(:local, "guy-ropes.unread") == damaged
@@ -272,8 +274,8 @@ test "a made or received site that can't be read costs only itself" {
 
 test "a received site whose saved map has lost its washroom is neither played nor edited" {
   tab = elsewhere(garden_link)
-  whole = tab.stored(:local, "guy-ropes") else ""
-  tab.store(:local, "guy-ropes", whole.replace(`{"washroom":["south","east"]}`, `"tree"`))
+  key = key_with(tab, "My site")
+  tab.store(:local, key, stored(tab)[key].replace(`{"washroom":["south","east"]}`, `"tree"`))
   expect title(tab) == "Back Garden"
   tab.reload()
   go_to(tab, "My site")

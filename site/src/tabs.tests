@@ -4,7 +4,7 @@ import test_tabs { BrowserTab, css, open_blank_tab, open_tab, wait }
 import ./custom { Custom, Title }
 import ./helpers {
   at_once, behind_its_back, click_corner, copy_site, edit_map, go_to, names, night_result, par_line,
-  pieces, pitch_for, shelf, title, twin_of, dismiss_failures, open_muted_tab,
+  pieces, pitch_for, title, twin_of, dismiss_failures, open_muted_tab,
 }
 import ./links
 import ./moves { Move }
@@ -37,7 +37,10 @@ type Deed = pitch | undo | sleep | retitle | place_peg | move_fence | make | rec
 
 // It begins in play on the site that's called `name`.
 fn perform(tab: BrowserTab, deed: Deed, name: Title) {
-  if deed is :retitle | :place_peg | :move_fence { edit_map(tab) }
+  if deed is :retitle | :place_peg | :move_fence and tab.is_visible("Edit map or title") {
+    edit_map(tab)
+  }
+
   match deed {
     :pitch => pitch_for(tab, "Bo", "hero")
     :undo => tab.click("Undo")
@@ -65,7 +68,10 @@ fn shown(tab: BrowserTab) -> List<Text> {
 }
 
 fn count_sites(tab: BrowserTab) -> Int {
-  shelf(tab, "Your sites").size + shelf(tab, "Sent to you").size
+  tab.click("Campsites")
+  count = tab.count(css(".shelf .site"))
+  tab.click("Close")
+  count
 }
 
 fn sites_gained(deed: Deed) -> Int {
@@ -189,6 +195,7 @@ test "the player is told of whatever isn't saved because another tab changed or 
   tab = tab_with_two_sites()
   tab.visit("/")
   go_to(tab, "Left")
+  if deed == :retitle { edit_map(tab) }
   was_waiting_for_room = each(false, true)
   tab.set_storage_full(was_waiting_for_room)
   if was_waiting_for_room { perform(tab, deed, "Left") }

@@ -14,13 +14,15 @@ pub data Visit {
   best_score: Int = 0,
   stars: Stars = 0,
   custom: Custom? = none,
+  // It's greater for a site that was made or received later. Those in the old save have none.
+  arrival: Int? = none,
 }
 
-pub Visit is Json
+pub Visit is Json { is_saved = true }
 
 // Each says what the player could see, since another tab may have changed the site meanwhile.
 pub type Change =
-  | add(Custom)
+  | add(custom: Custom, arrival: Int)
   | move(site: Site, move: Move)
   | undo(shown: List<Move>)
   | night(site: Site, earned: Earnings, made: List<Move>)
@@ -33,7 +35,7 @@ pub fn Change.is_for(self, id: Str) -> Bool {
   match self {
     :move(site, _) => site.id == id
     :night(site, earned, _) => site.id == id and earned.site_id == id
-    :add(_) | :undo(_) | :retitle(_) | :redraw(_, _, _) | :move_fence(_, _) | :delete => true
+    :add(_, _) | :undo(_) | :retitle(_) | :redraw(_, _, _) | :move_fence(_, _) | :delete => true
   }
 }
 
@@ -52,7 +54,7 @@ pub fn Visit.apply(edit self, change: Change) -> Outcome {
   }
 
   match change {
-    :add(custom) => @add(custom)
+    :add(custom, arrival) => @add(custom, arrival)
     :move(site, move) => @add_move(site, move)
     :undo(shown) => @undo(shown)
     :night(site, earned, made) => @note_result(site, earned, made)
@@ -67,11 +69,16 @@ pub fn Visit.is_blank(self) -> Bool { self == Visit {} }
 
 pub fn Visit.holds(self, site: Custom) -> Bool { @custom is some(kept) and kept.is_same_site(site) }
 
-fn Visit.add(edit self, custom: Custom) -> Outcome {
-  claim if (old self).is_blank() { self == Visit { custom } } else { identical(self, old self) }
+fn Visit.add(edit self, custom: Custom, arrival: Int) -> Outcome {
+  claim if (old self).is_blank() {
+    self == Visit { custom, arrival }
+  } else {
+    identical(self, old self)
+  }
+
   claim (result == :done) == @holds(custom)
 
-  if @is_blank() { @custom = custom }
+  if @is_blank() { self = Visit { custom, arrival } }
   if @holds(custom) { :done } else { :out_of_date }
 }
 
@@ -160,7 +167,8 @@ fn Visit.redraw(edit self, shown: Plan, wanted: Plan, was_warned: Bool) -> Outco
   claim result is not :hindered(_)
   claim if result == :done and wanted != shown {
     before.custom is some(kept)
-      and self == Visit { custom: Custom { title: kept.title, plan: wanted } }
+      and self
+        == Visit { custom: Custom { title: kept.title, plan: wanted }, arrival: before.arrival }
   } else {
     identical(self, before)
   }
@@ -173,7 +181,7 @@ fn Visit.redraw(edit self, shown: Plan, wanted: Plan, was_warned: Bool) -> Outco
   if kept.plan != shown { return :out_of_date }
   if wanted == shown { return :done }
   if @has_progress() and not was_warned { return :needs_warning }
-  self = Visit { custom: Custom { title: kept.title, plan: wanted } }
+  self = Visit { custom: Custom { title: kept.title, plan: wanted }, arrival: @arrival }
   :done
 }
 
