@@ -335,10 +335,10 @@ test "links that open at the same moment each show their own site, and each site
     second.visit(link_titled(other))
   })
 
-  expect (title(first), title(second)) == ("One", other)
-  for tab in [first, second] {
-    expect par_line(tab) == "Par 11"
+  for (tab, name) in [(first, "One"), (second, other[..])] {
+    expect title(tab) == name and par_line(tab) == "Par 11"
     tab.reload()
+    expect title(tab) == name and par_line(tab) == "Par 11"
     expect shelf(tab, "Sent to you").sorted()
       == if other == "One" { ["One: 2 tents"] } else { ["One: 2 tents", "Two: 2 tents"] }
   }

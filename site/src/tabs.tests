@@ -203,3 +203,20 @@ test "the player is told of whatever isn't saved because another tab changed or 
   if was_waiting_for_room { wait(3s) } else { perform(tab, deed, "Left") }
   expect tab.has_text(css(".toast"), "wasn't saved, since another tab")
 }
+
+fn is_in_editor(tab: BrowserTab) -> Bool { tab.count(css(".plot")) == 1 }
+
+test "a reload comes back to the tab's own site, and a new tab to where the player last went" {
+  set_time_limit(120s)
+  first = open_muted_tab()
+  copy_site(first, "Back Garden")
+  second = open_tab("/")
+  go_to(second, "The Orchard")
+  expect title(open_tab("/")) == "The Orchard"
+  first.reload()
+  expect title(first) == "My site" and is_in_editor(first)
+  first.click("Play")
+  edit_map(first)
+  second.reload()
+  expect title(second) == "The Orchard" and not is_in_editor(second)
+}
