@@ -3,8 +3,8 @@ import json
 import test_tabs { BrowserTab, css, open_blank_tab, open_tab, wait }
 import ./custom { Custom, Title }
 import ./helpers {
-  at_once, behind_its_back, click_corner, copy_site, edit_map, go_to, names, night_result, par_line,
-  pieces, pitch_for, title, twin_of, dismiss_failures, open_muted_tab,
+  at_once, behind_its_back, click_corner, click_square, copy_site, edit_map, go_to, names,
+  night_result, par_line, pieces, pitch_for, title, twin_of, dismiss_failures, open_muted_tab,
 }
 import ./links
 import ./moves { Move }
@@ -219,4 +219,45 @@ test "a reload comes back to the tab's own site, and a new tab to where the play
   edit_map(first)
   second.reload()
   expect title(second) == "The Orchard" and not is_in_editor(second)
+}
+
+test "however a tab came to where it is, a reload leaves it there" {
+  set_time_limit(120s)
+  tab = tab_with_two_sites()
+  tab.visit("/")
+  go_to(tab, "Left")
+  other = open_tab("/")
+  match each(0..7) {
+    0 => {}
+    1 => go_to(tab, "Wild Camping")
+    2 => edit_map(tab)
+    3 => perform(tab, :receive, "Sent")
+    4 => perform(other, :delete, "Left")
+    5 => {
+      // The site can't be played without its washroom, so the tab follows into the editor.
+      edit_map(other)
+      other.click("Clear square")
+      click_square(other, 5, 1)
+      other.click("Clear and change")
+      other.click("Undo")
+    }
+    else => {
+      tab.set_storage_full(true)
+      go_to(tab, "Duck Pond")
+      tab.set_storage_full(false)
+      wait(5s)
+    }
+  }
+
+  // This one has gone nowhere since it opened.
+  idle = open_tab("/")
+  for kept in [tab, idle] {
+    seen = shown(kept)
+    go_to(other, "Right")
+    edit_map(other)
+    kept.reload()
+    expect shown(kept) == seen
+  }
+
+  expect shown(open_tab("/")) == shown(other)
 }
