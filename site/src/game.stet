@@ -13,10 +13,10 @@ import ./walks { Walk }
 import ./wild
 
 // Each tab has its own copy of the moves, so that another can't change a night that's under way.
-var current: Play = resume(site_to_resume())
+var current: Play = resume(site_to_resume(saved.place_to_resume()))
 
 // The id of the made site that's in the editor, which then hides the play.
-pub var editing: Text? = editor_to_resume()
+pub var editing: Text? = editor_to_resume(saved.place_to_resume())
 
 pub live shown_id: Text = @editing else @site.id
 
@@ -83,8 +83,7 @@ task follow_changes {
 fn resume(chosen: Site) -> Play { Play(chosen, saved.visit(chosen.id).moves) }
 
 // Yesterday's wild site has gone, so someone who left off there gets today's.
-fn site_to_resume() -> Site {
-  id = saved.last_site
+fn site_to_resume(id: Str) -> Site {
   if wild.is_id(id) { return todays_site() }
   if saved.visit(id).custom is some(own) and own.plan.is_playable() {
     own.site(id)
@@ -93,17 +92,22 @@ fn site_to_resume() -> Site {
   }
 }
 
-// This goes before a site's id in `saved.last_site`, if the player left off in its editor.
+// A place is a site's id, with this before it for that site's editor.
 const in_editor = "editing-"
 
-fn editor_to_resume() -> Text? {
-  id = saved.last_site.strip_prefix(in_editor) else saved.last_site
+live place: Text = if @editing is some(id) { "{in_editor}{id}" } else { @site.id }
+
+// A tab also moves without the player's choosing, as when its site is deleted.
+task keep_own_place {
+  restart on @place
+
+  saved.keep_own_place(@place)
+}
+
+fn editor_to_resume(place: Str) -> Text? {
+  id = place.strip_prefix(in_editor) else place
   own = try saved.visit(id).custom
-  if not own.is_received and (id != saved.last_site or not own.plan.is_playable()) {
-    id
-  } else {
-    none
-  }
+  if not own.is_received and (id != place or not own.plan.is_playable()) { id } else { none }
 }
 
 pub fn todays_site() -> Site {
@@ -113,11 +117,7 @@ pub fn todays_site() -> Site {
 
 pub fn open(chosen: Site) {
   show(chosen)
-  remember_place()
-}
-
-fn remember_place() {
-  saved.keep_last_site(if @editing is some(id) { "{in_editor}{id}" } else { @site.id })
+  saved.keep_last_site(@place)
 }
 
 // A site that can't be played yet goes to the editor. Only damage can do that to a received one.
@@ -140,7 +140,7 @@ fn show_editor(id: Str) {
 
 pub fn open_editor(id: Str) {
   show_editor(id)
-  remember_place()
+  saved.keep_last_site(@place)
 }
 
 pub fn make(plan: Plan) { open_editor(saved.add_made(plan)) }

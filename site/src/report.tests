@@ -1,4 +1,4 @@
-import test_tabs { BrowserTab, becomes_true, css, open_tab, role, wait }
+import test_tabs { BrowserTab, becomes_true, css, open_blank_tab, open_tab, role, wait }
 import ./helpers { advice, go_to, names, pitch }
 
 with test_tabs
@@ -155,11 +155,11 @@ test "a rope under a tent, behind its door, trips nobody" {
 }
 
 test "a best score stays, even if its tents would trip someone today" {
-  tab = open_tab("/")
+  tab = open_blank_tab()
   moves = `[{"pitch":[0,"AMBLED"]},{"pitch":[1,"AGENTS"]},{"pitch":[2,"HUNTER"]}]`
   visit = `{"moves":` + moves + `,"best_score":480,"stars":3}`
   tab.store(:local, "guy-ropes", `{"last_site":"orchard","visits":{"orchard":` + visit + `}}`)
-  tab.reload()
+  tab.visit("/")
   tab.click("Let night fall")
   tab.reload()
   expect tab.texts(css(".forecast")) == ["clear", "clear", "1 trip"]

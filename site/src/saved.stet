@@ -13,6 +13,13 @@ import ./visits { Change, Outcome, Visit }
 
 var known = Ledger(stored_texts())
 
+// Where this tab is goes in storage that's this tab's alone.
+const place_key = "guy-ropes/place"
+
+var unsaved_place: Text? = none
+
+live is_saved = @known.is_saved() and @unsaved_place is none
+
 // The damaged text that the player has been told of, until it's mended.
 var reported: Text? = none
 
@@ -21,7 +28,7 @@ live other_tabs = storage.watch(ledger.key_prefix, on.outside_change: catch_up()
 task check_for_damage { save() }
 
 task wait_for_room {
-  run while not @known.is_saved()
+  run while not @is_saved
 
   loop {
     await sleep(2s)
@@ -30,7 +37,7 @@ task wait_for_room {
 }
 
 task save_on_leaving {
-  run while not @known.is_saved()
+  run while not @is_saved
 
   loop {
     await Window.wait_for(["pagehide"])
@@ -38,10 +45,17 @@ task save_on_leaving {
   }
 }
 
-pub live last_site = @known.last_site()
 pub live is_muted = @known.is_muted()
 
 pub fn visit(site: Str) -> Visit { @known.visit(site) }
+
+// A tab that's reloaded goes back to its own place, and a new one to where the player last went.
+pub fn place_to_resume() -> Text { Storage.get(:tab, place_key) else @known.last_site() }
+
+pub fn keep_own_place(place: Str) {
+  @unsaved_place = place
+  save_place()
+}
 
 pub fn keep_last_site(site: Str) {
   read_again()
@@ -130,10 +144,11 @@ fn catch_up() {
 
 fn save_or_tell() {
   save()
-  if not @known.is_saved() { tell_of_failure() }
+  if not @is_saved { tell_of_failure() }
 }
 
 fn save() {
+  save_place()
   may_replace_damage = set_damage_aside()
   for key in @known.due() {
     if @known.is_damaged(key) and not may_replace_damage { continue }
@@ -142,7 +157,11 @@ fn save() {
 
   read_again()
   if @known.unread() is none { @reported = none }
-  if @known.is_saved() { tell_of_failure.stop() }
+  if @is_saved { tell_of_failure.stop() }
+}
+
+fn save_place() {
+  if @unsaved_place is some(place) and Storage.set(:tab, place_key, place) { @unsaved_place = none }
 }
 
 // Returns false if there's text that can't be read, and no room for a copy of it.

@@ -181,11 +181,14 @@ test "several texts that can't be read are copied together, and none is replaced
   tab.store(:local, "guy-ropes/site/orchard", "7", is_heard: false)
   before = stored(tab)
   tab.set_storage_full(true)
-  tab.reload()
-  expect times_told(tab) == 1 and stored(tab) == before
+  for _ in 0..2 {
+    tab.reload()
+    expect times_told(tab) == 1 and stored(tab) == before
+  }
+
   tab.set_storage_full(false)
   tab.reload()
-  expect times_told(tab) == 1 and kept_copy(tab) == "yes\n7"
+  expect kept_copy(tab) == "yes\n7"
   tab.reload()
   expect times_told(tab) == 0 and tab.attribute(css("[aria-label=Sound]"), "aria-pressed") == "true"
 }
