@@ -371,3 +371,59 @@ test "a night in a tab that missed the fence coming in sets no par on the strip 
   expect size(tab) == (9, 7) and names(tab) == ["SLEEP", "HEAL"]
   expect par_line(tab).starts_with("No par")
 }
+
+fn strike_all_and_edit(tab: BrowserTab) {
+  tab.click("Strike all")
+  edit_map(tab)
+}
+
+test "a tent that was struck before the par's night holds no side back" {
+  set_time_limit(120s)
+  tab = open_muted_tab()
+  copy_site(tab, "Back Garden")
+  move(tab, "east side out")
+  tab.click("Play")
+  pitch_for(tab, "Ada", "sleep")
+  pitch_for(tab, "Bo", "heal")
+  tab.click("Strike Bo's tent")
+  pitch_for(tab, "Bo", "hero")
+  expect night_result(tab) == ("290", "3 of 3 stars") and par_line(tab) == "Par 9"
+  strike_all_and_edit(tab)
+  tab.click(each("Move the east side in", "Undo"))
+  expect size(tab) == (9, 7) and par_line(tab) == "Par 9"
+
+  friend = elsewhere(shown_link(tab))
+  pitch_for(friend, "Ada", "sleep")
+  pitch_for(friend, "Bo", "hero")
+  expect size(friend) == (9, 7) and par_line(friend) == "Par 9"
+  expect night_result(friend) == ("290", "3 of 3 stars")
+}
+
+test "a par that needs a strip holds that side back after its tents are struck" {
+  set_time_limit(120s)
+  tab = open_muted_tab()
+  make_par_round_the_east(tab)
+  strike_all_and_edit(tab)
+  expect_refusal(tab, "Move the east side in", needed_for_par)
+}
+
+test "a par goes by the pegs that its night's ropes had, after a tent was renamed" {
+  set_time_limit(120s)
+  made = [("Ada", "idyll"), ("Bo", "leash"), ("Ada", "siege")]
+  tab = open_muted_tab()
+  copy_site(tab, "Back Garden")
+  tab.click("Play")
+  for (camper, name) in made { pitch_for(tab, camper, name) }
+  edit_map(tab)
+  move(tab, "east side out")
+  tab.click("Play")
+  expect night_result(tab) == ("300", "3 of 3 stars") and par_line(tab) == "Par 10"
+  strike_all_and_edit(tab)
+  move(tab, "east side in")
+  expect size(tab) == (9, 7) and par_line(tab) == "Par 10"
+
+  friend = elsewhere(shown_link(tab))
+  for (camper, name) in made { pitch_for(friend, camper, name) }
+  expect size(friend) == (9, 7) and par_line(friend) == "Par 10"
+  expect night_result(friend) == ("300", "3 of 3 stars")
+}
