@@ -1,6 +1,6 @@
 // A site that a player made, whether in this browser or in one that sent it here.
 import ./moves { Move }
-import ./par { Par, is_quiet_night }
+import ./par { Par, have_same_tents, is_quiet_night }
 import ./plans { FenceMove, Hindrance, Plan }
 import ./sites { Site }
 
@@ -43,6 +43,9 @@ pub fn Custom.after_night(self, made: [Move]) -> Custom {
   } else {
     identical(result, self)
   }
+
+  // The moves that are kept pitch that night's own tents, with each rope on the peg that it had.
+  claim if is_record and result.par is some(now) { have_same_tents(land, now.moves, made) }
 
   if @is_received { return self }
   reached = par.set_by(@plan.ground(), made) else return self

@@ -6,6 +6,7 @@ import ./helpers { square }
 import ./links
 import ./plans { Piece }
 import ./warden
+import ./play
 
 const garden = plans.copy_of(sites.tour[0].ground)
 
@@ -124,4 +125,70 @@ test "wherever the fence goes, each rope keeps its peg, and the link opens with 
   }
 
   expect rigged.size > 1
+}
+
+fn widened_all_round() -> Custom {
+  var own = Custom { plan: garden }
+  for side in Direction.all { own = own.moving_fence(FenceMove { side, is_out: true }, []) }
+  own
+}
+
+fn is_quiet(plan: Plan, made: [Move]) -> Bool {
+  var played = play.Play(Custom { plan }.site("mine"), made)
+  played.fall_asleep() is some(earned) and earned.stars == 3
+}
+
+test "however its tents came to stand, a par holds back just the sides that its night needed" {
+  set_time_limit(120s)
+  names: List<List<Text>> = [
+    ["SLEEP", "IDYLL", "SIEGE", "POISE", "GIDDY", "HONES"],
+    ["HEAL", "HERO", "LEASH", "WAND", "HELL", "TEAS"],
+  ]
+  var rng = random.new(each(0..4)), made = List<Move>(), held = 0, moved = 0
+  wide = widened_all_round()
+  for _ in 0..80 {
+    number = rng.below(2)
+    made.push(
+      if rng.below(6) == 0 { :strike(number) } else { :pitch(number, names[number][rng.below(6)]) }
+    )
+    if not is_quiet(wide.plan, made) { continue }
+    own = wide.after_night(made)
+    for side in Direction.all {
+      move = FenceMove { side, is_out: false }
+      if is_quiet(wide.plan.moving_fence(move), made) {
+        expect opens(own.moving_fence(move, []))
+        moved += 1
+      } else {
+        expect own.moving_fence(move, []) fails Hindrance.needed_for_par
+        held += 1
+      }
+    }
+  }
+
+  expect held > 0 and moved > 0
+}
+
+test "tents that freed one side never hold back another that the par's night is quiet without" {
+  set_time_limit(120s)
+
+  // Each makes a par of 9, and needs a different side's strip.
+  camps: List<List<Move>> = [
+    round_the_east,
+    [:pitch(0, "POISE"), :pitch(1, "WAND")],
+    [:pitch(0, "GIDDY"), :pitch(1, "HELL")],
+    [:pitch(0, "HONES"), :pitch(1, "TEAS")],
+  ]
+  number = each(0..camps.size)
+  var own = widened_all_round().after_night(camps[number]), rng = random.new(number)
+  for _ in 0..60 {
+    move = FenceMove { side: Direction.all[rng.below(4)], is_out: rng.below(5) < 2 }
+    wanted = own.plan.moving_fence(move) catch _ { continue }
+    standing: List<Move> = if rng.below(2) == 0 { camps[rng.below(camps.size)] } else { [] }
+    own = own.moving_fence(move, standing) catch _ {
+      expect not is_quiet(wanted, camps[number]) and not is_quiet(wanted, standing)
+      continue
+    }
+
+    expect own.par?.ropes == 9 and opens(own)
+  }
 }

@@ -14,6 +14,11 @@ pub spec fn is_quiet_night(land: Ground, made: [Move], count: Int) -> Bool {
     and every pitch in land.pitches { has_clear_way(land, camp.ropes(), pitch) }
 }
 
+// Whether both leave the same names standing, with each rope on the same peg.
+pub spec fn have_same_tents(land: Ground, made: [Move], other: [Move]) -> Bool {
+  replay(land, made).tents == replay(land, other).tents
+}
+
 // Such a night earns three stars, if that many ropes is the par.
 pub proof fn earns_three_stars(land: Ground, made: [Move], count: Int, counted: Tally) {
   claim if is_quiet_night(land, made, count)
