@@ -13,7 +13,13 @@ pub data Custom {
   plan: Plan,
   par: Par? = none,
   is_received: Bool = false,
+  // The moves of the night that set the par, if moving the fence has given the link others.
+  night_moves: List<Move>? = none,
 }
+
+// These pitch the tents of the night that set the par. If an earlier version saved it, they may
+// pitch others, which then stand for that night's.
+pub fn Custom.par_night(self) -> List<Move> { @night_moves else @par?.moves else [] }
 
 pub fn Custom.site(self, id: Str) -> Site {
   claim result.id == id and result.title == @title and result.par == @par?.ropes
@@ -37,7 +43,7 @@ pub fn Custom.after_night(self, made: [Move]) -> Custom {
     and is_quiet_night(land, made, count)
     and if @par is some(best) { count > best.ropes }
 
-  claim identical(result, Custom { ..self, par: result.par })
+  claim identical(result, Custom { ..self, par: result.par, night_moves: result.night_moves })
   claim if is_record {
     result.par is some(now) and now.ropes == count and is_quiet_night(land, now.moves, count)
   } else {
@@ -45,12 +51,12 @@ pub fn Custom.after_night(self, made: [Move]) -> Custom {
   }
 
   // The moves that are kept pitch that night's own tents, with each rope on the peg that it had.
-  claim if is_record and result.par is some(now) { have_same_tents(land, now.moves, made) }
+  claim if is_record { have_same_tents(land, result.par_night(), made) }
 
   if @is_received { return self }
   reached = par.set_by(@plan.ground(), made) else return self
   if @par is some(best) and best.ropes >= reached.ropes { return self }
-  Custom { ..self, par: reached }
+  Custom { ..self, par: reached, night_moves: none }
 }
 
 // The site keeps its par, so a side can't come in over a strip that the par needs. `made` has the
@@ -58,8 +64,21 @@ pub fn Custom.after_night(self, made: [Move]) -> Custom {
 pub fn Custom.moving_fence(self, move: FenceMove, made: [Move]) -> Custom fails Hindrance {
   claim if succeeds {
     @plan.moving_fence(move) returns wanted
-      and identical(result, Custom { ..self, plan: wanted, par: result.par })
+      and identical(result, Custom {
+        ..self,
+        plan: wanted,
+        par: result.par,
+        night_moves: result.night_moves,
+      })
       and result.par?.ropes == @par?.ropes
+      and result.par_night() == @par_night()
+  }
+
+  // A par never holds back a side whose strip its own night can do without.
+  claim if @plan.moving_fence(move) returns wanted and @par is some(best) {
+    succeeds
+      or not wanted.is_playable()
+      or not is_quiet_night(wanted.ground(), @par_night(), best.ropes)
   }
 
   // Taking a strip away never leaves the maker with a link that doesn't open.
@@ -74,12 +93,13 @@ pub fn Custom.moving_fence(self, move: FenceMove, made: [Move]) -> Custom fails 
     if move.is_out
         or not @bears_out_its_par()
         or Custom { ..self, plan: wanted }.bears_out_its_par() {
-      succeeds and identical(result.par, @par)
+      succeeds and identical(result, Custom { ..self, plan: wanted })
     } else {
       succeeds
         == (@par is some(best)
           and wanted.is_playable()
-          and is_quiet_night(wanted.ground(), made, best.ropes))
+          and (is_quiet_night(wanted.ground(), @par_night(), best.ropes)
+            or is_quiet_night(wanted.ground(), made, best.ropes)))
     }
   }
 
@@ -88,7 +108,19 @@ pub fn Custom.moving_fence(self, move: FenceMove, made: [Move]) -> Custom fails 
 
   // More lawn can't spoil a quiet night.
   if move.is_out or fenced.bears_out_its_par() or not @bears_out_its_par() { return fenced }
-  standing = Custom { ..fenced, par: @par.map(best => Par { ..best, moves: made }) }
+  as_set = Custom {
+    ..fenced,
+    par: @par.map(best => Par { ..best, moves: @par_night() }),
+    night_moves: none,
+  }
+
+  if as_set.bears_out_its_par() { return as_set }
+  standing = Custom {
+    ..fenced,
+    par: @par.map(best => Par { ..best, moves: made }),
+    night_moves: @par_night(),
+  }
+
   if not standing.bears_out_its_par() { fail Hindrance.needed_for_par }
   Custom { ..standing, par: standing.par.map(best => best.trimmed(plan.ground())) }
 }

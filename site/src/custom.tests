@@ -62,7 +62,9 @@ test "a side can't come in over a strip that the par needs" {
 test "it can if the tents that stand make the par without it, and the link then has their moves" {
   tents: List<Move> = [:pitch(0, "SLEEP"), :pitch(1, "HERO")]
   own = widened().after_night(round_the_east).moving_fence(east_in, round_the_east + tents)
-  expect own == Custom { plan: garden, par: Par { ropes: 9, moves: tents } } and opens(own)
+  expect own
+      == Custom { plan: garden, par: Par { ropes: 9, moves: tents }, night_moves: round_the_east }
+    and opens(own)
 }
 
 test "it can if only the tents that stand need it" {

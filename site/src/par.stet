@@ -43,7 +43,9 @@ pub fn set_by(land: Ground, made: [Move]) -> Par? {
   spec count = replay(land, made).ropes().size
   claim (result is not none) == is_quiet_night(land, made, count)
   claim if result is some(par) {
-    par.ropes == count and is_quiet_night(land, par.moves, count)
+    par.ropes == count
+      and is_quiet_night(land, par.moves, count)
+      and have_same_tents(land, par.moves, made)
   }
 
   par = Par { ropes: replay(land, made).ropes().size, moves: made }
@@ -51,11 +53,13 @@ pub fn set_by(land: Ground, made: [Move]) -> Par? {
 }
 
 // Drops moves that aren't needed, so that an afternoon's play still makes a short link. It tries
-// long runs of them first.
+// long runs of them first. The tents have to stay as they are, since others that are just as quiet
+// might need a strip of lawn that these don't.
 pub fn Par.trimmed(self, land: Ground) -> Par {
-  claim result.ropes == @ropes
+  claim result.ropes == @ropes and have_same_tents(land, result.moves, @moves)
   claim identical(result, self) or is_quiet_night(land, result.moves, @ropes)
 
+  tents = replay(land, @moves).tents
   var kept = self, run = @moves.size / 2
   while run > 0 {
     var at = 0
@@ -65,7 +69,11 @@ pub fn Par.trimmed(self, land: Ground) -> Par {
         moves: kept.moves[..at] + kept.moves[min(at + run, kept.moves.size)..],
       }
 
-      if shorter.is_borne_out(land) { kept = shorter } else { at += run }
+      if replay(land, shorter.moves).tents == tents and shorter.is_borne_out(land) {
+        kept = shorter
+      } else {
+        at += run
+      }
     }
 
     run /= 2
