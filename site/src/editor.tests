@@ -192,3 +192,17 @@ test "no amount of clicking about breaks the editor" {
   edit_map(tab)
   tab.run_random_steps(80)
 }
+
+test "the keyboard changes the tool while the mouse rests on the west or north fence" {
+  set_time_limit(120s)
+  (facing, east, south) = each(("west", 0, 3), ("north", 3, 0))
+  tab = open_muted_tab()
+  copy_site(tab, "Back Garden")
+  before = pieces(tab)
+  tab.click("Pitch")
+  tab.type("Facing", facing)
+  tab.click("Peg")
+  tab.hover(css("[aria-label^='corner {east} east and {south} south:']"))
+  tab.press("right")
+  expect tab.is_checked("Pitch") and pieces(tab) == before
+}
