@@ -206,3 +206,38 @@ test "the keyboard changes the tool while the mouse rests on the west or north f
   tab.press("right")
   expect tab.is_checked("Pitch") and pieces(tab) == before
 }
+
+fn is_mid_square(tab: BrowserTab, target: Str) -> Bool {
+  at = (tab.attribute(target, "transform") else "").replace("translate(", "").replace(")", "")
+  at.words().list().map(number => number.to_int()?.floor_mod(60)) == [30, 30]
+}
+
+test "wherever the mouse rests and however the tools are set, a new tool draws only on squares" {
+  set_time_limit(120s)
+  side = each("north", "east", "south", "west")
+  tab = open_muted_tab()
+  start_bare(tab, 6, 5)
+  for (tool, option) in [("Pitch", "Facing"), ("Washroom", "Doormat")] {
+    tab.click(tool)
+    tab.type(option, side)
+  }
+
+  // The arrow keys go from each tool that's for corners to each that draws squares, and back.
+  for (tool, key, count) in [
+    ("Peg", "right", 2), ("Remove peg", "left", 5), ("Washroom", "left", 2),
+  ] {
+    for (row, column) in [
+      ("first", "first"), ("first", "last"), ("last", "first"), ("last", "last"),
+    ] {
+      tab.click(tool)
+      tab.hover(css(".places > :{row}-child > :{column}-child"))
+      if tool == "Washroom" { expect is_mid_square(tab, css(".footprint.mat")) }
+      for _ in 0..count {
+        tab.press(key)
+        expect tab.count(css(".footprint")) == 0 or is_mid_square(tab, css(".footprint.mat"))
+      }
+    }
+  }
+
+  expect pieces(tab) == []
+}
