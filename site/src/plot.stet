@@ -4,7 +4,7 @@ import widgets/list_keys
 import ./drawing
 import ./forecast
 import ./geometry { Point }
-import ./ground { Ground }
+import ./ground { Ground, is_square }
 import ./making
 import ./plans { Capital, Plan }
 import ./rigging { Doormat, Peg, TentPitch }
@@ -28,7 +28,8 @@ pub view Plot(plan: Plan) {
       for at, letter in @land.pegs key (at.x, at.y) {
         <Peg at={at} letter={letter} holder={none} is_faded={false} is_bold={false}/>
       }
-      if @aim is some(place) { <Footprint place={place}/> }
+      // The aim may still be on a corner, if the keyboard has just changed the tool.
+      if @aim is some(place) and is_square(place) { <Footprint place={place}/> }
     </svg>
     <Grid plan={plan} land={@land} aim={edit @aim}/>
   </div>
