@@ -48,6 +48,7 @@ pub type Ledger {
   choices: Map<Key, Text> = Map(),
 }
   claim every site: Text { @records.get(site) == record_in(@texts, site) }
+  claim every key, _ in @choices { key is :last_site | :is_muted }
 
 spec fn record_in(texts: Map<Key, Text>, site: Str) -> Visit? {
   json.try_decode<Visit>(try texts.get(:site(site)))
@@ -156,6 +157,10 @@ pub fn Ledger.take_in(edit self, texts: Map<Key, Text>) -> Bool {
     @drafts.has(site) and if @stored(site) == draft.base { @drafts[site] == draft }
   }
 
+  claim if result {
+    every site, draft in old @drafts { @drafts[site].changes.size >= draft.changes.size }
+  }
+
   if texts.get(:old_save) != @texts.get(:old_save) {
     @earlier = texts.get(:old_save).map(text => old_save.read(text)) else Progress {}
   }
@@ -236,6 +241,25 @@ fn Ledger.is_deleting(self, site: Str) -> Bool {
 
 // It's none if the key should be removed.
 pub fn Ledger.text_for(self, key: Key) -> Text? {
+  // What's written for a site reads back as this tab has it.
+  claim if key is :site(id) {
+    if result is some(text) {
+      json.spells(text, @visit(id))
+    } else {
+      @visit(id).is_blank() and not @earlier.visits.has(id)
+    }
+  }
+
+  // The old save only ever loses a site that's being deleted.
+  claim if key == :old_save {
+    result is some(text)
+      and if json.try_decode<Progress>(text) returns read_back {
+        read_back is some(tidied) and every site, visit in @earlier.visits {
+          @is_deleting(site) or tidied.visits.get(site) == visit
+        }
+      }
+  }
+
   match key {
     :old_save => {
       var visits = copy @earlier.visits
