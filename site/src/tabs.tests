@@ -261,3 +261,16 @@ test "however a tab came to where it is, a reload leaves it there" {
 
   expect shown(open_tab("/")) == shown(other)
 }
+
+test "the notice of a failed save stays while trying again fails, and goes when it works" {
+  tab = open_muted_tab()
+  tab.set_storage_full(true)
+  for (camper, name) in [("Ada", "sleep"), ("Bo", "night")] { pitch_for(tab, camper, name) }
+  wait(1m)
+  tab.click("Try again")
+  wait(1s)
+  expect tab.count(css(".toast")) == 1
+  tab.set_storage_full(false)
+  tab.click("Try again")
+  expect dismiss_failures(tab) == 0 and names(open_tab("/")) == ["SLEEP", "NIGHT"]
+}
