@@ -9,7 +9,7 @@ There are nine sites, and a new one each day. You can make your own too, and sen
 link. If you're stuck, ask the warden. The browser keeps your sites, tents and best scores.
 
     stet run --watch    # serves it at http://127.0.0.1:8080
-    stet test           # some page tests need Chromium
+    stet test           # some page tests need Chromium, as does test/tabs.py, which --scripts adds
     stet prove
     stet release        # writes the site to site/dist
 
@@ -55,11 +55,36 @@ The brief left these open:
   morning.
 - A saved move that the rules refuse, or that names a tent the site doesn't have, does nothing. Undo
   still takes one press to remove it.
+
+## Saving, and several tabs
+
+These always hold:
+
+- Nothing that one tab does to a site loses another site or its progress, whatever the timing.
+- What the player does is saved, or they're told that it wasn't. The first two rules below are its limits.
+
+The rules:
+
+- **If two tabs change the same site in the same instant, the later save wins,** and both tabs then show it.
+  The other's change is lost, with no notice. An instant is the time that the browser takes to tell one tab
+  of another's save, which is usually milliseconds. Opening a link to a site that's kept doesn't change it.
+- Each site is saved under its own key. Earlier versions saved them all in one text, under guy-ropes, and a
+  site is read from there until it's next changed. After that, a tab that's still running an earlier version
+  no longer shares the site, and what it does there isn't seen.
+- Each change that can't be saved brings a notice, unless that's still showing, and play goes on. The tab
+  tries again at each change, every two seconds, and as it's left. The notice goes once all is saved. If the
+  tab is closed or reloaded while there's still no room, its unsaved work is lost.
+- If another tab saves the same site meanwhile, the unsaved changes come after that tab's. An unsaved choice
+  of site or sound gives way to another tab's.
+- A change that no longer fits what another tab has saved, such as a move on a map that has since changed,
+  is dropped, and the player is told.
+- A reload comes back to that tab's own site, in the editor or in play as it was. A new tab with no link opens
+  where the player last went. Either gets Back Garden for a deleted site, and today's for an earlier wild one.
 - A site whose saved record can't be read starts afresh alone, and so does the choice of site or of sound.
-  If the text as a whole isn't a JSON object, as when it's cut short, everything starts afresh.
+  If an earlier version's text isn't a JSON object, as when it's cut short, all that it held starts afresh.
 - Either way the player is told once, in a notice that stays until it's dismissed, and the browser keeps
-  the latest such text under the key guy-ropes.unread. While there's no room for that, no save loses the
-  old text, and each reload tells the player again.
+  the latest such text under the key guy-ropes.unread, with a line for each if several are found together.
+  While there's no room for that, no save loses the old text, and each reload tells the player again.
 
 ## Making and sending a site
 
@@ -96,10 +121,11 @@ The ticket left these open:
   brings back what was cleared.
 - A change that's refused clears nothing, and nor does looking at the map in the editor.
 - A link bears out its par when its moves make a quiet night with exactly that many ropes. They're those
-  of the maker's moves that it takes. They're encoded, but not secret from someone who sets out to read them.
+  of the maker's moves that it takes to put that night's ropes on their pegs. They're encoded, but not
+  secret from someone who sets out to read them.
 - A maker who opens their own link gets a received site, apart from the one that they made.
 - "Newest" goes by when a site was made, or first received. Playing, editing or reopening doesn't move it.
-- A reload comes back to the editor if that's where the player was. So does choosing an unfinished site.
+- Choosing an unfinished site opens its editor.
 - A tab that's playing a site follows another tab's changes to it by day, into the editor if the site can
   no longer be played. A move or a night on a map that has since changed isn't saved. Deleting doesn't wait
   for the morning.
@@ -125,9 +151,14 @@ These always hold:
 The ticket left these open:
 
 - **A side can't move in if the par needs that strip,** because on the night that set it, some camper had
-  no other clear way. The site would keep a par that perhaps nobody could reach, and its link wouldn't
-  open. The side does move if the tents that stand now make that par without the strip, and the link then
-  carries their moves. Placing or removing a piece clears the par, which also frees the side.
+  no other clear way, with the ropes on the pegs that they had then. The site would keep a par that perhaps
+  nobody could reach, and its link wouldn't open. The side does move if the tents that stand now make that
+  par without the strip, and the link then carries their moves. Placing or removing a piece clears the par,
+  which also frees the side.
+- After other tents have freed a side, the next side moves in if the par's own night, the link's moves or the
+  tents that stand make the par on the smaller map.
+- **For a par that an earlier version saved, the moves saved with it stand for its night.** They may pitch
+  other tents than that night had. If they hold a side back, pitching that night's tents again frees it.
 - Nothing else about play holds a side back. Moving it in may trip the tents that stand, and on a site with
   no par it may cut campers off. The tents and the best score then wait until the site can be played again.
 - A saved par that its own moves don't bear out, as after editing by hand, holds no side back. If moving a
@@ -140,8 +171,8 @@ The proofs are about the rules' functions, and hold for any map. These gaps appl
 
 - The page, which calls those functions and draws their answers, is only tested.
 - They don't rule out a panic, which the player sees as "Something went wrong".
-- "Saved" means put in the record that the page asks the browser to keep. That the browser keeps it is only
-  tested, and a tab that has found the storage full can lose its later work too (see REVIEWS.md).
+- "Saved" means put in the record that the page asks the browser to keep. That the browser keeps it, or
+  that the player is told, is only tested.
 
 Pitching:
 
@@ -185,8 +216,18 @@ Playing:
   move.
 - Saving a move adds it to those that are saved already, unless its map has been changed or deleted. Saving
   an Undo removes just the last one, and only if the saved moves are the ones that the tab was showing.
-- When the saved text is damaged, each site's record that's found in it is kept just when it can be read
-  by itself, whatever the others hold. Finding the records is only tested.
+
+Saving:
+
+- No two sites or settings share a key. A change to one site leaves every other as it was, and the only
+  sites that a tab has to write are those that it has changed, and those that can't be read.
+- What's written for a site reads back as the tab has it. Rewriting an earlier version's text keeps each site
+  that could be read from it, apart from one that's being deleted.
+- Hearing of another tab's save leaves a site's unsaved changes alone, unless that site's record changed. If
+  any is then dropped, that's reported to the page. What the rest come to is only tested.
+- What's read of a site that has its own key depends on that text alone. When an earlier version's text is
+  damaged, each site's record that's found in it is kept just when it can be read by itself, whatever the
+  others hold. Finding the records is only tested.
 
 Making and sending:
 
@@ -198,7 +239,7 @@ Making and sending:
 - A site counts as playable just when it has a pitch, a washroom, and a walk to it from each doormat. Those
   who are said to be cut off are just the ones with no such walk.
 - A night raises a made site's par just when it's quiet and has more ropes. The moves that are kept for the
-  link make a quiet night with that many, though not always with that night's tents.
+  link make a quiet night with that many. They pitch that night's tents, with each rope on the same peg.
 - Whatever a link's text is, it opens only with a playable map, and with moves that make a quiet night with
   its par in ropes. That's checked on each link as it's opened, and such a night earns three stars.
 - The link to a playable site whose moves bear out its par is never refused, and gives the same map, title
@@ -214,10 +255,10 @@ Moving the fence:
 - A side moves by one square, and the other three stay. No piece is added, removed or shifted on the ground.
   Whatever moves were saved, each camper has the same pitch and the same tent, with each rope on the same peg.
 - A move is refused just when the size would be out of bounds, a piece would be outside, or a move in would
-  spoil the par. It spoils the par when the link's moves need the strip for their quiet night, unless the
-  tents that stand make one without it, with exactly the par in ropes.
-- The link's moves may pitch other tents than the night that set the par did. So a side can be held back
-  though that night never needed the strip (see REVIEWS.md).
+  spoil the par. It spoils the par when none of the link's moves, those kept of the par's own night, and the
+  tents that stand make a quiet night without the strip, with exactly the par in ropes.
+- Moving the fence never changes the moves that are kept of the par's own night. That they need just the strips
+  which all of that night's moves did is only tested.
 - A refusal changes nothing, and nor does a move in a tab that missed another tab's change to the map.
 - The site keeps its title, its moves, its best score, its stars and its par, and no other site changes.
 - If a site's link opened before a side moved in, its new link opens too, which is checked on every such
@@ -238,6 +279,9 @@ Moving the fence:
   to pitch, the search has a limit, so it can miss a way that exists.
 - That each move and each night reaches the browser's storage and comes back, and that two tabs show
   each other's moves.
+- That two tabs which save different sites at one moment both keep their work, and that links opened
+  together are each kept once. test/tabs.py tries that in Chromium, with its own timing and its own storage.
+- That unsaved work is saved once there's room, that the player is told until then, and where a reload goes.
 - That damaged text is copied, that the player is told, and that the settings outlast it.
 - That a copy has its model's map, with campers and ties going north and then west.
 - That a link which is cut short anywhere is refused, and that the fullest map's is under 2,000 characters.
@@ -247,7 +291,8 @@ Moving the fence:
 
 A few things are checked as they run, and would panic: that a site has a tent, that a tent which the page
 names is on the site, that no door is walled in, that a map which is copied keeps the rules for making one,
-and that a new site's random id isn't in use. The build checks the order and sizes of the words.
+that a move or a night is saved under its own site, and that a link's spare random id isn't in use. The build
+checks the order and sizes of the words.
 
 Nothing tests how the sounds sound, or uses a real screen reader or a phone's keyboard.
 
@@ -263,6 +308,7 @@ It's all in site/src.
 | The rules | geometry, ground, words, ropes, camp, moves, routes, walks, night, forecast and play, with lemmas in proofs/ |
 | The sites | maps, sites and wild |
 | The rules for made sites | plans, par, custom and links, with proofs/shifting for the fence |
+| The rules for saving | visits, ledger and old_save |
 | Other plain functions | advice, wording, warden, drawing and campers |
 | The state | game, making, midnight and saved |
 | The map | board, plot, scenery, rigging, trails and darkness |
@@ -274,6 +320,8 @@ judge their moves, so taking a word out of the list, or changing how ropes run, 
 The page uses Stet's look, dialog, toasts and icons, and in the editor, extra/undo and list_keys. It leaves
 these parts:
 
+- storage.slot, because after a failed save it won't merge with another tab's, and storage.records, because
+  it's read only after the page has opened. The page uses Storage and storage.watch.
 - extra/undo for the tents, because the saved list of moves is already the history, and it outlasts a reload.
 - widgets/combobox, because its list would cover the advice under the field, and the words on offer
   have to show while a name is spelled on the pegs, when the field doesn't have the focus.

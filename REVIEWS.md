@@ -1,5 +1,7 @@
 # Reviews
 
+Bugs 1 to 5 below have been fixed. Bug 6 stands, since the ticket leaves the editor's keys as they are.
+
 ## 2027-01-09, of 1a45e3f
 
 Three bugs, each seen in the built site in Chromium. Each case starts with nothing saved.
