@@ -1,5 +1,6 @@
 import test_tabs { css, open_tab }
-import ./helpers { advice, names, pitch }
+import ./helpers/clicking { pitch }
+import ./helpers/reading { advice, names }
 
 with test_tabs
 

@@ -1,5 +1,5 @@
 import test_tabs { BrowserTab, css, open_tab }
-import ./helpers { go_to, pitch }
+import ./helpers/clicking { go_to, pitch }
 
 with test_tabs
 

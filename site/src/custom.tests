@@ -2,11 +2,11 @@ import random
 import ./camp { Camp }
 import ./geometry { Point }
 import ./ground { Direction }
-import ./helpers { square }
+import ./helpers/grid { square }
 import ./links
 import ./plans { Piece }
-import ./warden
 import ./play
+import ./warden
 
 const garden = plans.copy_of(sites.tour[0].ground)
 

@@ -1,8 +1,10 @@
 import test_tabs { BrowserTab, css, open_blank_tab, wait }
-import ./helpers {
-  click_corner, click_square, copy_site, edit_map, go_to, make_garden, names, night_result,
-  open_muted_tab, par_line, pieces, pitch, readiness, said, shelf, start_bare, title,
+import ./helpers/browsers { open_muted_tab }
+import ./helpers/clicking {
+  click_corner, click_square, copy_site, edit_map, go_to, night_result, pitch, start_bare,
 }
+import ./helpers/reading { names, par_line, pieces, readiness, said, shelf, title }
+import ./helpers/samples { make_garden }
 
 with test_tabs
 

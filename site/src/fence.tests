@@ -1,9 +1,10 @@
 import test_tabs { BrowserTab, css, open_blank_tab, open_tab }
-import ./helpers {
-  behind_its_back, click_corner, click_square, copy_site, edit_map, elsewhere, make_garden, names,
-  night_result, open_muted_tab, par_line, pieces, pitch, pitch_for, readiness, said, stored, shelf,
-  shown_link, start_bare,
+import ./helpers/browsers { behind_its_back, elsewhere, open_muted_tab, stored }
+import ./helpers/clicking {
+  click_corner, click_square, copy_site, edit_map, night_result, pitch, pitch_for, start_bare,
 }
+import ./helpers/reading { names, par_line, pieces, readiness, said, shelf, shown_link }
+import ./helpers/samples { make_garden }
 
 with test_tabs
 

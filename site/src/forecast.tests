@@ -1,7 +1,7 @@
 import random
 import ./geometry { Line, Point }
 import ./ground { Pitch }
-import ./helpers { every_rope }
+import ./helpers/grid { every_rope }
 import ./routes
 import ./sites
 import ./walks { Spot }

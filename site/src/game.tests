@@ -1,6 +1,7 @@
 import random
 import test_tabs { BrowserTab, css, open_tab }
-import ./helpers { names, open_muted_tab }
+import ./helpers/browsers { open_muted_tab }
+import ./helpers/reading { names }
 import ./play { Play }
 import ./sites
 

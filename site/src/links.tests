@@ -1,7 +1,7 @@
-import ./helpers { corner, expect_on_the_grid, square }
+import ./helpers/grid { corner, expect_on_the_grid, square }
 import ./moves { Move }
-import ./play { Play }
 import ./plans { Piece }
+import ./play { Play }
 import ./sites
 
 const plot = plans.copy_of(sites.tour[0].ground)

@@ -1,8 +1,8 @@
 import test_tabs { BrowserTab, css, open_tab }
-import ./helpers {
-  behind_its_back, click_corner, click_square, copy_site, edit_map, make_garden, names,
-  open_muted_tab, par_line, pieces, pitch, pitch_for, stored, shelf, title,
-}
+import ./helpers/browsers { behind_its_back, open_muted_tab, stored }
+import ./helpers/clicking { click_corner, click_square, copy_site, edit_map, pitch, pitch_for }
+import ./helpers/reading { names, par_line, pieces, shelf, title }
+import ./helpers/samples { make_garden }
 
 with test_tabs
 

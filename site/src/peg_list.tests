@@ -4,7 +4,7 @@ import ./camp { Camp }
 import ./campers
 import ./geometry { Point }
 import ./ground
-import ./helpers { go_to, pitch }
+import ./helpers/clicking { go_to, pitch }
 import ./sites
 import ./warden
 import ./wild

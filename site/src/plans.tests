@@ -1,6 +1,6 @@
 import random
 import time { Date }
-import ./helpers { corner, expect_on_the_grid, expect_ties_go_to, square }
+import ./helpers/grid { corner, expect_on_the_grid, expect_ties_go_to, square }
 import ./night
 import ./sites
 import ./wild

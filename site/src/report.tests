@@ -1,5 +1,6 @@
 import test_tabs { BrowserTab, becomes_true, css, open_blank_tab, open_tab, role, wait }
-import ./helpers { advice, go_to, names, pitch }
+import ./helpers/clicking { go_to, pitch }
+import ./helpers/reading { advice, names }
 
 with test_tabs
 

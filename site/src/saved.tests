@@ -1,6 +1,8 @@
 import json
 import test_tabs { BrowserTab, css, open_blank_tab, open_tab }
-import ./helpers { copy_site, go_to, names, pitch, shelf, stored, title }
+import ./helpers/browsers { stored }
+import ./helpers/clicking { copy_site, go_to, pitch }
+import ./helpers/reading { names, shelf, title }
 
 with test_tabs
 

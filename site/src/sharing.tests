@@ -1,10 +1,11 @@
-import test_tabs { BrowserTab, css, open_blank_tab, open_tab }
-import ./helpers {
-  click_corner, click_square, edit_map, elsewhere, go_to, shown_link, copy_site, make_garden, names,
-  night_result, open_muted_tab, par_line, pitch_for, shelf, title, at_once, key_with, stored,
-  twin_of,
-}
+import test_tabs { css, open_blank_tab, open_tab }
 import ./custom { Title }
+import ./helpers/browsers { at_once, elsewhere, key_with, open_muted_tab, stored, twin_of }
+import ./helpers/clicking {
+  click_corner, click_square, copy_site, edit_map, go_to, night_result, pitch_for,
+}
+import ./helpers/reading { names, par_line, shelf, shown_link, title }
+import ./helpers/samples { make_garden }
 import ./moves { Move }
 import ./par { Par }
 import ./plans

@@ -1,6 +1,6 @@
 import time { Date }
 import ./camp { Camp }
-import ./helpers { expect_on_the_grid, expect_ties_go_to }
+import ./helpers/grid { expect_on_the_grid, expect_ties_go_to }
 import ./night
 import ./wild
 

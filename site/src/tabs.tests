@@ -2,10 +2,11 @@
 import json
 import test_tabs { BrowserTab, css, open_blank_tab, open_tab, wait }
 import ./custom { Custom, Title }
-import ./helpers {
-  at_once, behind_its_back, click_corner, click_square, copy_site, edit_map, go_to, names,
-  night_result, par_line, pieces, pitch_for, title, twin_of, dismiss_failures, open_muted_tab,
+import ./helpers/browsers { at_once, behind_its_back, open_muted_tab, twin_of }
+import ./helpers/clicking {
+  click_corner, click_square, copy_site, dismiss_failures, edit_map, go_to, night_result, pitch_for,
 }
+import ./helpers/reading { names, par_line, pieces, title }
 import ./links
 import ./moves { Move }
 import ./plans

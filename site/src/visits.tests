@@ -1,4 +1,4 @@
-import ./helpers { square }
+import ./helpers/grid { square }
 
 const plot = plans.copy_of(sites.tour[0].ground)
 

@@ -1,6 +1,6 @@
 import time { Date }
 import ./camp { Camp }
-import ./helpers { every_rope }
+import ./helpers/grid { every_rope }
 import ./night
 import ./sites { Site }
 import ./wild

@@ -1,7 +1,7 @@
 import time { Date }
 import ./camp { Camp }
 import ./ground
-import ./helpers { expect_on_the_grid, expect_ties_go_to }
+import ./helpers/grid { expect_on_the_grid, expect_ties_go_to }
 import ./night
 import ./sites
 import ./warden

@@ -1,4 +1,4 @@
-import ./helpers { corner, square }
+import ./helpers/grid { corner, square }
 import ./sites
 
 const garden = plans.copy_of(sites.tour[0].ground)
