@@ -204,7 +204,7 @@ test "Undo gets past a saved move for a tent that the site doesn't have" {
   stray = each(`{"strike":7}`, `{"strike":2}`, `{"strike":-1}`, `{"pitch":[2,"HUT"]}`)
   tab = open_tab("/")
   visit = `{"moves":[{"pitch":[0,"SLEEP"]},` + stray + `]}`
-  tab.store(:local, "guy-ropes", `{"visits":{"back-garden":` + visit + `}}`)
+  tab.store(:local, "guy-ropes/site/back-garden", visit)
   tab.reload()
   tab.click("Undo")
   expect tab.is_visible("Name Bo's tent") and tab.count(css(".peg")) == 30

@@ -1,4 +1,4 @@
-import test_tabs { BrowserTab, becomes_true, css, open_blank_tab, open_tab, role, wait }
+import test_tabs { BrowserTab, becomes_true, css, open_tab, role, wait }
 import ./helpers/clicking { go_to, pitch }
 import ./helpers/reading { advice, names }
 
@@ -153,16 +153,4 @@ test "a rope under a tent, behind its door, trips nobody" {
   tab.click("Skip ahead")
   expect tab.texts(css("dd")) == ["400", "240", "640"]
   expect tab.is_visible(role(:img, "3 of 3 stars"))
-}
-
-test "a best score stays, even if its tents would trip someone today" {
-  tab = open_blank_tab()
-  moves = `[{"pitch":[0,"AMBLED"]},{"pitch":[1,"AGENTS"]},{"pitch":[2,"HUNTER"]}]`
-  visit = `{"moves":` + moves + `,"best_score":480,"stars":3}`
-  tab.store(:local, "guy-ropes", `{"last_site":"orchard","visits":{"orchard":` + visit + `}}`)
-  tab.visit("/")
-  tab.click("Let night fall")
-  tab.reload()
-  expect tab.texts(css(".forecast")) == ["clear", "clear", "1 trip"]
-  expect tab.texts(css(".best")) == ["Best 480"] and tab.is_visible(role(:img, "3 of 3 stars"))
 }

@@ -1,6 +1,6 @@
 import json
 import test_tabs { BrowserTab, css, open_blank_tab, open_tab }
-import ./helpers/browsers { stored }
+import ./helpers/browsers { open_upgraded_tab, stored }
 import ./helpers/clicking { copy_site, go_to, pitch }
 import ./helpers/reading { names, shelf, title }
 
@@ -91,18 +91,11 @@ fn with_one_replaced(spoiled: Int, record: Str) -> Text {
   text_with(records)
 }
 
-fn tab_with(text: Str) -> BrowserTab {
-  tab = open_blank_tab()
-  tab.store(:local, "guy-ropes", text)
-  tab.visit("/")
-  tab
-}
-
 test "whatever is wrong with one site's record, and wherever it comes, all else is kept" {
   set_time_limit(120s)
   spoiled = each(0..good_records.size)
   damaged = with_one_replaced(spoiled, bad_records[each(0..bad_records.size)])
-  tab = tab_with(damaged)
+  tab = open_upgraded_tab(damaged)
   var others = good_records
   others.remove(spoiled)
   expect old_text(tab) == text_with(others)
@@ -118,18 +111,18 @@ test "a setting that can't be read, or a site that's there twice, costs no site 
     (good.replace("true", `"yes"`), good.replace("true", "false")),
     (text_with([("back-garden", "7")] + good_records), good),
   )
-  tab = tab_with(damaged)
+  tab = open_upgraded_tab(damaged)
   expect old_text(tab) == mended and times_told(tab) == 1 and kept_copy(tab) == damaged
 }
 
 test "text that's all readable is left alone, and nothing is said" {
-  tab = tab_with(text_with(good_records))
+  tab = open_upgraded_tab(text_with(good_records))
   expect old_text(tab) == text_with(good_records) and names(tab)[1] == "AGED"
   expect times_told(tab) == 0 and tab.stored_keys(:local) == ["guy-ropes"]
 }
 
 test "damage that comes while two tabs are open costs neither of them the other sites" {
-  (first, second) = (tab_with(text_with(good_records)), open_tab("/"))
+  (first, second) = (open_upgraded_tab(text_with(good_records)), open_tab("/"))
   damaged = with_one_replaced(0, bad_records[0])
   first.store(:local, "guy-ropes", damaged, is_heard: each(true, false))
   first.click("Undo")
@@ -141,7 +134,7 @@ test "damage that comes while two tabs are open costs neither of them the other 
 }
 
 test "damage that a tab only meets as it saves a move is copied and told of too" {
-  tab = tab_with(text_with(good_records))
+  tab = open_upgraded_tab(text_with(good_records))
   damaged = with_one_replaced(0, bad_records[0])
   tab.store(:local, "guy-ropes", damaged, is_heard: false)
   tab.click("Undo")
@@ -168,7 +161,7 @@ test "with no room for a copy, play goes on, and the old text is kept until ther
 test "whatever is wrong with the text under a site's own key, only that site starts afresh" {
   set_time_limit(120s)
   damaged = bad_records[each(0..bad_records.size)]
-  tab = tab_with(text_with(good_records))
+  tab = open_upgraded_tab(text_with(good_records))
   tab.store(:local, "guy-ropes/site/back-garden", damaged, is_heard: false)
   tab.reload()
   expect times_told(tab) == 1 and kept_copy(tab) == damaged and names(tab)[1] == "AGED"
@@ -178,7 +171,7 @@ test "whatever is wrong with the text under a site's own key, only that site sta
 }
 
 test "several texts that can't be read are copied together, and none is replaced before that" {
-  tab = tab_with(text_with(good_records))
+  tab = open_upgraded_tab(text_with(good_records))
   tab.store(:local, "guy-ropes/is-muted", "yes", is_heard: false)
   tab.store(:local, "guy-ropes/site/orchard", "7", is_heard: false)
   before = stored(tab)
@@ -204,7 +197,7 @@ fn bare_site(name: Str) -> (Text, Text) {
 
 test "an earlier version's sites keep their order as they change, and one that's deleted goes" {
   set_time_limit(120s)
-  tab = tab_with(text_with(["Yew", "Ash", "Elm"].map(name => bare_site(name))))
+  tab = open_upgraded_tab(text_with(["Yew", "Ash", "Elm"].map(name => bare_site(name))))
   copy_site(tab, "Back Garden")
   for name in ["Yew", "Ash"] {
     go_to(tab, name)

@@ -2,7 +2,7 @@
 import json
 import test_tabs { BrowserTab, css, open_blank_tab, open_tab, wait }
 import ./custom { Custom, Title }
-import ./helpers/browsers { at_once, behind_its_back, open_muted_tab, twin_of }
+import ./helpers/browsers { at_once, behind_its_back, open_muted_tab, stored, twin_of }
 import ./helpers/clicking {
   click_corner, click_square, copy_site, dismiss_failures, edit_map, go_to, night_result, pitch_for,
 }
@@ -21,15 +21,27 @@ fn garden(name: Title) -> Custom {
   Custom { title: name, plan: plans.copy_of(sites.tour[0].ground) }
 }
 
+// Today's version has a key for each site, and an earlier one had them all in one text.
+type Version = today | earlier
+
 // The player has made the sites Left and Right, and pitched their tents.
-fn tab_with_two_sites() -> BrowserTab {
-  records = ["Left", "Right"].map(
-    name => json.quote("made-{name}")
-      + ":"
-      + json.encode(Visit { moves: tents, custom: garden(name) })
-  )
+fn tab_with_two_sites(saved_by: Version) -> BrowserTab {
   tab = open_blank_tab()
-  tab.store(:local, "guy-ropes", `{"is_muted":true,"visits":{` + records.join(",") + "}}")
+  var visits = Map<Text, Visit>()
+  for name in ["Left", "Right"] {
+    visits["made-{name}"] = Visit { moves: tents, custom: garden(name) }
+  }
+
+  match saved_by {
+    :today => {
+      tab.store(:local, "guy-ropes/is-muted", "true")
+      for id, visit in visits { tab.store(:local, "guy-ropes/site/{id}", json.encode(visit)) }
+    }
+    :earlier => {
+      tab.store(:local, "guy-ropes", `{"is_muted":true,"visits":` + json.encode(visits) + "}")
+    }
+  }
+
   tab
 }
 
@@ -87,7 +99,7 @@ test "whatever two tabs do to different sites at the same moment, both changes s
   set_time_limit(120s)
   number = each(0..Deed.all.size)
   (one, other) = (Deed.all[number], Deed.all[(number + each(0, 1)) % Deed.all.size])
-  first = tab_with_two_sites()
+  first = tab_with_two_sites(saved_by: each(Version.all))
   second = twin_of(first)
   var seen = List<List<Text>>()
   at_once(first, second, () => {
@@ -141,8 +153,8 @@ test "the player is told again when a later change can't be saved" {
 
 test "whatever can't be saved is told of, even after an earlier notice, and saved once there's room" {
   set_time_limit(120s)
-  deed = each(Deed.all)
-  first = tab_with_two_sites()
+  (deed, saved_by) = (each(Deed.all), each(Version.all))
+  first = tab_with_two_sites(saved_by)
   first.visit("/")
   second = open_tab("/")
   go_to(second, "Right")
@@ -151,7 +163,13 @@ test "whatever can't be saved is told of, even after an earlier notice, and save
   pitch_for(first, "Ada", "sleet")
   expect dismiss_failures(first) == 1
   perform(first, deed, "Left")
-  expect dismiss_failures(first) == 1
+  if deed == :delete and saved_by == :today {
+    // Removing a site's own key takes no room, so that's saved at once.
+    expect dismiss_failures(first) == 0 and not stored(first).has("guy-ropes/site/made-Left")
+  } else {
+    expect dismiss_failures(first) == 1
+  }
+
   seen = shown(first)
   first.set_storage_full(false)
   is_shared = each(true, false)
@@ -193,7 +211,7 @@ test "the player is told of whatever isn't saved because another tab changed or 
     (Deed.sleep, Deed.move_fence),
     (Deed.retitle, Deed.delete),
   )
-  tab = tab_with_two_sites()
+  tab = tab_with_two_sites(saved_by: each(Version.all))
   tab.visit("/")
   go_to(tab, "Left")
   if deed == :retitle { edit_map(tab) }
@@ -224,7 +242,7 @@ test "a reload comes back to the tab's own site, and a new tab to where the play
 
 test "however a tab came to where it is, a reload leaves it there" {
   set_time_limit(120s)
-  tab = tab_with_two_sites()
+  tab = tab_with_two_sites(saved_by: each(Version.all))
   tab.visit("/")
   go_to(tab, "Left")
   other = open_tab("/")

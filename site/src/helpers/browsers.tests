@@ -4,11 +4,20 @@ import test_tabs { BrowserTab, open_blank_tab }
 // With the sound off, a test doesn't need Chromium.
 pub fn open_muted_tab(browser: Str = "tab") -> BrowserTab {
   tab = open_blank_tab(browser: browser)
-  tab.store(:local, "guy-ropes", `{"is_muted":true}`)
+  tab.store(:local, "guy-ropes/is-muted", "true")
   tab.visit("/")
   tab
 }
 
+// A browser in which an earlier version of the page saved everything, as this one text.
+pub fn open_upgraded_tab(old_save: Str) -> BrowserTab {
+  tab = open_blank_tab()
+  tab.store(:local, "guy-ropes", old_save)
+  tab.visit("/")
+  tab
+}
+
+// Opens a link in a browser of its own.
 pub fn elsewhere(link: Str, browser: Str = "elsewhere") -> BrowserTab {
   tab = open_muted_tab(browser: browser)
   tab.visit(link)

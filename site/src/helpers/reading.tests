@@ -28,3 +28,7 @@ pub fn readiness(tab: BrowserTab) -> Text { tab.texts(css("#readiness")).join(""
 
 // The editor's list of what's on the map, for a screen reader.
 pub fn pieces(tab: BrowserTab) -> List<Text> { tab.texts(css("#pieces li")) }
+
+pub fn is_sound_on(tab: BrowserTab) -> Bool {
+  tab.attribute(css("[aria-label=Sound]"), "aria-pressed") == "true"
+}
