@@ -3,15 +3,14 @@ import ./camp { Camp }
 import ./geometry { Point }
 import ./ground { Direction }
 import ./helpers/grid { square }
+import ./helpers/samples { garden_plan }
 import ./links
 import ./plans { Piece }
 import ./play
 import ./warden
 
-const garden = plans.copy_of(sites.tour[0].ground)
-
 test "par is the most ropes that the maker has had on a quiet night" {
-  var own = Custom { plan: garden }
+  var own = Custom { plan: garden_plan }
   nights: List<(Text, Text, Int?)> = [
     ("SLEEP", "HOME", none), ("SLEEP", "HUT", 8), ("SLEEP", "HERO", 9), ("SLEEP", "HUT", 9),
     ("SLEEP", "DREAM", 9),
@@ -23,7 +22,7 @@ test "par is the most ropes that the maker has had on a quiet night" {
 }
 
 test "a received site's par never moves" {
-  own = Custom { plan: garden }.after_night([:pitch(0, "SLEEP"), :pitch(1, "HUT")])
+  own = Custom { plan: garden_plan }.after_night([:pitch(0, "SLEEP"), :pitch(1, "HUT")])
   sent = Custom { ..own, is_received: true }
   expect sent.after_night([:pitch(0, "SLEEP"), :pitch(1, "HERO")]) == sent
 }
@@ -42,7 +41,7 @@ const east_in = FenceMove { side: :east, is_out: false }
 // On Back Garden, these are only quiet with another strip to the east.
 const round_the_east: List<Move> = [:pitch(0, "SLEEP"), :pitch(1, "HEAL")]
 
-fn widened() -> Custom { Custom { plan: garden }.moving_fence(east_out, []) }
+fn widened() -> Custom { Custom { plan: garden_plan }.moving_fence(east_out, []) }
 
 fn opens(own: Custom) -> Bool {
   links.write(own) is some(code) and links.read(code) is not none
@@ -62,15 +61,18 @@ test "a side can't come in over a strip that the par needs" {
 test "it can if the tents that stand make the par without it, and the link then has their moves" {
   tents: List<Move> = [:pitch(0, "SLEEP"), :pitch(1, "HERO")]
   own = widened().after_night(round_the_east).moving_fence(east_in, round_the_east + tents)
-  expect own
-      == Custom { plan: garden, par: Par { ropes: 9, moves: tents }, night_moves: round_the_east }
-    and opens(own)
+  expect own == Custom {
+    plan: garden_plan,
+    par: Par { ropes: 9, moves: tents },
+    night_moves: round_the_east,
+  } and opens(own)
 }
 
 test "it can if only the tents that stand need it" {
   tents: List<Move> = [:pitch(0, "SLEEP"), :pitch(1, "NIGHT")]
   own = widened().after_night(tents).after_night(round_the_east)
-  expect own.moving_fence(east_in, round_the_east) == Custom { plan: garden }.after_night(tents)
+  expect own.moving_fence(east_in, round_the_east)
+    == Custom { plan: garden_plan }.after_night(tents)
 }
 
 test "a side can cut campers off only while there's no par" {
@@ -83,7 +85,7 @@ test "a side can cut campers off only while there's no par" {
 }
 
 test "a saved par that its moves don't bear out holds no side back" {
-  own = Custom { plan: garden, par: Par { ropes: 12, moves: round_the_east } }
+  own = Custom { plan: garden_plan, par: Par { ropes: 12, moves: round_the_east } }
   expect own.moving_fence(east_out, []).moving_fence(east_in, []) == own
 }
 
@@ -130,7 +132,7 @@ test "wherever the fence goes, each rope keeps its peg, and the link opens with 
 }
 
 fn widened_all_round() -> Custom {
-  var own = Custom { plan: garden }
+  var own = Custom { plan: garden_plan }
   for side in Direction.all { own = own.moving_fence(FenceMove { side, is_out: true }, []) }
   own
 }

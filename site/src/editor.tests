@@ -4,7 +4,7 @@ import ./helpers/clicking {
   click_corner, click_square, copy_site, edit_map, go_to, night_result, pitch, start_bare,
 }
 import ./helpers/reading { names, par_line, pieces, readiness, said, shelf, title }
-import ./helpers/samples { make_garden }
+import ./helpers/samples { make_garden, place_cat_pieces }
 
 with test_tabs
 
@@ -22,15 +22,7 @@ test "a site is made from bare lawn, and its first quiet night sets its par" {
   start_bare(tab, 6, 5)
   expect readiness(tab) == "This site can't be played yet. It needs a pitch and a washroom."
   expect tab.is_disabled("Play") and tab.count(css("[role=gridcell]")) == 7 * 6
-  for (letter, east, south) in [("C", 1, 1), ("A", 3, 2), ("T", 2, 4)] {
-    tab.type("Letter", letter)
-    click_corner(tab, east, south)
-  }
-
-  tab.click("Pitch")
-  click_square(tab, 2, 3)
-  tab.click("Washroom")
-  click_square(tab, 6, 1)
+  place_cat_pieces(tab)
   tab.click("Tree")
   click_square(tab, 4, 3)
   expect said(tab) == "That can't go there: column 4 of row 3 already has Ada's doormat."

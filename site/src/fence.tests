@@ -4,7 +4,7 @@ import ./helpers/clicking {
   click_corner, click_square, copy_site, edit_map, night_result, pitch, pitch_for, start_bare,
 }
 import ./helpers/reading { names, par_line, pieces, readiness, said, shelf, shown_link }
-import ./helpers/samples { make_garden }
+import ./helpers/samples { make_garden, place_cat_pieces }
 
 with test_tabs
 
@@ -32,18 +32,9 @@ fn expect_progress(tab: BrowserTab, tents: [Text], best: Int, par: Int) {
   expect tab.name_of(css(".best .stars")) == "3 of 3 stars" and par_line(tab) == "Par {par}"
 }
 
-fn make_cat_map(tab: BrowserTab, columns: Int, rows: Int, more: [(Text, Int, Int)]) {
-  start_bare(tab, columns, rows)
-  pegs: List<(Text, Int, Int)> = [("C", 1, 1), ("A", 3, 2), ("T", 2, 4)]
-  for (letter, east, south) in pegs + more {
-    tab.type("Letter", letter)
-    click_corner(tab, east, south)
-  }
-
-  tab.click("Pitch")
-  click_square(tab, 2, 3)
-  tab.click("Washroom")
-  click_square(tab, 6, 1)
+// It begins and ends in the editor.
+fn make_cat_par(tab: BrowserTab) {
+  place_cat_pieces(tab)
   tab.click("Play")
   pitch(tab, "cat")
   expect night_result(tab) == ("130", "3 of 3 stars")
@@ -53,7 +44,8 @@ fn make_cat_map(tab: BrowserTab, columns: Int, rows: Int, more: [(Text, Int, Int
 test "moving a side out keeps the site's progress, and its link holds the new map" {
   set_time_limit(120s)
   tab = open_muted_tab()
-  make_cat_map(tab, 6, 5, [])
+  start_bare(tab, 6, 5)
+  make_cat_par(tab)
   first_link = shown_link(tab)
   move(tab, "west side out")
   expect said(tab) == "Moved the west side out. The map is now 7 wide and 5 deep."
@@ -83,7 +75,10 @@ test "moving a side out keeps the site's progress, and its link holds the new ma
 test "sides come in as far as the pegs and the least size allow" {
   set_time_limit(120s)
   tab = open_muted_tab()
-  make_cat_map(tab, 8, 7, [("Z", 7, 3)])
+  start_bare(tab, 8, 7)
+  tab.type("Letter", "Z")
+  click_corner(tab, 7, 3)
+  make_cat_par(tab)
   move(tab, "east side in")
   expect_refusal(
     tab,

@@ -1,14 +1,11 @@
 import ./custom { Custom }
+import ./helpers/samples { garden_plan }
 import ./par { Par }
-import ./plans
-import ./sites
-
-const garden = plans.copy_of(sites.tour[0].ground)
 
 // A link to Back Garden's map with a par of 9, which Ada's `name` bears out.
 fn link_with(name: Str) -> Received {
   par = Par { ropes: 9, moves: [:pitch(0, name), :pitch(1, "HERO")] }
-  code = links.write(Custom { plan: garden, par }) else panic("it has a par")
+  code = links.write(Custom { plan: garden_plan, par }) else panic("it has a par")
   links.read(code) else panic("that night is quiet")
 }
 
@@ -22,7 +19,7 @@ test "tabs choose one id for links to one site, unless another record has it" {
 test "sites stay in the order that they were added, even if the clock is put back" {
   var known = Ledger(Map())
   for (id, now) in [("c", Clock.now()), ("b", Clock.now() - 1h), ("a", Clock.now() + 1h)] {
-    expect known.make(id, :add(Custom { plan: garden }, known.next_arrival(now))) == :done
+    expect known.make(id, :add(Custom { plan: garden_plan }, known.next_arrival(now))) == :done
   }
 
   var texts = Map<Key, Text>()

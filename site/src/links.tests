@@ -1,10 +1,10 @@
 import ./helpers/grid { corner, expect_on_the_grid, square }
+import ./helpers/samples { garden_plan }
 import ./moves { Move }
 import ./plans { Piece }
 import ./play { Play }
 import ./sites
 
-const plot = plans.copy_of(sites.tour[0].ground)
 const earned = Par { ropes: 11, moves: [:pitch(1, "HECTIC"), :pitch(0, "DATED")] }
 
 fn code_of(plan: Plan, best: Par) -> Text {
@@ -29,15 +29,15 @@ fn expect_three_stars(found: Received) {
 }
 
 test "a link reads back as the site that was sent, and doesn't show its names" {
-  site = Custom { title: "Zoë's <b>field</b> & #2", plan: plot, par: earned }
+  site = Custom { title: "Zoë's <b>field</b> & #2", plan: garden_plan, par: earned }
   code = write(site) else panic("it has a par")
   expect read(code)?.custom == Custom { ..site, is_received: true }
   expect not code.upper_ascii().contains("HECTIC") and not code.upper_ascii().contains("DATED")
-  expect write(Custom { plan: plot }) is none
+  expect write(Custom { plan: garden_plan }) is none
 }
 
 test "a link that's cut short anywhere is refused" {
-  code = code_of(plot, earned)
+  code = code_of(garden_plan, earned)
   for size in 0..code.size { expect read(code.first_bytes(size)) is none }
 }
 
@@ -50,17 +50,17 @@ test "a link that doesn't bear out its par is refused" {
     Par { ropes: 9, moves: [:pitch(0, "SLEEP"), :pitch(1, "HOME")] },
     Par { ropes: 11, moves: [:pitch(1, "HECTIC"), :pitch(0, "DATDE")] },
   )
-  expect read(code_of(plot, claimed)) is none
+  expect read(code_of(garden_plan, claimed)) is none
 }
 
 test "a link to a map that can't be played is refused, and doesn't panic" {
-  walled = plot
+  walled = garden_plan
     .adding(Piece(square(4, 2), :pond))
     .adding(Piece(square(6, 2), :tree))
     .adding(Piece(square(5, 3), :hedge))
   expect read(code_of(walled, earned)) is none
-  expect read(code_of(plot.clearing(square(5, 1)), earned)) is none
-  expect read(code_of(plot.clearing(square(2, 4)).clearing(square(7, 5)), Par {
+  expect read(code_of(garden_plan.clearing(square(5, 1)), earned)) is none
+  expect read(code_of(garden_plan.clearing(square(2, 4)).clearing(square(7, 5)), Par {
     ropes: 0,
     moves: [],
   })) is none
@@ -68,7 +68,7 @@ test "a link to a map that can't be played is refused, and doesn't panic" {
 
 test "a link with any one byte changed is refused, or can be won with three stars" {
   set_time_limit(120s)
-  whole = bytes.encode(Sent { title: "My site", plan: plot, par: earned })
+  whole = bytes.encode(Sent { title: "My site", plan: garden_plan, par: earned })
   var opened = 0
   for at in 0..whole.size {
     for change in [1, 2, 3, 4, 16, 32, 128] {
@@ -86,7 +86,8 @@ test "a link with any one byte changed is refused, or can be won with three star
 
 test "moves that pad a link aren't kept" {
   padding = List.filled(5000, Move.pitch(0, "X".repeat(100)))
-  expect read(code_of(plot, Par { ..earned, moves: padding + earned.moves }))?.custom.par == earned
+  expect read(code_of(garden_plan, Par { ..earned, moves: padding + earned.moves }))?.custom.par
+    == earned
 }
 
 test "the fullest map makes a link of under 2,000 characters, where the same moves do the same" {

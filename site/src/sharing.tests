@@ -5,11 +5,9 @@ import ./helpers/clicking {
   click_corner, click_square, copy_site, edit_map, go_to, night_result, pitch_for,
 }
 import ./helpers/reading { names, par_line, shelf, shown_link, title }
-import ./helpers/samples { make_garden }
+import ./helpers/samples { garden_plan, make_garden }
 import ./moves { Move }
 import ./par { Par }
-import ./plans
-import ./sites
 
 with test_tabs
 
@@ -79,7 +77,7 @@ test "a par that's set in one tab shows in another, and leaves its half-typed na
 const garden_link = "/#site=g2wtPm3ZcEdNeSBzaXRlgjQH8RNiwoP3AUZIRUNUSUPCg_cARURBVEVEC4PfMI-Qr5m4KAOLrfiyyLwQAMFQ2hhXAQHAXlkDAcBeWQkBwpOOwF0jwG9yEQHAXlkAAsFQ2hhEAgLBUNoYRQYCwVDaGE0OAsFQ2hhVEALBUNoYUgQEwVDaGEwGBMFQ2hhEDgTBUNoYRxIEwVDaGEEIBsFQ2hhOCgbBUNoYTAwGwVDaGEUEB8GD98BvcgoIwVDaGE8SCMFQ2hhIDgnBg_fAR6MCCsFQ2hhJBArBUNoYUwYKwVDaGEEICsFQ2hhDCgrBUNoYUwIMwVDaGFkEDMFQ2hhXBgzBUNoYVAgMwVDaGEMKDMFQ2hhQDAzBUNoYTg4MwVDaGEUSDMFQ2hhMAQ3AkWMDDcCRYwUNwJFjEQ3AXlkGDsFQ2hhUCA7BUNoYQgkH"
 
 fn garden_link_with(title: Title = "My site", best: Par) -> Text {
-  site = Custom { title, plan: plans.copy_of(sites.tour[0].ground), par: best }
+  site = Custom { title, plan: garden_plan, par: best }
   "/#site={links.write(site) else panic("it has a par")}"
 }
 

@@ -7,19 +7,16 @@ import ./helpers/clicking {
   click_corner, click_square, copy_site, dismiss_failures, edit_map, go_to, night_result, pitch_for,
 }
 import ./helpers/reading { names, par_line, pieces, title }
+import ./helpers/samples { garden_plan }
 import ./links
 import ./moves { Move }
-import ./plans
-import ./sites
 import ./visits { Visit }
 
 with test_tabs
 
 const tents: List<Move> = [:pitch(0, "SLEEP"), :pitch(1, "HUT")]
 
-fn garden(name: Title) -> Custom {
-  Custom { title: name, plan: plans.copy_of(sites.tour[0].ground) }
-}
+fn garden(name: Title) -> Custom { Custom { title: name, plan: garden_plan } }
 
 // Today's version has a key for each site, and an earlier one had them all in one text.
 type Version = today | earlier
