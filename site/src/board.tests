@@ -1,12 +1,10 @@
-import test_tabs { BrowserTab, css, open_tab }
-import ./helpers/clicking { go_to, pitch }
+import test_tabs { BrowserTab, css }
+import ./helpers/clicking { camp_on }
 
 with test_tabs
 
 fn back_to_back() -> BrowserTab {
-  tab = open_tab("/")
-  go_to(tab, "Back to Back")
-  for name in ["shove", "ebony", "culled", "base"] { pitch(tab, name) }
+  tab = camp_on("Back to Back", ["shove", "ebony", "culled", "base"])
   tab.click(css(".who", text: "Cleo"))
   tab
 }

@@ -1,5 +1,5 @@
 import test_tabs { css, open_tab, wait }
-import ./helpers/clicking { pitch }
+import ./helpers/clicking { pitch, sleep_through }
 import ./helpers/reading { advice, names }
 
 with test_tabs
@@ -22,8 +22,7 @@ test "the warden's names lead to a quiet night" {
     tab.click("Pitch")
   }
 
-  tab.click("Let night fall")
-  tab.click("Skip ahead")
+  sleep_through(tab)
   expect tab.is_visible("A quiet night")
 }
 

@@ -1,6 +1,8 @@
 import test_tabs { BrowserTab, css, open_tab }
 import ./helpers/browsers { behind_its_back, open_muted_tab, stored }
-import ./helpers/clicking { click_corner, click_square, copy_site, edit_map, pitch, pitch_for }
+import ./helpers/clicking {
+  click_corner, click_square, copy_site, edit_map, pitch, pitch_for, sleep_through,
+}
 import ./helpers/reading { names, par_line, pieces, shelf, title }
 import ./helpers/samples { make_garden }
 
@@ -99,8 +101,7 @@ test "a night in a tab that missed a change to the map gives the new map no par"
     other.click("Clear and change")
   })
 
-  tab.click("Let night fall")
-  tab.click("Skip ahead")
+  sleep_through(tab)
   tab.click("Back to daylight")
   expect names(tab) == ["not pitched", "not pitched"] and par_line(tab).starts_with("No par")
   expect tab.count(css(".best")) == 0 and tab.count(css(".peg")) == 31

@@ -1,13 +1,8 @@
 import test_tabs { BrowserTab, css, open_blank_tab, open_tab, role, wait }
-import ./helpers/clicking { go_to, pitch }
+import ./helpers/clicking { go_to, pitch, sleep_through }
 import ./helpers/reading { names }
 
 with test_tabs
-
-fn sleep_through(tab: BrowserTab) {
-  tab.click("Let night fall")
-  tab.click("Skip ahead")
-}
 
 test "a reload keeps the site, its tents and Undo" {
   tab = open_tab("/")

@@ -1,17 +1,8 @@
-import test_tabs { BrowserTab, becomes_true, css, open_tab, role, wait }
-import ./helpers/clicking { go_to, pitch }
+import test_tabs { becomes_true, css, open_tab, role, wait }
+import ./helpers/clicking { camp_on, pitch, sleep_through }
 import ./helpers/reading { advice, names }
 
 with test_tabs
-
-fn night_with(first: Str, second: Str) -> BrowserTab {
-  tab = open_tab("/")
-  tab.set_frame_rate(20)
-  pitch(tab, first)
-  pitch(tab, second)
-  tab.click("Let night fall")
-  tab
-}
 
 test "night waits until every tent is pitched and no name is half typed" {
   tab = open_tab("/")
@@ -25,7 +16,8 @@ test "night waits until every tent is pitched and no name is half typed" {
 }
 
 test "campers set out one after another, and the score waits for the last" {
-  tab = night_with("sleep", "hero")
+  tab = camp_on("Back Garden", ["sleep", "hero"])
+  tab.click("Let night fall")
   expect tab.texts(css(".progress")) == ["is stirring", "is stirring"]
   wait(1.6s)
   expect tab.texts(css(".progress")) == ["is on the way", "is stirring"]
@@ -42,14 +34,15 @@ test "campers set out one after another, and the score waits for the last" {
 }
 
 test "a quiet night that's short of par earns two stars" {
-  tab = night_with("sleep", "hut")
-  tab.click("Skip ahead")
+  tab = camp_on("Back Garden", ["sleep", "hut"])
+  sleep_through(tab)
   expect tab.texts(css("dd")) == ["200", "80", "280"] and tab.is_visible(role(:img, "2 of 3 stars"))
   expect tab.is_visible("Use longer names, with 1 more rope, for the third star.")
 }
 
 test "campers who trip fall down, and score nothing" {
-  tab = night_with("sleep", "dream")
+  tab = camp_on("Back Garden", ["sleep", "dream"])
+  tab.click("Let night fall")
   expect becomes_true(5s, () => tab.count(css(".camper.fallen")) == 1 and tab.is_visible("Oof!"))
 
   // This has to be one of the crosses that the map shows at the end.
@@ -61,15 +54,15 @@ test "campers who trip fall down, and score nothing" {
 }
 
 test "one camper who trips costs the bonus" {
-  tab = night_with("hose", "aged")
-  tab.click("Skip ahead")
+  tab = camp_on("Back Garden", ["hose", "aged"])
+  sleep_through(tab)
   expect tab.texts(css(".progress")) == ["made it", "tripped once"]
   expect tab.texts(css("dd")) == ["100", "0", "100"] and tab.is_visible(role(:img, "1 of 3 stars"))
 }
 
 test "the list of tents, the crosses and the night all show the same trips" {
-  tab = night_with("hose", "admire")
-  tab.click("Skip ahead")
+  tab = camp_on("Back Garden", ["hose", "admire"])
+  sleep_through(tab)
   expect tab.texts(css(".progress")) == ["tripped once", "tripped 3 times"]
   expect tab.count(css(".trip")) == 4 and tab.texts(css("dt"))[0] == "0 of 2 campers safe"
   tab.click("Back to daylight")
@@ -77,7 +70,8 @@ test "the list of tents, the crosses and the night all show the same trips" {
 }
 
 test "keys do nothing at night, and the next night starts from the beginning" {
-  tab = night_with("sleep", "hut")
+  tab = camp_on("Back Garden", ["sleep", "hut"])
+  tab.click("Let night fall")
   tab.press("a")
   expect tab.count(css(".rope")) == 8
   tab.click("Skip ahead")
@@ -89,7 +83,8 @@ test "keys do nothing at night, and the next night starts from the beginning" {
 
 // The map ignores the pointer at night only by its style, so this goes round that.
 test "a click that reaches a peg at night runs no rope" {
-  tab = night_with("sleep", "hut")
+  tab = camp_on("Back Garden", ["sleep", "hut"])
+  tab.click("Let night fall")
   tab.fire_event(css(".peg", text: "M"), "click")
   expect tab.count(css(".rope")) == 8
   tab.click("Skip ahead")
@@ -97,14 +92,6 @@ test "a click that reaches a peg at night runs no rope" {
   expect tab.value("Name Bo's tent") == ""
   tab.fire_event(css(".peg", text: "M"), "click")
   expect tab.value("Name Bo's tent") == "M"
-}
-
-fn camp_on(title: Str, in_order: [Text]) -> BrowserTab {
-  tab = open_tab("/")
-  tab.set_frame_rate(20)
-  go_to(tab, title)
-  for name in in_order { pitch(tab, name) }
-  tab
 }
 
 test "a rope over a doormat trips the camper who comes out onto it" {
@@ -132,8 +119,7 @@ test "a rope along the front edge of a tent trips its camper in the door" {
   // Bo's G rope runs from (90, 240) to (600, 240), and Cleo's tent faces north from (510, 300).
   expect tab.attribute(css(".trip"), "transform") == "translate(510.0 240.0)"
   expect (tab.attribute(css(".trail.camper-2"), "points") else "").starts_with("510 240 510 210 ")
-  tab.click("Let night fall")
-  tab.click("Skip ahead")
+  sleep_through(tab)
   expect tab.texts(css(".progress")) == ["made it", "made it", "tripped once"]
   expect tab.texts(css("dd")) == ["200", "0", "200"] and tab.is_visible(role(:img, "1 of 3 stars"))
 }
@@ -149,8 +135,7 @@ test "a name that's only typed shows a trip at the door of a pitch that has no t
 test "a rope under a tent, behind its door, trips nobody" {
   tab = camp_on("Back to Back", ["rammed", "goodly", "bunched", "spars"])
   expect tab.texts(css(".forecast")) == ["clear", "clear", "clear", "clear"]
-  tab.click("Let night fall")
-  tab.click("Skip ahead")
+  sleep_through(tab)
   expect tab.texts(css("dd")) == ["400", "240", "640"]
   expect tab.is_visible(role(:img, "3 of 3 stars"))
 }

@@ -2,7 +2,7 @@ import test_tabs { css, open_blank_tab, open_tab }
 import ./custom { Title }
 import ./helpers/browsers { at_once, elsewhere, key_with, open_muted_tab, stored, twin_of }
 import ./helpers/clicking {
-  click_corner, click_square, copy_site, edit_map, go_to, night_result, pitch_for,
+  click_corner, click_square, copy_site, edit_map, go_to, night_result, pitch_for, sleep_through,
 }
 import ./helpers/reading { names, par_line, shelf, shown_link, title }
 import ./helpers/samples { garden_plan, make_garden }
@@ -36,8 +36,7 @@ test "a copy has no par until a quiet night, and then has the most ropes of any"
 test "a made site's stars aren't among the 27, and its night leads nowhere" {
   tab = open_muted_tab()
   make_garden(tab)
-  tab.click("Let night fall")
-  tab.click("Skip ahead")
+  sleep_through(tab)
   expect tab.is_visible("A quiet night") and tab.count(css(".onward")) == 0
   tab.click("Campsites")
   expect tab.is_visible("0 of 27 stars") and tab.name_of(css(".made .stars")) == "3 of 3 stars"

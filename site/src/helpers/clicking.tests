@@ -1,5 +1,5 @@
 // What a player does on the page.
-import test_tabs { BrowserTab, css }
+import test_tabs { BrowserTab, css, open_tab }
 
 pub fn go_to(tab: BrowserTab, title: Str) {
   tab.click("Campsites")
@@ -16,10 +16,24 @@ pub fn pitch_for(tab: BrowserTab, camper: Str, name: Str) {
   pitch(tab, name)
 }
 
-// Lets night fall and wakes up again. Returns the score and the stars that the night showed.
-pub fn night_result(tab: BrowserTab) -> (Text, Text) {
+// Opens a site in a new tab, and pitches its tents by day, beginning with Ada's.
+pub fn camp_on(title: Str, in_order: [Text]) -> BrowserTab {
+  tab = open_tab("/")
+  tab.set_frame_rate(20)
+  go_to(tab, title)
+  for name in in_order { pitch(tab, name) }
+  tab
+}
+
+// It ends at night, with the score showing.
+pub fn sleep_through(tab: BrowserTab) {
   tab.click("Let night fall")
   tab.click("Skip ahead")
+}
+
+// Sleeps through a night and wakes up. Returns the score and the stars that the night showed.
+pub fn night_result(tab: BrowserTab) -> (Text, Text) {
+  sleep_through(tab)
   result = (tab.texts(css(".total dd"))[0], tab.name_of(css(".award .stars")))
   tab.click("Back to daylight")
   result
