@@ -1,36 +1,13 @@
-import test_tabs { BrowserTab, css, open_blank_tab, open_tab }
-import ./helpers/browsers { behind_its_back, elsewhere, open_muted_tab, stored }
+import test_tabs { BrowserTab, css, open_blank_tab }
+import ./helpers/browsers { elsewhere, open_muted_tab }
 import ./helpers/clicking {
   click_corner, click_square, copy_site, edit_map, night_result, pitch, pitch_for, start_bare,
 }
+import ./helpers/fencing { expect_progress, expect_refusal, move, needed_for_par, size }
 import ./helpers/reading { names, par_line, pieces, readiness, said, shelf, shown_link }
 import ./helpers/samples { make_garden, place_cat_pieces }
 
 with test_tabs
-
-// `how` is such as "west side out".
-fn move(tab: BrowserTab, how: Str) {
-  tab.click("Move the {how}")
-  expect tab.count(css("dialog")) == 0
-}
-
-fn expect_refusal(tab: BrowserTab, button: Str, why: Str) {
-  before = stored(tab)
-  tab.click(button)
-  expect said(tab) == why and stored(tab) == before and tab.count(css("dialog")) == 0
-}
-
-// The size of the lawn that's drawn, in the editor or in play.
-fn size(tab: BrowserTab) -> (Int, Int) {
-  lawn = css("main .lawn")
-  squares = ["width", "height"].map(name => (tab.attribute(lawn, name)?.to_int() else 0) / 60)
-  (squares[0], squares[1])
-}
-
-fn expect_progress(tab: BrowserTab, tents: [Text], best: Int, par: Int) {
-  expect names(tab) == tents and tab.texts(css(".best")) == ["Best {best}"]
-  expect tab.name_of(css(".best .stars")) == "3 of 3 stars" and par_line(tab) == "Par {par}"
-}
 
 // It begins and ends in the editor.
 fn make_cat_par(tab: BrowserTab) {
@@ -187,9 +164,6 @@ test "campers walk on the new strip, and the tents keep their Undo" {
   expect names(tab) == ["SLEEP", "not pitched"]
 }
 
-const needed_for_par =
-  "The east side can't move in: your par needs that strip. Make par without it first."
-
 test "neither a move nor Undo takes a strip that the par needs, until par is made without it" {
   set_time_limit(120s)
   tab = open_muted_tab()
@@ -273,99 +247,6 @@ test "on a phone, the buttons stay under the finger, and what's said is in sight
   expect min(button.width, button.height) >= 36.0 and not tab.overflows_horizontally(css("html"))
   words = tab.bounding_box(css(".said"))
   expect words.y + words.height <= 640.0
-}
-
-test "another tab follows the fence, tents and all, and a new piece still warns and clears" {
-  set_time_limit(120s)
-  tab = open_muted_tab()
-  make_garden(tab)
-  playing = open_tab("/")
-  playing.click(css(".who", text: "Bo"))
-  playing.type(css("#name"), "hu")
-  edit_map(tab)
-  move(tab, "south side out")
-  expect size(playing) == (9, 8) and playing.value("Name Bo's tent") == "hu"
-  expect_progress(playing, ["DATED", "HECTIC"], 310, 11)
-  tab.click("Tree")
-  click_square(tab, 1, 8)
-  tab.click("Clear and change")
-  expect names(playing) == ["not pitched", "not pitched"] and playing.value("Name Ada's tent") == ""
-  expect playing.count(css(".best")) == 0 and par_line(playing).starts_with("No par")
-}
-
-test "a tab where it's night follows in the morning, and its next move is saved" {
-  set_time_limit(120s)
-  tab = open_muted_tab()
-  make_garden(tab)
-  playing = open_tab("/")
-  playing.click("Let night fall")
-  edit_map(tab)
-  for how in ["north side out", "west side out"] { move(tab, how) }
-  playing.click("Skip ahead")
-  expect size(playing) == (9, 7) and playing.texts(css(".total dd")) == ["310"]
-  playing.click("Back to daylight")
-  expect size(playing) == (10, 8)
-  playing.click("Strike Ada's tent")
-  tab.click("Play")
-  expect_progress(tab, ["not pitched", "HECTIC"], 310, 11)
-}
-
-test "a tab whose campers are cut off by the fence goes to the editor" {
-  set_time_limit(120s)
-  tab = open_muted_tab()
-  copy_site(tab, "Gap in the Hedge")
-  tab.click("Hedge")
-  click_square(tab, 7, 5)
-  move(tab, "north side out")
-  playing = open_tab("/")
-  playing.click("Play")
-  tab.click("Undo")
-  expect readiness(playing).ends_with("Ada and Cleo can't reach the washroom.")
-}
-
-test "an editor that missed another tab's par or fence goes by what's saved" {
-  set_time_limit(120s)
-  tab = open_muted_tab()
-  copy_site(tab, "Back Garden")
-  move(tab, "east side out")
-  behind_its_back(tab, other => {
-    other.click("Play")
-    pitch_for(other, "Ada", "sleep")
-    pitch_for(other, "Bo", "heal")
-    _ = night_result(other)
-  })
-
-  expect_refusal(tab, "Undo", needed_for_par)
-  expect par_line(tab) == "Par 9"
-  behind_its_back(tab, other => {
-    edit_map(other)
-    move(other, "north side out")
-  })
-
-  expect_refusal(
-    tab,
-    "Move the west side out",
-    "Another tab has just changed this map, so try that again.",
-  )
-  expect size(tab) == (10, 8) and tab.is_disabled("Undo")
-}
-
-test "a night in a tab that missed the fence coming in sets no par on the strip that's gone" {
-  set_time_limit(120s)
-  tab = open_muted_tab()
-  copy_site(tab, "Back Garden")
-  move(tab, "east side out")
-  tab.click("Play")
-  pitch_for(tab, "Ada", "sleep")
-  pitch_for(tab, "Bo", "heal")
-  behind_its_back(tab, other => {
-    edit_map(other)
-    move(other, "east side in")
-  })
-
-  _ = night_result(tab)
-  expect size(tab) == (9, 7) and names(tab) == ["SLEEP", "HEAL"]
-  expect par_line(tab).starts_with("No par")
 }
 
 fn strike_all_and_edit(tab: BrowserTab) {

@@ -1,16 +1,10 @@
-import test_tabs { BrowserTab, css, open_tab }
-import ./helpers/browsers { behind_its_back, open_muted_tab, stored }
-import ./helpers/clicking {
-  click_corner, click_square, copy_site, edit_map, pitch, pitch_for, sleep_through,
-}
-import ./helpers/reading { names, par_line, pieces, shelf, title }
+import test_tabs { css }
+import ./helpers/browsers { open_muted_tab, stored }
+import ./helpers/clicking { click_square, edit_map, pitch_for }
+import ./helpers/reading { is_warned, names, par_line, pieces, shelf, title }
 import ./helpers/samples { make_garden }
 
 with test_tabs
-
-fn is_warned(tab: BrowserTab) -> Bool {
-  tab.count(css("dialog.confirm"), showing: "Change the map?") == 1
-}
 
 test "a new title clears nothing, and one that won't do isn't saved" {
   set_time_limit(120s)
@@ -65,62 +59,4 @@ test "a change to the map asks first, and then clears the tents, their Undo, the
   tab.click("Clear and change")
   tab.click("Play")
   expect names(tab) == ["not pitched", "not pitched"] and tab.is_visible("No par yet")
-}
-
-test "a tab that's playing follows another's changes, into the editor if it has to" {
-  set_time_limit(120s)
-  playing = open_muted_tab()
-  make_garden(playing)
-  editing = open_tab("/")
-  edit_map(editing)
-  editing.type("Title", "Ours")
-  expect title(playing) == "Ours" and names(playing) == ["DATED", "HECTIC"]
-  playing.click("Let night fall")
-  editing.click("Clear square")
-  click_square(editing, 8, 5)
-  editing.click("Clear and change")
-  playing.click("Skip ahead")
-  expect playing.texts(css(".total dd")) == ["310"]
-  playing.click("Back to daylight")
-  expect names(playing) == ["not pitched"] and playing.count(css(".best")) == 0
-  click_square(editing, 5, 1)
-  expect playing.has_text(css("#readiness"), "It needs a washroom.")
-
-  // Undo mustn't take back the other tab's work.
-  click_corner(playing, 0, 0)
-  expect editing.is_disabled("Undo") and pieces(editing) == pieces(playing)
-}
-
-test "a night in a tab that missed a change to the map gives the new map no par" {
-  set_time_limit(120s)
-  tab = open_muted_tab()
-  make_garden(tab)
-  behind_its_back(tab, other => {
-    edit_map(other)
-    click_corner(other, 0, 0)
-    other.click("Clear and change")
-  })
-
-  sleep_through(tab)
-  tab.click("Back to daylight")
-  expect names(tab) == ["not pitched", "not pitched"] and par_line(tab).starts_with("No par")
-  expect tab.count(css(".best")) == 0 and tab.count(css(".peg")) == 31
-}
-
-test "an editor that missed another tab's tents still warns, and one that missed its pegs keeps them" {
-  set_time_limit(120s)
-  tab = open_muted_tab()
-  copy_site(tab, "Back Garden")
-  behind_its_back(tab, other => click_corner(other, 0, 0))
-  click_corner(tab, 1, 0)
-  expect tab.has_text(css(".said"), "Another tab has just changed this map")
-  expect pieces(tab)[..2]
-    == ["peg A on corner 0 east and 0 south", "peg W on corner 8 east and 0 south"]
-  behind_its_back(tab, other => {
-    other.click("Play")
-    pitch(other, "sleep")
-  })
-
-  click_corner(tab, 1, 0)
-  expect is_warned(tab)
 }

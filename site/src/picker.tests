@@ -89,89 +89,6 @@ test "choosing a site in the middle of the night brings back the day" {
   expect tab.is_disabled("5 tents still to pitch")
 }
 
-test "two tabs on different sites both keep their work" {
-  first = open_tab("/")
-  second = open_tab("/")
-  go_to(second, "Duck Pond")
-  second.click(css(".pitch", text: "Bo"))
-  pitch(first, "sleep")
-  pitch(second, "holier")
-  expect names(first) == ["SLEEP", "not pitched"]
-  second.reload()
-  expect names(second)[1] == "HOLIER"
-  go_to(second, "Back Garden")
-  expect names(second) == ["SLEEP", "not pitched"]
-}
-
-test "two tabs on one site share their tents by day, and keep the better night's score" {
-  first = open_tab("/")
-  pitch(first, "sleep")
-  second = open_tab("/")
-  pitch(first, "hero")
-  first.click("Let night fall")
-
-  // This tab's moves reach the first in the middle of its night.
-  pitch(second, "hut")
-  second.click("Let night fall")
-  first.click("Skip ahead")
-  expect first.texts(css("dd")) == ["200", "90", "290"]
-
-  // Typing isn't a move, and nor is a name that's refused.
-  first.click("Back to daylight")
-  expect names(first) == ["SLEEP", "HUT"]
-  first.type("Name Bo's tent", "zzz")
-  first.press("enter")
-  first.reload()
-  expect names(first) == ["SLEEP", "HUT"] and first.texts(css(".best")) == ["Best 290"]
-}
-
-test "a move in a tab that was left open doesn't wipe out the tents that another has pitched" {
-  left_open = open_tab("/")
-  other = open_tab("/")
-  pitch(other, "sleep")
-  pitch(other, "hero")
-  other.close()
-  pitch(left_open, "mist")
-  left_open.reload()
-  expect names(left_open) == ["MIST", "HERO"]
-  left_open.click("Undo")
-  expect names(left_open) == ["SLEEP", "HERO"]
-}
-
-// A tab that's frozen in the background misses what the others save.
-fn tab_that_missed(moves: Str) -> BrowserTab {
-  tab = open_tab("/")
-  pitch(tab, "sleep")
-  tab.store(:local, "guy-ropes/site/back-garden", `{"moves":` + moves + "}", is_heard: false)
-  expect names(tab) == ["SLEEP", "not pitched"]
-  tab
-}
-
-test "a tab that missed some moves adds its own after them" {
-  tab = tab_that_missed(`[{"pitch":[0,"MIST"]},{"pitch":[1,"HERO"]}]`)
-  pitch(tab, "hut")
-  expect names(tab) == ["MIST", "HUT"]
-  tab.click("Undo")
-  expect names(tab) == ["MIST", "HERO"]
-}
-
-test "Undo in a tab that missed some moves shows them, and takes none back" {
-  tab = tab_that_missed(`[{"pitch":[0,"SLEEP"]},{"pitch":[1,"HERO"]}]`)
-  tab.click("Undo")
-  expect names(tab) == ["SLEEP", "HERO"]
-  tab.reload()
-  expect names(tab) == ["SLEEP", "HERO"]
-}
-
-test "another tab's move leaves a half-typed name alone" {
-  first = open_tab("/")
-  second = open_tab("/")
-  first.click(css(".who", text: "Bo"))
-  first.type("Name Bo's tent", "hu")
-  pitch(second, "sleep")
-  expect names(first) == ["SLEEP", "not pitched"] and first.value("Name Bo's tent") == "hu"
-}
-
 test "play goes on while the browser has no room, and is saved once it has" {
   tab = open_tab("/")
   tab.set_storage_full(true)

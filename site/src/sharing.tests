@@ -1,11 +1,10 @@
-import test_tabs { css, open_blank_tab, open_tab }
-import ./custom { Title }
-import ./helpers/browsers { at_once, elsewhere, key_with, open_muted_tab, stored, twin_of }
+import test_tabs { css, open_tab }
+import ./helpers/browsers { elsewhere, key_with, open_muted_tab, stored }
 import ./helpers/clicking {
   click_corner, click_square, copy_site, edit_map, go_to, night_result, pitch_for, sleep_through,
 }
 import ./helpers/reading { names, par_line, shelf, shown_link, title }
-import ./helpers/samples { garden_plan, make_garden }
+import ./helpers/samples { garden_link, garden_link_with, make_garden }
 import ./moves { Move }
 import ./par { Par }
 
@@ -55,29 +54,6 @@ test "your sites are listed newest first, however they're played" {
   tab.click("Strike all")
   tab.reload()
   expect shelf(tab, "Your sites") == ["My site: 6 tents", "My site: Best 310"]
-}
-
-test "a par that's set in one tab shows in another, and leaves its half-typed name alone" {
-  first = open_muted_tab()
-  copy_site(first, "Back Garden")
-  first.click("Play")
-  second = open_tab("/")
-  second.click(css(".who", text: "Bo"))
-  second.type(css("#name"), "hu")
-  pitch_for(first, "Bo", "hectic")
-  pitch_for(first, "Ada", "dated")
-  first.click("Let night fall")
-  expect second.is_visible("11 and no trips for ★★★") and second.value("Name Bo's tent") == "hu"
-  expect names(second) == ["DATED", "HECTIC"]
-}
-
-// This is the link to Back Garden's map with a par of 11. Links that were sent have to go on
-// opening.
-const garden_link = "/#site=g2wtPm3ZcEdNeSBzaXRlgjQH8RNiwoP3AUZIRUNUSUPCg_cARURBVEVEC4PfMI-Qr5m4KAOLrfiyyLwQAMFQ2hhXAQHAXlkDAcBeWQkBwpOOwF0jwG9yEQHAXlkAAsFQ2hhEAgLBUNoYRQYCwVDaGE0OAsFQ2hhVEALBUNoYUgQEwVDaGEwGBMFQ2hhEDgTBUNoYRxIEwVDaGEEIBsFQ2hhOCgbBUNoYTAwGwVDaGEUEB8GD98BvcgoIwVDaGE8SCMFQ2hhIDgnBg_fAR6MCCsFQ2hhJBArBUNoYUwYKwVDaGEEICsFQ2hhDCgrBUNoYUwIMwVDaGFkEDMFQ2hhXBgzBUNoYVAgMwVDaGEMKDMFQ2hhQDAzBUNoYTg4MwVDaGEUSDMFQ2hhMAQ3AkWMDDcCRYwUNwJFjEQ3AXlkGDsFQ2hhUCA7BUNoYQgkH"
-
-fn garden_link_with(title: Title = "My site", best: Par) -> Text {
-  site = Custom { title, plan: garden_plan, par: best }
-  "/#site={links.write(site) else panic("it has a par")}"
 }
 
 test "a link opens the site elsewhere with no tents, and opening it again keeps its progress" {
@@ -240,14 +216,6 @@ test "every tab that's showing a deleted site goes to Back Garden, and the other
   expect shelf(other, "Your sites") == ["My site: 6 tents", "My site: 3 tents"]
 }
 
-test "a move in a tab that missed a deletion doesn't bring the site back" {
-  tab = elsewhere(garden_link)
-  tab.store(:local, key_with(tab, "My site"), none, is_heard: false)
-  pitch_for(tab, "Ada", "sleep")
-  expect title(tab) == "Back Garden" and names(tab) == ["not pitched", "not pitched"]
-  expect stored(tab).all((_, text) => not text.contains("SLEEP"))
-}
-
 test "a made or received site that can't be read costs only itself" {
   set_time_limit(120s)
   tab = open_muted_tab()
@@ -313,48 +281,5 @@ test "a delete button covers no part of its site's card" {
       expect button.y >= card.y + card.height
       expect card.x <= button.x and button.x + button.width <= card.x + card.width
     }
-  }
-}
-
-fn link_titled(name: Title) -> Text {
-  garden_link_with(title: name, best: Par {
-    ropes: 11,
-    moves: [:pitch(1, "HECTIC"), :pitch(0, "DATED")],
-  })
-}
-
-test "links that open at the same moment each show their own site, and each site is kept once" {
-  set_time_limit(120s)
-  other: Title = each("Two", "One")
-  first = open_blank_tab()
-  second = twin_of(first)
-  at_once(first, second, () => {
-    first.visit(link_titled("One"))
-    second.visit(link_titled(other))
-  })
-
-  for (tab, name) in [(first, "One"), (second, other[..])] {
-    expect title(tab) == name and par_line(tab) == "Par 11"
-    tab.reload()
-    expect title(tab) == name and par_line(tab) == "Par 11"
-    expect shelf(tab, "Sent to you").sorted()
-      == if other == "One" { ["One: 2 tents"] } else { ["One: 2 tents", "Two: 2 tents"] }
-  }
-}
-
-test "a link that's loading doesn't cost another tab the tent that's pitched at that moment" {
-  set_time_limit(120s)
-  playing = open_muted_tab()
-  playing.type(css("#name"), "sleep")
-  loading = twin_of(playing)
-  at_once(playing, loading, () => {
-    playing.press("enter")
-    loading.visit(link_titled("One"))
-  })
-
-  for tab in [playing, loading] {
-    tab.reload()
-    go_to(tab, "Back Garden")
-    expect names(tab) == ["SLEEP", "not pitched"] and shelf(tab, "Sent to you") == ["One: 2 tents"]
   }
 }

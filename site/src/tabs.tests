@@ -1,120 +1,22 @@
-// What must hold however several tabs' work falls together.
-import json
-import test_tabs { BrowserTab, css, open_blank_tab, open_tab, wait }
-import ./custom { Custom, Title }
-import ./helpers/browsers { at_once, behind_its_back, open_muted_tab, stored, twin_of }
+// Open tabs share a site, and follow each other's changes. Those that don't hear of a change in
+// time are in tabs_behind.tests and tabs_at_once.tests.
+import random
+import test_tabs { BrowserTab, css, open_tab, wait }
+import ./helpers/browsers { behind_its_back, open_muted_tab, stored }
 import ./helpers/clicking {
-  click_corner, click_square, copy_site, dismiss_failures, edit_map, go_to, night_result, pitch_for,
+  click_corner, click_square, copy_site, dismiss_failures, edit_map, go_to, night_result, pitch,
+  pitch_for,
 }
-import ./helpers/reading { names, par_line, pieces, title }
-import ./helpers/samples { garden_plan }
-import ./links
-import ./moves { Move }
-import ./visits { Visit }
+import ./helpers/deeds {
+  Deed, Version, count_sites, perform, shown, sites_gained, tab_with_two_sites,
+}
+import ./helpers/fencing { expect_progress, move, size }
+import ./helpers/reading { is_in_editor, names, par_line, pieces, readiness, title }
+import ./helpers/samples { make_garden }
+import ./play { Play }
+import ./sites
 
 with test_tabs
-
-const tents: List<Move> = [:pitch(0, "SLEEP"), :pitch(1, "HUT")]
-
-fn garden(name: Title) -> Custom { Custom { title: name, plan: garden_plan } }
-
-// Today's version has a key for each site, and an earlier one had them all in one text.
-type Version = today | earlier
-
-// The player has made the sites Left and Right, and pitched their tents.
-fn tab_with_two_sites(saved_by: Version) -> BrowserTab {
-  tab = open_blank_tab()
-  var visits = Map<Text, Visit>()
-  for name in ["Left", "Right"] {
-    visits["made-{name}"] = Visit { moves: tents, custom: garden(name) }
-  }
-
-  match saved_by {
-    :today => {
-      tab.store(:local, "guy-ropes/is-muted", "true")
-      for id, visit in visits { tab.store(:local, "guy-ropes/site/{id}", json.encode(visit)) }
-    }
-    :earlier => {
-      tab.store(:local, "guy-ropes", `{"is_muted":true,"visits":` + json.encode(visits) + "}")
-    }
-  }
-
-  tab
-}
-
-// Each thing that a player can do to a site.
-type Deed = pitch | undo | sleep | retitle | place_peg | move_fence | make | receive | delete
-
-// It begins in play on the site that's called `name`.
-fn perform(tab: BrowserTab, deed: Deed, name: Title) {
-  if deed is :retitle | :place_peg | :move_fence and tab.is_visible("Edit map or title") {
-    edit_map(tab)
-  }
-
-  match deed {
-    :pitch => pitch_for(tab, "Bo", "hero")
-    :undo => tab.click("Undo")
-    :sleep => _ = night_result(tab)
-    :retitle => tab.paste("Title", "!")
-    :place_peg => {
-      click_corner(tab, 0, 0)
-      tab.click("Clear and change")
-    }
-    :move_fence => tab.click("Move the west side out")
-    :make => copy_site(tab, name)
-    :receive => {
-      code = links.write(garden(name).after_night(tents)) else panic("that night is quiet")
-      tab.visit("/#site={code}")
-    }
-    :delete => {
-      for button in ["Campsites", "Delete {name}", "Delete", "Close"] { tab.click(button) }
-    }
-  }
-}
-
-// What the tab shows of its site.
-fn shown(tab: BrowserTab) -> List<Text> {
-  [title(tab), par_line(tab)] + names(tab) + tab.texts(css(".best")) + pieces(tab)
-}
-
-fn count_sites(tab: BrowserTab) -> Int {
-  tab.click("Campsites")
-  count = tab.count(css(".shelf .site"))
-  tab.click("Close")
-  count
-}
-
-fn sites_gained(deed: Deed) -> Int {
-  match deed {
-    :make | :receive => 1
-    :delete => -1
-    else => 0
-  }
-}
-
-test "whatever two tabs do to different sites at the same moment, both changes stay" {
-  set_time_limit(120s)
-  number = each(0..Deed.all.size)
-  (one, other) = (Deed.all[number], Deed.all[(number + each(0, 1)) % Deed.all.size])
-  first = tab_with_two_sites(saved_by: each(Version.all))
-  second = twin_of(first)
-  var seen = List<List<Text>>()
-  at_once(first, second, () => {
-    turns: List<(BrowserTab, Deed, Title)> = [(first, one, "Left"), (second, other, "Right")]
-    for (tab, deed, name) in turns {
-      tab.visit("/")
-      go_to(tab, name)
-      before = shown(tab)
-      perform(tab, deed, name)
-      expect shown(tab) != before
-      seen.push(shown(tab))
-    }
-  })
-
-  expect [shown(first), shown(second)] == seen
-  first.reload()
-  expect count_sites(first) == 2 + sites_gained(one) + sites_gained(other)
-}
 
 test "once there's room, a tab's work is saved along with another tab's" {
   set_time_limit(120s)
@@ -200,28 +102,6 @@ test "unsaved moves go after those that another tab has saved on the same site" 
   expect names(tab) == ["SLEET", "HERO"]
 }
 
-test "the player is told of whatever isn't saved because another tab changed or deleted the site" {
-  set_time_limit(120s)
-  (deed, other_deed) = each(
-    (Deed.pitch, Deed.place_peg),
-    (Deed.undo, Deed.pitch),
-    (Deed.sleep, Deed.move_fence),
-    (Deed.retitle, Deed.delete),
-  )
-  tab = tab_with_two_sites(saved_by: each(Version.all))
-  tab.visit("/")
-  go_to(tab, "Left")
-  if deed == :retitle { edit_map(tab) }
-  was_waiting_for_room = each(false, true)
-  tab.set_storage_full(was_waiting_for_room)
-  if was_waiting_for_room { perform(tab, deed, "Left") }
-  behind_its_back(tab, other => perform(other, other_deed, "Left"))
-  if was_waiting_for_room { wait(3s) } else { perform(tab, deed, "Left") }
-  expect tab.has_text(css(".toast"), "wasn't saved, since another tab")
-}
-
-fn is_in_editor(tab: BrowserTab) -> Bool { tab.count(css(".plot")) == 1 }
-
 test "a reload comes back to the tab's own site, and a new tab to where the player last went" {
   set_time_limit(120s)
   first = open_muted_tab()
@@ -289,4 +169,213 @@ test "the notice of a failed save stays while trying again fails, and goes when 
   tab.set_storage_full(false)
   tab.click("Try again")
   expect dismiss_failures(tab) == 0 and names(open_tab("/")) == ["SLEEP", "NIGHT"]
+}
+
+test "two tabs on different sites both keep their work" {
+  first = open_tab("/")
+  second = open_tab("/")
+  go_to(second, "Duck Pond")
+  second.click(css(".pitch", text: "Bo"))
+  pitch(first, "sleep")
+  pitch(second, "holier")
+  expect names(first) == ["SLEEP", "not pitched"]
+  second.reload()
+  expect names(second)[1] == "HOLIER"
+  go_to(second, "Back Garden")
+  expect names(second) == ["SLEEP", "not pitched"]
+}
+
+test "two tabs on one site share their tents by day, and keep the better night's score" {
+  first = open_tab("/")
+  pitch(first, "sleep")
+  second = open_tab("/")
+  pitch(first, "hero")
+  first.click("Let night fall")
+
+  // This tab's moves reach the first in the middle of its night.
+  pitch(second, "hut")
+  second.click("Let night fall")
+  first.click("Skip ahead")
+  expect first.texts(css("dd")) == ["200", "90", "290"]
+
+  // Typing isn't a move, and nor is a name that's refused.
+  first.click("Back to daylight")
+  expect names(first) == ["SLEEP", "HUT"]
+  first.type("Name Bo's tent", "zzz")
+  first.press("enter")
+  first.reload()
+  expect names(first) == ["SLEEP", "HUT"] and first.texts(css(".best")) == ["Best 290"]
+}
+
+test "a move in a tab that was left open doesn't wipe out the tents that another has pitched" {
+  left_open = open_tab("/")
+  other = open_tab("/")
+  pitch(other, "sleep")
+  pitch(other, "hero")
+  other.close()
+  pitch(left_open, "mist")
+  left_open.reload()
+  expect names(left_open) == ["MIST", "HERO"]
+  left_open.click("Undo")
+  expect names(left_open) == ["SLEEP", "HERO"]
+}
+
+test "another tab's move leaves a half-typed name alone" {
+  first = open_tab("/")
+  second = open_tab("/")
+  first.click(css(".who", text: "Bo"))
+  first.type("Name Bo's tent", "hu")
+  pitch(second, "sleep")
+  expect names(first) == ["SLEEP", "not pitched"] and first.value("Name Bo's tent") == "hu"
+}
+
+test "a par that's set in one tab shows in another, and leaves its half-typed name alone" {
+  first = open_muted_tab()
+  copy_site(first, "Back Garden")
+  first.click("Play")
+  second = open_tab("/")
+  second.click(css(".who", text: "Bo"))
+  second.type(css("#name"), "hu")
+  pitch_for(first, "Bo", "hectic")
+  pitch_for(first, "Ada", "dated")
+  first.click("Let night fall")
+  expect second.is_visible("11 and no trips for ★★★") and second.value("Name Bo's tent") == "hu"
+  expect names(second) == ["DATED", "HECTIC"]
+}
+
+test "a tab that's playing follows another's changes, into the editor if it has to" {
+  set_time_limit(120s)
+  playing = open_muted_tab()
+  make_garden(playing)
+  editing = open_tab("/")
+  edit_map(editing)
+  editing.type("Title", "Ours")
+  expect title(playing) == "Ours" and names(playing) == ["DATED", "HECTIC"]
+  playing.click("Let night fall")
+  editing.click("Clear square")
+  click_square(editing, 8, 5)
+  editing.click("Clear and change")
+  playing.click("Skip ahead")
+  expect playing.texts(css(".total dd")) == ["310"]
+  playing.click("Back to daylight")
+  expect names(playing) == ["not pitched"] and playing.count(css(".best")) == 0
+  click_square(editing, 5, 1)
+  expect playing.has_text(css("#readiness"), "It needs a washroom.")
+
+  // Undo mustn't take back the other tab's work.
+  click_corner(playing, 0, 0)
+  expect editing.is_disabled("Undo") and pieces(editing) == pieces(playing)
+}
+
+test "another tab follows the fence, tents and all, and a new piece still warns and clears" {
+  set_time_limit(120s)
+  tab = open_muted_tab()
+  make_garden(tab)
+  playing = open_tab("/")
+  playing.click(css(".who", text: "Bo"))
+  playing.type(css("#name"), "hu")
+  edit_map(tab)
+  move(tab, "south side out")
+  expect size(playing) == (9, 8) and playing.value("Name Bo's tent") == "hu"
+  expect_progress(playing, ["DATED", "HECTIC"], 310, 11)
+  tab.click("Tree")
+  click_square(tab, 1, 8)
+  tab.click("Clear and change")
+  expect names(playing) == ["not pitched", "not pitched"] and playing.value("Name Ada's tent") == ""
+  expect playing.count(css(".best")) == 0 and par_line(playing).starts_with("No par")
+}
+
+test "a tab where it's night follows in the morning, and its next move is saved" {
+  set_time_limit(120s)
+  tab = open_muted_tab()
+  make_garden(tab)
+  playing = open_tab("/")
+  playing.click("Let night fall")
+  edit_map(tab)
+  for how in ["north side out", "west side out"] { move(tab, how) }
+  playing.click("Skip ahead")
+  expect size(playing) == (9, 7) and playing.texts(css(".total dd")) == ["310"]
+  playing.click("Back to daylight")
+  expect size(playing) == (10, 8)
+  playing.click("Strike Ada's tent")
+  tab.click("Play")
+  expect_progress(tab, ["not pitched", "HECTIC"], 310, 11)
+}
+
+test "a tab whose campers are cut off by the fence goes to the editor" {
+  set_time_limit(120s)
+  tab = open_muted_tab()
+  copy_site(tab, "Gap in the Hedge")
+  tab.click("Hedge")
+  click_square(tab, 7, 5)
+  move(tab, "north side out")
+  playing = open_tab("/")
+  playing.click("Play")
+  tab.click("Undo")
+  expect readiness(playing).ends_with("Ada and Cleo can't reach the washroom.")
+}
+
+// SLEEP and DREAM compete for pegs, so the order of the moves matters.
+type Name = sleep | dream | hut | mist
+type Camper = ada | bo
+type Step = name(Camper, Name) | strike(Camper) | strike_all | undo | reload | sleep
+
+fn draw_step(edit rng: random.Rng) -> Step {
+  camper = Camper.all[rng.below(Camper.all.size)]
+  match rng.below(12) {
+    0 => :strike(camper)
+    1 => :strike_all
+    2 | 3 => :undo
+    4 => :reload
+    5 | 6 => :sleep
+    else => :name(camper, Name.all[rng.below(Name.all.size)])
+  }
+}
+
+fn is_night_in(tab: BrowserTab) -> Bool { tab.count(css(".dark.app")) == 1 }
+
+fn click_if_enabled(tab: BrowserTab, target: Str) -> Bool {
+  if tab.is_disabled(target) { return false }
+  tab.click(target)
+  true
+}
+
+// Takes a step in a tab, and the same one in `alone`.
+fn take_step(tab: BrowserTab, edit alone: Play, step: Step) {
+  match step {
+    :name(camper, name) => {
+      tab.click(css(".camper-{Int(camper)} .choose"))
+      tab.type(css("#name"), name.name)
+      tab.press("enter")
+      tab.press_in(css("#name"), "escape")
+      alone.select(Int(camper))
+      alone.write(name.name)
+      _ = alone.pitch()
+    }
+    :strike(camper) => if alone.camp.tents.has(Int(camper)) {
+      tab.click(css("li.camper-{Int(camper)} .icon"))
+      _ = alone.strike(Int(camper))
+    }
+    :strike_all => if click_if_enabled(tab, "Strike all") { _ = alone.strike_all() }
+    :undo => expect click_if_enabled(tab, "Undo") == alone.undo()
+    :reload => tab.reload()
+    :sleep => _ = click_if_enabled(tab, css("#nightfall"))
+  }
+}
+
+test "moves that are shared between two tabs come out as they would in one" {
+  set_time_limit(120s)
+  (first, second) = (open_muted_tab(), open_tab("/"))
+  var alone = Play(sites.tour[0], []), rng = random.new(each(0..5))
+  for _ in 0..40 {
+    tab = if rng.below(2) == 0 { first } else { second }
+    if is_night_in(tab) {
+      tab.click("Skip ahead")
+      tab.click("Back to daylight")
+    }
+
+    take_step(tab, edit alone, draw_step(edit rng))
+    expected = [0, 1].map(pitch => Text(alone.camp.tents.get(pitch)?.name else "not pitched"))
+    for shown in [first, second] { expect is_night_in(shown) or names(shown) == expected }
+  }
 }

@@ -32,3 +32,9 @@ pub fn pieces(tab: BrowserTab) -> List<Text> { tab.texts(css("#pieces li")) }
 pub fn is_sound_on(tab: BrowserTab) -> Bool {
   tab.attribute(css("[aria-label=Sound]"), "aria-pressed") == "true"
 }
+
+pub fn is_in_editor(tab: BrowserTab) -> Bool { tab.count(css(".plot")) == 1 }
+
+pub fn is_warned(tab: BrowserTab) -> Bool {
+  tab.count(css("dialog.confirm"), showing: "Change the map?") == 1
+}

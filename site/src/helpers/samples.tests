@@ -1,5 +1,8 @@
 // The sites that many tests start from.
 import test_tabs { BrowserTab }
+import ../custom { Custom, Title }
+import ../links
+import ../par { Par }
 import ../plans
 import ../sites
 import ./clicking { click_corner, click_square, copy_site, night_result, pitch_for }
@@ -26,4 +29,13 @@ pub fn place_cat_pieces(tab: BrowserTab) {
   click_square(tab, 2, 3)
   tab.click("Washroom")
   click_square(tab, 6, 1)
+}
+
+// This is the link to Back Garden's map with a par of 11. Links that were sent have to go on
+// opening.
+pub const garden_link = "/#site=g2wtPm3ZcEdNeSBzaXRlgjQH8RNiwoP3AUZIRUNUSUPCg_cARURBVEVEC4PfMI-Qr5m4KAOLrfiyyLwQAMFQ2hhXAQHAXlkDAcBeWQkBwpOOwF0jwG9yEQHAXlkAAsFQ2hhEAgLBUNoYRQYCwVDaGE0OAsFQ2hhVEALBUNoYUgQEwVDaGEwGBMFQ2hhEDgTBUNoYRxIEwVDaGEEIBsFQ2hhOCgbBUNoYTAwGwVDaGEUEB8GD98BvcgoIwVDaGE8SCMFQ2hhIDgnBg_fAR6MCCsFQ2hhJBArBUNoYUwYKwVDaGEEICsFQ2hhDCgrBUNoYUwIMwVDaGFkEDMFQ2hhXBgzBUNoYVAgMwVDaGEMKDMFQ2hhQDAzBUNoYTg4MwVDaGEUSDMFQ2hhMAQ3AkWMDDcCRYwUNwJFjEQ3AXlkGDsFQ2hhUCA7BUNoYQgkH"
+
+pub fn garden_link_with(title: Title = "My site", best: Par) -> Text {
+  site = Custom { title, plan: garden_plan, par: best }
+  "/#site={links.write(site) else panic("it has a par")}"
 }
