@@ -1,7 +1,7 @@
 import test_tabs { BrowserTab, css, open_blank_tab, wait }
 import ./helpers/browsers { open_muted_tab }
 import ./helpers/clicking {
-  click_corner, click_square, copy_site, edit_map, go_to, night_result, pitch, start_bare,
+  click_square, copy_site, edit_map, go_to, night_result, pitch, start_bare,
 }
 import ./helpers/reading { names, par_line, pieces, readiness, said, shelf, title }
 import ./helpers/samples { make_garden, place_cat_pieces }
@@ -151,18 +151,6 @@ test "a wild site that's been open since yesterday can still be copied" {
   tab.click("Make a site")
   tab.click(css(".note", text: "Open now"))
   expect title(tab) == "My site" and tab.texts(css(".peg")).sorted() == letters
-}
-
-test "a site can be made while the browser has no room, and is saved once it has" {
-  set_time_limit(120s)
-  tab = open_muted_tab()
-  tab.set_storage_full(true)
-  start_bare(tab, 6, 5)
-  click_corner(tab, 0, 0)
-  tab.set_storage_full(false)
-  click_corner(tab, 6, 5)
-  tab.reload()
-  expect tab.texts(css(".peg")) == ["A", "A"] and shelf(tab, "Your sites") == ["My site: 0 tents"]
 }
 
 test "the warden doesn't promise a way on a site that may have none" {

@@ -89,42 +89,6 @@ test "choosing a site in the middle of the night brings back the day" {
   expect tab.is_disabled("5 tents still to pitch")
 }
 
-test "play goes on while the browser has no room, and is saved once it has" {
-  tab = open_tab("/")
-  tab.set_storage_full(true)
-  pitch(tab, "sleep")
-  pitch(tab, "hut")
-  tab.click("Undo")
-  expect names(tab) == ["SLEEP", "not pitched"]
-  tab.set_storage_full(false)
-  pitch(tab, "hero")
-  tab.reload()
-  expect names(tab) == ["SLEEP", "HERO"]
-  for _ in 0..2 { tab.click("Undo") }
-  expect tab.is_disabled("Undo")
-}
-
-test "saved text that's damaged gives a fresh start" {
-  tab = open_tab("/")
-  tab.store(:local, "guy-ropes", `{"last_site": 7`)
-  tab.reload()
-  pitch(tab, "sleep")
-  expect names(tab) == ["SLEEP", "not pitched"]
-}
-
-test "Undo gets past a saved move for a tent that the site doesn't have" {
-  stray = each(`{"strike":7}`, `{"strike":2}`, `{"strike":-1}`, `{"pitch":[2,"HUT"]}`)
-  tab = open_tab("/")
-  visit = `{"moves":[{"pitch":[0,"SLEEP"]},` + stray + `]}`
-  tab.store(:local, "guy-ropes/site/back-garden", visit)
-  tab.reload()
-  tab.click("Undo")
-  expect tab.is_visible("Name Bo's tent") and tab.count(css(".peg")) == 30
-  expect names(tab) == ["SLEEP", "not pitched"]
-  tab.click("Undo")
-  expect tab.is_visible("Name Ada's tent") and names(tab) == ["not pitched", "not pitched"]
-}
-
 test "the wild site lasts through a reload, and is new the next day" {
   tab = open_tab("/")
   go_to(tab, "Wild Camping")

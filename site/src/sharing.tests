@@ -1,5 +1,5 @@
 import test_tabs { css, open_tab }
-import ./helpers/browsers { elsewhere, key_with, open_muted_tab, stored }
+import ./helpers/browsers { elsewhere, open_muted_tab, stored }
 import ./helpers/clicking {
   click_corner, click_square, copy_site, edit_map, go_to, night_result, pitch_for, sleep_through,
 }
@@ -214,38 +214,6 @@ test "every tab that's showing a deleted site goes to Back Garden, and the other
   }
 
   expect shelf(other, "Your sites") == ["My site: 6 tents", "My site: 3 tents"]
-}
-
-test "a made or received site that can't be read costs only itself" {
-  set_time_limit(120s)
-  tab = open_muted_tab()
-  pitch_for(tab, "Ada", "sleep")
-  copy_site(tab, "Duck Pond")
-  tab.visit(garden_link)
-  (part, spoiled, made, sent) = each(
-    (`"columns":10`, `"columns":6`, 0, 1),
-    (`"ropes":11`, `"ropes":"11"`, 1, 0),
-    (`"pitch":"west"`, `"pitch":"north"`, 1, 0),
-  )
-  key = key_with(tab, if made == 0 { `"is_received":false` } else { `"is_received":true` })
-  damaged = stored(tab)[key].replace(part, spoiled)
-  tab.store(:local, key, damaged, is_heard: false)
-  tab.reload()
-  expect tab.has_text(css(".toast"), "couldn't be read")
-    and tab.stored(:local, "guy-ropes.unread") == damaged
-  expect shelf(tab, "Your sites").size == made and shelf(tab, "Sent to you").size == sent
-  go_to(tab, "Back Garden")
-  expect names(tab) == ["SLEEP", "not pitched"]
-}
-
-test "a received site whose saved map has lost its washroom is neither played nor edited" {
-  tab = elsewhere(garden_link)
-  key = key_with(tab, "My site")
-  tab.store(:local, key, stored(tab)[key].replace(`{"washroom":["south","east"]}`, `"tree"`))
-  expect title(tab) == "Back Garden"
-  tab.reload()
-  go_to(tab, "My site")
-  expect title(tab) == "Back Garden" and tab.has_text(css(".toast"), "That site is damaged")
 }
 
 test "a link is heard in a tab that has the game open, whatever it's in the middle of" {

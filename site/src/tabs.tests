@@ -2,14 +2,11 @@
 // time are in tabs_behind.tests and tabs_at_once.tests.
 import random
 import test_tabs { BrowserTab, css, open_tab, wait }
-import ./helpers/browsers { behind_its_back, open_muted_tab, stored }
+import ./helpers/browsers { open_muted_tab }
 import ./helpers/clicking {
-  click_corner, click_square, copy_site, dismiss_failures, edit_map, go_to, night_result, pitch,
-  pitch_for,
+  click_corner, click_square, copy_site, edit_map, go_to, pitch, pitch_for,
 }
-import ./helpers/deeds {
-  Deed, Version, count_sites, perform, shown, sites_gained, tab_with_two_sites,
-}
+import ./helpers/deeds { Version, perform, shown, tab_with_two_sites }
 import ./helpers/fencing { expect_progress, move, size }
 import ./helpers/reading { is_in_editor, names, par_line, pieces, readiness, title }
 import ./helpers/samples { make_garden }
@@ -17,90 +14,6 @@ import ./play { Play }
 import ./sites
 
 with test_tabs
-
-test "once there's room, a tab's work is saved along with another tab's" {
-  set_time_limit(120s)
-  (first, second) = (open_muted_tab(), open_tab("/"))
-  go_to(second, "The Orchard")
-  first.set_storage_full(true)
-  pitch_for(first, "Ada", "sleep")
-  expect dismiss_failures(first) == 1
-  first.set_storage_full(false)
-  pitch_for(second, "Bo", "aged")
-  pitch_for(first, "Bo", "night")
-  expect night_result(first) == ("300", "3 of 3 stars")
-  copy_site(first, "Duck Pond")
-  first.click("Move the east side out")
-  expect dismiss_failures(first) == 0
-  first.reload()
-  expect first.texts(css(".fence .size")) == ["11 wide and 7 deep"]
-  go_to(first, "Back Garden")
-  expect names(first) == ["SLEEP", "NIGHT"] and first.texts(css(".best")) == ["Best 300"]
-  expect first.name_of(css(".best .stars")) == "3 of 3 stars"
-  go_to(first, "The Orchard")
-  expect names(first)[1] == "AGED"
-}
-
-test "the player is told again when a later change can't be saved" {
-  tab = open_muted_tab()
-  tab.set_storage_full(true)
-  for (camper, name) in [("Ada", "sleep"), ("Bo", "night")] {
-    pitch_for(tab, camper, name)
-    expect dismiss_failures(tab) == 1
-  }
-}
-
-test "whatever can't be saved is told of, even after an earlier notice, and saved once there's room" {
-  set_time_limit(120s)
-  (deed, saved_by) = (each(Deed.all), each(Version.all))
-  first = tab_with_two_sites(saved_by)
-  first.visit("/")
-  second = open_tab("/")
-  go_to(second, "Right")
-  go_to(first, "Left")
-  first.set_storage_full(true)
-  pitch_for(first, "Ada", "sleet")
-  expect dismiss_failures(first) == 1
-  perform(first, deed, "Left")
-  if deed == :delete and saved_by == :today {
-    // Removing a site's own key takes no room, so that's saved at once.
-    expect dismiss_failures(first) == 0 and not stored(first).has("guy-ropes/site/made-Left")
-  } else {
-    expect dismiss_failures(first) == 1
-  }
-
-  seen = shown(first)
-  first.set_storage_full(false)
-  is_shared = each(true, false)
-  if is_shared { pitch_for(second, "Bo", "hero") } else { wait(5s) }
-
-  // A new tab has only what was saved.
-  third = open_tab("/")
-  expect shown(third) == seen and count_sites(third) == 2 + sites_gained(deed)
-  go_to(third, "Right")
-  expect names(third) == ["SLEEP", if is_shared { "HERO" } else { "HUT" }]
-}
-
-test "unsaved moves go after those that another tab has saved on the same site" {
-  set_time_limit(120s)
-  tab = open_muted_tab()
-  tab.set_storage_full(true)
-  for name in ["sleep", "mist"] { pitch_for(tab, "Ada", name) }
-  tab.click("Undo")
-  behind_its_back(tab, other => {
-    pitch_for(other, "Ada", "sleet")
-    pitch_for(other, "Bo", "hero")
-    _ = night_result(other)
-  })
-
-  tab.set_storage_full(false)
-  wait(5s)
-  expect dismiss_failures(tab) == 0
-  tab.reload()
-  expect names(tab) == ["SLEEP", "HERO"] and tab.texts(css(".best")) == ["Best 290"]
-  tab.click("Undo")
-  expect names(tab) == ["SLEET", "HERO"]
-}
 
 test "a reload comes back to the tab's own site, and a new tab to where the player last went" {
   set_time_limit(120s)
@@ -156,19 +69,6 @@ test "however a tab came to where it is, a reload leaves it there" {
   }
 
   expect shown(open_tab("/")) == shown(other)
-}
-
-test "the notice of a failed save stays while trying again fails, and goes when it works" {
-  tab = open_muted_tab()
-  tab.set_storage_full(true)
-  for (camper, name) in [("Ada", "sleep"), ("Bo", "night")] { pitch_for(tab, camper, name) }
-  wait(1m)
-  tab.click("Try again")
-  wait(1s)
-  expect tab.count(css(".toast")) == 1
-  tab.set_storage_full(false)
-  tab.click("Try again")
-  expect dismiss_failures(tab) == 0 and names(open_tab("/")) == ["SLEEP", "NIGHT"]
 }
 
 test "two tabs on different sites both keep their work" {

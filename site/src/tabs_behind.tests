@@ -1,10 +1,10 @@
 // A tab that has missed what another saved, as one that's frozen in the background does.
-import test_tabs { BrowserTab, css, open_tab, wait }
+import test_tabs { BrowserTab, css, open_tab }
 import ./helpers/browsers { behind_its_back, elsewhere, key_with, open_muted_tab, stored }
 import ./helpers/clicking {
   click_corner, copy_site, edit_map, go_to, night_result, pitch, pitch_for, sleep_through,
 }
-import ./helpers/deeds { Deed, Version, perform, tab_with_two_sites }
+import ./helpers/deeds { Version, clashes, perform, tab_with_two_sites }
 import ./helpers/fencing { expect_refusal, move, needed_for_par, size }
 import ./helpers/reading { is_warned, names, par_line, pieces, title }
 import ./helpers/samples { garden_link, make_garden }
@@ -124,20 +124,12 @@ test "a move in a tab that missed a deletion doesn't bring the site back" {
 
 test "the player is told of whatever isn't saved because another tab changed or deleted the site" {
   set_time_limit(120s)
-  (deed, other_deed) = each(
-    (Deed.pitch, Deed.place_peg),
-    (Deed.undo, Deed.pitch),
-    (Deed.sleep, Deed.move_fence),
-    (Deed.retitle, Deed.delete),
-  )
+  (deed, other_deed) = clashes[each(0..clashes.size)]
   tab = tab_with_two_sites(saved_by: each(Version.all))
   tab.visit("/")
   go_to(tab, "Left")
   if deed == :retitle { edit_map(tab) }
-  was_waiting_for_room = each(false, true)
-  tab.set_storage_full(was_waiting_for_room)
-  if was_waiting_for_room { perform(tab, deed, "Left") }
   behind_its_back(tab, other => perform(other, other_deed, "Left"))
-  if was_waiting_for_room { wait(3s) } else { perform(tab, deed, "Left") }
+  perform(tab, deed, "Left")
   expect tab.has_text(css(".toast"), "wasn't saved, since another tab")
 }

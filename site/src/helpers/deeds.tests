@@ -86,3 +86,8 @@ pub fn sites_gained(deed: Deed) -> Int {
     else => 0
   }
 }
+
+// In each pair, the first no longer fits once another tab has done the second.
+pub const clashes: List<(Deed, Deed)> = [
+  (:pitch, :place_peg), (:undo, :pitch), (:sleep, :move_fence), (:retitle, :delete),
+]

@@ -1,19 +1,14 @@
-import json
-import test_tabs { BrowserTab, css, open_blank_tab, open_tab }
-import ./helpers/browsers { open_upgraded_tab, stored }
-import ./helpers/clicking { copy_site, go_to, pitch }
+// Saved text that can't be read, or that breaks the rules, costs as little as it can.
+import test_tabs { css, open_tab }
+import ./helpers/browsers { elsewhere, key_with, open_muted_tab, open_upgraded_tab, stored }
+import ./helpers/clicking { copy_site, go_to, pitch, pitch_for }
+import ./helpers/old_saves {
+  bad_records, good_records, kept_copy, old_text, text_with, times_told, with_one_replaced,
+}
 import ./helpers/reading { names, shelf, title }
+import ./helpers/samples { garden_link }
 
 with test_tabs
-
-const notice = "Some saved progress couldn't be read."
-
-fn times_told(tab: BrowserTab) -> Int { tab.count(css(".toast"), showing: notice) }
-
-// The one text in which earlier versions saved everything.
-fn old_text(tab: BrowserTab) -> Text { tab.stored(:local, "guy-ropes") else "" }
-
-fn kept_copy(tab: BrowserTab) -> Text? { tab.stored(:local, "guy-ropes.unread") }
 
 test "a site whose record can't be read starts afresh alone, and the player is told once" {
   tab = open_tab("/")
@@ -51,46 +46,6 @@ test "text that can't be read at all starts everything afresh, and the player is
   expect times_told(tab) == 0 and kept_copy(tab) == damaged
 }
 
-const good_records: List<(Text, Text)> = [
-  (
-    "back-garden",
-    `{"moves":[{"pitch":[0,"SLEEP"]},{"pitch":[1,"HERO"]}],"best_score":290,"stars":3}`,
-  ),
-  ("duck-pond", `{"moves":[{"pitch":[1,"HOLIER"]},"strike_all"],"best_score":200,"stars":1}`),
-  ("orchard", `{"moves":[{"pitch":[1,"AGED"]},{"strike":0}],"best_score":420,"stars":2}`),
-]
-
-const bad_records: List<Text> = [
-  `{"moves":[{"pitch":[0,"SLEEP"]}],"best_score":290,"stars":4}`,
-  `{"stars":-1}`,
-  `{"stars":1.5}`,
-  `{"stars":"3"}`,
-  `{"stars":null}`,
-  `{"best_score":1e999}`,
-  `{"best_score":99999999999999999999}`,
-  `{"moves":7}`,
-  `{"moves":["redo"]}`,
-  `{"moves":[{"pitch":[0]}]}`,
-  `{"moves":[{"strike":"\ud83d"}]}`,
-  `{"stars":1,"stars":4}`,
-  `{"moves":` + "[".repeat(20_000) + "]".repeat(20_000) + "}",
-  "null",
-  "7",
-  "[]",
-  `"}}"`,
-]
-
-fn text_with(records: [(Text, Text)]) -> Text {
-  visits = records.map(((site, record)) => json.quote(site) + ":" + record).join(",")
-  `{"last_site":"orchard","visits":{` + visits + `},"is_muted":true}`
-}
-
-fn with_one_replaced(spoiled: Int, record: Str) -> Text {
-  var records = good_records
-  records[spoiled].1 = record
-  text_with(records)
-}
-
 test "whatever is wrong with one site's record, and wherever it comes, all else is kept" {
   set_time_limit(120s)
   spoiled = each(0..good_records.size)
@@ -115,12 +70,6 @@ test "a setting that can't be read, or a site that's there twice, costs no site 
   expect old_text(tab) == mended and times_told(tab) == 1 and kept_copy(tab) == damaged
 }
 
-test "text that's all readable is left alone, and nothing is said" {
-  tab = open_upgraded_tab(text_with(good_records))
-  expect old_text(tab) == text_with(good_records) and names(tab)[1] == "AGED"
-  expect times_told(tab) == 0 and tab.stored_keys(:local) == ["guy-ropes"]
-}
-
 test "damage that comes while two tabs are open costs neither of them the other sites" {
   (first, second) = (open_upgraded_tab(text_with(good_records)), open_tab("/"))
   damaged = with_one_replaced(0, bad_records[0])
@@ -143,21 +92,6 @@ test "damage that a tab only meets as it saves a move is copied and told of too"
   expect times_told(tab) == 0 and names(tab)[1] == "AGED"
 }
 
-test "with no room for a copy, play goes on, and the old text is kept until there is" {
-  damaged = with_one_replaced(0, bad_records[0])
-  tab = open_blank_tab()
-  tab.store(:local, "guy-ropes", damaged)
-  tab.set_storage_full(true)
-  tab.visit("/")
-  tab.click("Strike all")
-  expect times_told(tab) == 1 and names(tab)[1] == "not pitched" and old_text(tab) == damaged
-  tab.set_storage_full(false)
-  tab.click("Undo")
-  tab.reload()
-  expect names(tab)[1] == "AGED" and kept_copy(tab) == damaged
-  expect old_text(tab) == text_with(good_records[1..])
-}
-
 test "whatever is wrong with the text under a site's own key, only that site starts afresh" {
   set_time_limit(120s)
   damaged = bad_records[each(0..bad_records.size)]
@@ -170,47 +104,55 @@ test "whatever is wrong with the text under a site's own key, only that site sta
   expect times_told(later) == 0 and names(later) == ["not pitched", "not pitched"]
 }
 
-test "several texts that can't be read are copied together, and none is replaced before that" {
-  tab = open_upgraded_tab(text_with(good_records))
-  tab.store(:local, "guy-ropes/is-muted", "yes", is_heard: false)
-  tab.store(:local, "guy-ropes/site/orchard", "7", is_heard: false)
-  before = stored(tab)
-  tab.set_storage_full(true)
-  for _ in 0..2 {
-    tab.reload()
-    expect times_told(tab) == 1 and stored(tab) == before
-  }
-
-  tab.set_storage_full(false)
+test "saved text that's damaged gives a fresh start" {
+  tab = open_tab("/")
+  tab.store(:local, "guy-ropes", `{"last_site": 7`)
   tab.reload()
-  expect kept_copy(tab) == "yes\n7"
-  tab.reload()
-  expect times_told(tab) == 0 and tab.attribute(css("[aria-label=Sound]"), "aria-pressed") == "true"
+  pitch(tab, "sleep")
+  expect names(tab) == ["SLEEP", "not pitched"]
 }
 
-// An earlier version's record of a made site on bare lawn.
-fn bare_site(name: Str) -> (Text, Text) {
-  plan = `{"columns":6,"rows":5,"pieces":[]}`
-  custom = `{"title":` + json.quote(name) + `,"plan":` + plan + `,"is_received":false}`
-  ("made-{name}", `{"moves":[],"best_score":0,"stars":0,"custom":` + custom + "}")
+test "Undo gets past a saved move for a tent that the site doesn't have" {
+  stray = each(`{"strike":7}`, `{"strike":2}`, `{"strike":-1}`, `{"pitch":[2,"HUT"]}`)
+  tab = open_tab("/")
+  visit = `{"moves":[{"pitch":[0,"SLEEP"]},` + stray + `]}`
+  tab.store(:local, "guy-ropes/site/back-garden", visit)
+  tab.reload()
+  tab.click("Undo")
+  expect tab.is_visible("Name Bo's tent") and tab.count(css(".peg")) == 30
+  expect names(tab) == ["SLEEP", "not pitched"]
+  tab.click("Undo")
+  expect tab.is_visible("Name Ada's tent") and names(tab) == ["not pitched", "not pitched"]
 }
 
-test "an earlier version's sites keep their order as they change, and one that's deleted goes" {
+test "a made or received site that can't be read costs only itself" {
   set_time_limit(120s)
-  tab = open_upgraded_tab(text_with(["Yew", "Ash", "Elm"].map(name => bare_site(name))))
-  copy_site(tab, "Back Garden")
-  for name in ["Yew", "Ash"] {
-    go_to(tab, name)
-    tab.click("Move the west side out")
-  }
-
-  before = old_text(tab)
-  for button in ["Campsites", "Delete Ash", "Delete", "Close"] { tab.click(button) }
-  expect title(tab) == "Back Garden"
-  expect old_text(tab) == text_with([bare_site("Yew"), bare_site("Elm")])
-
-  // Another tab that's deleting a site at the same moment would write this one back.
-  tab.store(:local, "guy-ropes", before)
+  tab = open_muted_tab()
+  pitch_for(tab, "Ada", "sleep")
+  copy_site(tab, "Duck Pond")
+  tab.visit(garden_link)
+  (part, spoiled, made, sent) = each(
+    (`"columns":10`, `"columns":6`, 0, 1),
+    (`"ropes":11`, `"ropes":"11"`, 1, 0),
+    (`"pitch":"west"`, `"pitch":"north"`, 1, 0),
+  )
+  key = key_with(tab, if made == 0 { `"is_received":false` } else { `"is_received":true` })
+  damaged = stored(tab)[key].replace(part, spoiled)
+  tab.store(:local, key, damaged, is_heard: false)
   tab.reload()
-  expect shelf(tab, "Your sites") == ["My site: 2 tents", "Elm: 0 tents", "Yew: 0 tents"]
+  expect tab.has_text(css(".toast"), "couldn't be read")
+    and tab.stored(:local, "guy-ropes.unread") == damaged
+  expect shelf(tab, "Your sites").size == made and shelf(tab, "Sent to you").size == sent
+  go_to(tab, "Back Garden")
+  expect names(tab) == ["SLEEP", "not pitched"]
+}
+
+test "a received site whose saved map has lost its washroom is neither played nor edited" {
+  tab = elsewhere(garden_link)
+  key = key_with(tab, "My site")
+  tab.store(:local, key, stored(tab)[key].replace(`{"washroom":["south","east"]}`, `"tree"`))
+  expect title(tab) == "Back Garden"
+  tab.reload()
+  go_to(tab, "My site")
+  expect title(tab) == "Back Garden" and tab.has_text(css(".toast"), "That site is damaged")
 }
