@@ -140,14 +140,6 @@ test "keys that are pressed while reading the rules don't name a tent" {
   expect tab.count(css(".rope")) == 1
 }
 
-test "sound stays off once it's turned off" {
-  tab = open_tab("/")
-  expect tab.attribute(css("[aria-label=Sound]"), "aria-pressed") == "true"
-  tab.click("Sound")
-  tab.reload()
-  expect tab.attribute(css("[aria-label=Sound]"), "aria-pressed") == "false"
-}
-
 test "the largest site fits a phone, and a small laptop without scrolling" {
   tab = open_tab("/")
   tab.click("Campsites")

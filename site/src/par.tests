@@ -1,4 +1,8 @@
 import random
+import test_tabs { css }
+import ./helpers/browsers { open_muted_tab }
+import ./helpers/clicking { copy_site, night_result, pitch_for }
+import ./helpers/reading { names, par_line, title }
 import ./sites
 
 const garden = sites.tour[0].ground
@@ -32,4 +36,26 @@ test "a long afternoon's moves come down to a few" {
 
   par = set_by(garden, made) else panic("the loop ends on a quiet night")
   expect par.is_borne_out(garden) and par.moves.size <= 6
+}
+
+test "a copy has no par until a quiet night, and then has the most ropes of any" with test_tabs {
+  tab = open_muted_tab()
+  pegs = tab.texts(css(".peg"))
+  copy_site(tab, "Back Garden")
+  tab.click("Play")
+  expect title(tab) == "My site" and tab.texts(css(".peg")) == pegs
+  expect par_line(tab).starts_with("No par") and tab.is_visible("No par yet")
+  pitch_for(tab, "Ada", "sleep")
+  pitch_for(tab, "Bo", "home")
+  expect night_result(tab) == ("0", "0 of 3 stars") and par_line(tab).starts_with("No par")
+  for (name, score, stars, par) in [
+    ("hut", "280", 3, 8), ("hero", "290", 3, 9), ("hut", "280", 2, 9),
+  ] {
+    pitch_for(tab, "Bo", name)
+    expect night_result(tab) == (score, "{stars} of 3 stars") and par_line(tab) == "Par {par}"
+    expect tab.is_visible("{par} and no trips for ★★★")
+  }
+
+  tab.reload()
+  expect title(tab) == "My site" and names(tab) == ["SLEEP", "HUT"] and par_line(tab) == "Par 9"
 }

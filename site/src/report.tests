@@ -1,6 +1,8 @@
 import test_tabs { becomes_true, css, open_tab, role, wait }
+import ./helpers/browsers { open_muted_tab }
 import ./helpers/clicking { camp_on, pitch, sleep_through }
 import ./helpers/reading { advice, names }
+import ./helpers/samples { make_garden, win_the_last_site }
 
 with test_tabs
 
@@ -138,4 +140,32 @@ test "a rope under a tent, behind its door, trips nobody" {
   sleep_through(tab)
   expect tab.texts(css("dd")) == ["400", "240", "640"]
   expect tab.is_visible(role(:img, "3 of 3 stars"))
+}
+
+test "a quiet night leads on to the next site" {
+  tab = open_tab("/")
+  pitch(tab, "sleep")
+  pitch(tab, "hut")
+  sleep_through(tab)
+  tab.click("On to Duck Pond")
+  expect tab.texts(css(".pitch")) == ["Ada", "Bo", "Cleo"] and tab.count(css(".dark.app")) == 0
+}
+
+test "the last site can be won, and leads to the wild one" {
+  tab = open_tab("/")
+  win_the_last_site(tab)
+  expect tab.texts(css("dd")) == ["600", "360", "960"]
+  tab.click("On to Wild Camping")
+  expect tab.texts(css("h2")) == ["Wild Camping"]
+}
+
+test "a made site's stars aren't among the 27, and its night leads nowhere" {
+  tab = open_muted_tab()
+  make_garden(tab)
+  sleep_through(tab)
+  expect tab.is_visible("A quiet night") and tab.count(css(".onward")) == 0
+  tab.click("Campsites")
+  expect tab.is_visible("0 of 27 stars") and tab.name_of(css(".made .stars")) == "3 of 3 stars"
+  tab.click(css(".site strong", text: "Back Garden"))
+  expect names(tab) == ["not pitched", "not pitched"] and tab.count(css(".best, .sharing")) == 0
 }

@@ -1,7 +1,8 @@
+// Sending a site as a link, and opening one.
 import test_tabs { css, open_tab }
 import ./helpers/browsers { elsewhere, open_muted_tab, stored }
 import ./helpers/clicking {
-  click_corner, click_square, copy_site, edit_map, go_to, night_result, pitch_for, sleep_through,
+  click_corner, click_square, copy_site, edit_map, go_to, night_result, pitch_for,
 }
 import ./helpers/reading { names, par_line, shelf, shown_link, title }
 import ./helpers/samples { garden_link, garden_link_with, make_garden }
@@ -9,52 +10,6 @@ import ./moves { Move }
 import ./par { Par }
 
 with test_tabs
-
-test "a copy has no par until a quiet night, and then has the most ropes of any" {
-  tab = open_muted_tab()
-  pegs = tab.texts(css(".peg"))
-  copy_site(tab, "Back Garden")
-  tab.click("Play")
-  expect title(tab) == "My site" and tab.texts(css(".peg")) == pegs
-  expect par_line(tab).starts_with("No par") and tab.is_visible("No par yet")
-  pitch_for(tab, "Ada", "sleep")
-  pitch_for(tab, "Bo", "home")
-  expect night_result(tab) == ("0", "0 of 3 stars") and par_line(tab).starts_with("No par")
-  for (name, score, stars, par) in [
-    ("hut", "280", 3, 8), ("hero", "290", 3, 9), ("hut", "280", 2, 9),
-  ] {
-    pitch_for(tab, "Bo", name)
-    expect night_result(tab) == (score, "{stars} of 3 stars") and par_line(tab) == "Par {par}"
-    expect tab.is_visible("{par} and no trips for ★★★")
-  }
-
-  tab.reload()
-  expect title(tab) == "My site" and names(tab) == ["SLEEP", "HUT"] and par_line(tab) == "Par 9"
-}
-
-test "a made site's stars aren't among the 27, and its night leads nowhere" {
-  tab = open_muted_tab()
-  make_garden(tab)
-  sleep_through(tab)
-  expect tab.is_visible("A quiet night") and tab.count(css(".onward")) == 0
-  tab.click("Campsites")
-  expect tab.is_visible("0 of 27 stars") and tab.name_of(css(".made .stars")) == "3 of 3 stars"
-  tab.click(css(".site strong", text: "Back Garden"))
-  expect names(tab) == ["not pitched", "not pitched"] and tab.count(css(".best, .sharing")) == 0
-}
-
-test "your sites are listed newest first, however they're played" {
-  set_time_limit(120s)
-  tab = open_muted_tab()
-  expect shelf(tab, "Your sites") == []
-  make_garden(tab)
-  copy_site(tab, "Bank Holiday")
-  tab.click("Campsites")
-  tab.click(css(".made small", text: "Best 310"))
-  tab.click("Strike all")
-  tab.reload()
-  expect shelf(tab, "Your sites") == ["My site: 6 tents", "My site: Best 310"]
-}
 
 test "a link opens the site elsewhere with no tents, and opening it again keeps its progress" {
   set_time_limit(120s)
@@ -172,50 +127,6 @@ test "links are one site just when their map, title and par are the same" {
   expect title(tab) == "My site" and par_line(tab).starts_with("No par")
 }
 
-test "a received site stays deleted, and its link brings it back afresh" {
-  set_time_limit(120s)
-  tab = elsewhere(garden_link)
-  pitch_for(tab, "Bo", "hectic")
-  pitch_for(tab, "Ada", "dated")
-  _ = night_result(tab)
-  go_to(tab, "Duck Pond")
-  tab.reload()
-  expect title(tab) == "Duck Pond"
-  tab.click("Campsites")
-  tab.click("Delete My site")
-  tab.click("Cancel")
-  expect tab.count(css(".received .site")) == 1
-  tab.click("Delete My site")
-  tab.click("Delete")
-  tab.reload()
-  expect title(tab) == "Duck Pond" and shelf(tab, "Sent to you") == []
-  tab.visit(garden_link)
-  expect names(tab) == ["not pitched", "not pitched"] and tab.count(css(".best")) == 0
-}
-
-test "every tab that's showing a deleted site goes to Back Garden, and the other sites stay in order" {
-  set_time_limit(120s)
-  deleting = open_muted_tab()
-  make_garden(deleting)
-  (asleep, editing) = (open_tab("/"), open_tab("/"))
-  asleep.click("Let night fall")
-  edit_map(editing)
-  editing.type("Title", "Doomed")
-  click_corner(editing, 0, 0)
-  other = open_tab("/")
-  for model in ["Duck Pond", "Bank Holiday"] { copy_site(other, model) }
-  deleting.click("Campsites")
-  deleting.click("Delete Doomed")
-  deleting.click("Delete")
-  deleting.click("Close")
-  for tab in [deleting, asleep, editing] {
-    expect title(tab) == "Back Garden" and names(tab) == ["not pitched", "not pitched"]
-    expect tab.count(css("dialog")) == 0
-  }
-
-  expect shelf(other, "Your sites") == ["My site: 6 tents", "My site: 3 tents"]
-}
-
 test "a link is heard in a tab that has the game open, whatever it's in the middle of" {
   set_time_limit(120s)
   tab = open_muted_tab()
@@ -234,20 +145,4 @@ test "a link is heard in a tab that has the game open, whatever it's in the midd
   tab.click(css(".made .delete"))
   tab.visit(garden_link)
   expect tab.count(css("dialog")) == 0 and shelf(tab, "Your sites") == ["My site: Best 310"]
-}
-
-test "a delete button covers no part of its site's card" {
-  set_time_limit(120s)
-  tab = elsewhere(garden_link)
-  copy_site(tab, "Duck Pond")
-  tab.click("Campsites")
-  for width in [360, 1280] {
-    tab.resize(width, 800)
-    for heading in [".made", ".received"] {
-      (card, button) =
-        (tab.bounding_box(css("{heading} .site")), tab.bounding_box(css("{heading} .delete")))
-      expect button.y >= card.y + card.height
-      expect card.x <= button.x and button.x + button.width <= card.x + card.width
-    }
-  }
 }

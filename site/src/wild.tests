@@ -1,7 +1,10 @@
+import test_tabs { BrowserTab, css, open_blank_tab, open_tab, wait }
 import time { Date }
 import ./camp { Camp }
 import ./ground
+import ./helpers/clicking { go_to }
 import ./helpers/grid { expect_on_the_grid, expect_ties_go_to }
+import ./helpers/samples { win_the_last_site }
 import ./night
 import ./sites
 import ./warden
@@ -58,4 +61,91 @@ test "a day always has the same site" {
 test "turning a site over swaps east and west" {
   land = ground.read("A . . . B\n =>=   *\n. . C . .\n ~ # @ w\n. . . . .")
   expect turned_over(land) == ground.read("B . . . A\n *   =<=\n. . C . .\n w @ # ~\n. . . . .")
+}
+
+test "the wild site lasts through a reload, and is new the next day" with test_tabs {
+  tab = open_tab("/")
+  go_to(tab, "Wild Camping")
+  pegs = tab.texts(css(".peg"))
+  tab.click("Ask the warden")
+  tab.click("Pitch")
+  tab.reload()
+  expect tab.texts(css(".peg")) == pegs and tab.count(css(".pitch.up")) == 1
+  tab.close()
+  wait(24h)
+  next_day = open_tab("/")
+  expect next_day.texts(css("h2")) == ["Wild Camping"]
+  expect next_day.texts(css(".peg")) != pegs and next_day.count(css(".pitch.up")) == 0
+}
+
+fn wild_tab_in(zone: Str) -> BrowserTab {
+  tab = open_blank_tab(browser: zone)
+  tab.set_time_zone(zone)
+  tab.visit("/")
+  go_to(tab, "Wild Camping")
+  tab
+}
+
+fn is_on_wild_site_for(tab: BrowserTab, day: Str) -> Bool {
+  tab.is_visible("The pegs for {day}. There are new ones every day.")
+}
+
+// A test begins just after 09:00 UTC on 1 March. That's 23:00 the day before in Honolulu.
+test "the wild site changes at the player's own midnight, to the one that others have that day"
+    with test_tabs {
+  london = wild_tab_in("Europe/London")
+  honolulu = wild_tab_in("Pacific/Honolulu")
+  expect is_on_wild_site_for(london, "2027-03-01") and is_on_wild_site_for(honolulu, "2027-02-28")
+  expect honolulu.texts(css(".peg")) != london.texts(css(".peg"))
+  wait(1h)
+  honolulu.reload()
+  expect is_on_wild_site_for(honolulu, "2027-03-01")
+  expect honolulu.texts(css(".peg")) == london.texts(css(".peg"))
+}
+
+test "east of Greenwich, the next wild site comes before midnight UTC" with test_tabs {
+  tokyo = wild_tab_in("Asia/Tokyo")
+  wait(5h)
+  go_to(tokyo, "Wild Camping")
+  expect is_on_wild_site_for(tokyo, "2027-03-01")
+  wait(1h)
+  go_to(tokyo, "Wild Camping")
+  expect is_on_wild_site_for(tokyo, "2027-03-02")
+}
+
+test "Wild Camping opens today's site, even if the list has been open since yesterday"
+    with test_tabs {
+  tab = open_tab("/")
+  tab.click("Campsites")
+  wait(20h)
+  tab.click(css(".site strong", text: "Wild Camping"))
+  expect is_on_wild_site_for(tab, "2027-03-02")
+  tab.click("Ask the warden")
+  tab.click("Pitch")
+  tab.reload()
+  expect tab.count(css(".pitch.up")) == 1
+}
+
+type WayIn = list | end_of_tour | reload
+
+test "every way into the wild site goes by the date of the last step, however long that waited"
+    with test_tabs {
+  set_time_limit(120s)
+  way = each(WayIn.all)
+  (pause, day) = each((14h, "2027-03-01"), (15h, "2027-03-02"), (24h * 31, "2027-04-01"))
+  tab = open_tab("/")
+  match way {
+    :list => tab.click("Campsites")
+    :end_of_tour => win_the_last_site(tab)
+    :reload => go_to(tab, "Wild Camping")
+  }
+
+  wait(pause)
+  match way {
+    :list => tab.click(css(".site strong", text: "Wild Camping"))
+    :end_of_tour => tab.click("On to Wild Camping")
+    :reload => tab.reload()
+  }
+
+  expect is_on_wild_site_for(tab, day)
 }

@@ -1,11 +1,13 @@
 // The sites that many tests start from.
-import test_tabs { BrowserTab }
+import test_tabs { BrowserTab, css }
 import ../custom { Custom, Title }
 import ../links
 import ../par { Par }
 import ../plans
 import ../sites
-import ./clicking { click_corner, click_square, copy_site, night_result, pitch_for }
+import ./clicking {
+  click_corner, click_square, copy_site, go_to, night_result, pitch, pitch_for, sleep_through,
+}
 
 pub const garden_plan = plans.copy_of(sites.tour[0].ground)
 
@@ -38,4 +40,17 @@ pub const garden_link = "/#site=g2wtPm3ZcEdNeSBzaXRlgjQH8RNiwoP3AUZIRUNUSUPCg_cA
 pub fn garden_link_with(title: Title = "My site", best: Par) -> Text {
   site = Custom { title, plan: garden_plan, par: best }
   "/#site={links.write(site) else panic("it has a par")}"
+}
+
+pub fn win_the_last_site(tab: BrowserTab) {
+  go_to(tab, "Bank Holiday")
+  for (camper, name) in [
+    ("Cleo", "hoeing"), ("Bo", "crafts"), ("Ada", "railed"),
+    ("Dev", "shoves"), ("Finn", "dilate"), ("Edie", "negate"),
+  ] {
+    tab.click(css(".who", text: camper))
+    pitch(tab, name)
+  }
+
+  sleep_through(tab)
 }
