@@ -107,8 +107,8 @@ class Tab:
     def shows(self, selector, *texts):
         self.expect(f"{matches(selector)}.map(it => it.textContent).sort()", sorted(texts))
 
-    def click(self, name):
-        button = (f"{matches('button')}.find(it => "
+    def click(self, name, within="body"):
+        button = (f"{matches(within + ' button')}.find(it => "
                   f"(it.ariaLabel ?? it.textContent).includes({json.dumps(name)}))")
         self.expect(f"!!{button}", True)
         self.run(f"{button}.click()")
@@ -129,6 +129,8 @@ def matches(selector):
 
 
 SUBMIT = "document.querySelector('#name').form.requestSubmit()"
+
+IS_TOLD = "document.body.textContent.includes('be saved on this device')"
 
 FILL = """for (let size = 1 << 22, filler = ''; size; size >>= 1) {
   try { localStorage.filler = filler + 'x'.repeat(size); filler = localStorage.filler } catch {}
@@ -173,7 +175,7 @@ def storage_fills_up(window):
     for name in ["sleep", "night"]:
         first.type(name)
         first.run(SUBMIT)
-        first.expect("document.body.textContent.includes('be saved on this device')", True)
+        first.expect(IS_TOLD, True)
         first.click("Dismiss")
         first.shows(".toast")
 
@@ -181,6 +183,27 @@ def storage_fills_up(window):
     first.run("delete localStorage.filler")
     first.reload()
     first.shows("li .name", "SLEEP", "NIGHT")
+
+
+def deleting_a_site_makes_room(window):
+    tab = window.open()
+    for name in ["Campsites", "Make a site", "Duck Pond"]:
+        tab.click(name)
+    tab.shows(".panel h2", "My site")
+    for name in ["Campsites", "Back Garden"]:
+        tab.click(name)
+    tab.shows(".panel h2", "Back Garden")
+    tab.run(FILL)
+    tab.type("sleep")
+    tab.run(SUBMIT)
+    tab.expect(IS_TOLD, True)
+    for name in ["Campsites", "Delete My site"]:
+        tab.click(name)
+    tab.click("Delete", within="dialog.confirm")
+    tab.expect(IS_TOLD, False)
+
+    # A new tab has only what was saved.
+    window.open().shows("li .name", "SLEEP", "not pitched")
 
 
 def main():
@@ -196,7 +219,7 @@ def main():
     cases = [(links_open_together, titles, is_slow)
              for titles in [("One", "Two"), ("One", "One")] for is_slow in [True, False]]
     cases += [(tent_is_pitched_as_a_link_loads, delay) for delay in [0, 0.1, 0.2, 0.3]]
-    cases += [(storage_fills_up,)]
+    cases += [(storage_fills_up,), (deleting_a_site_makes_room,)]
     with tempfile.TemporaryDirectory(ignore_cleanup_errors=True) as profile:
         browser = Browser(program, profile)
         try:

@@ -114,6 +114,20 @@ test "Undo goes back a change at a time, and takes no notice of refusals or of o
   expect pieces(tab) == ["a pond on column 1 of row 1"] and tab.is_disabled("Undo")
 }
 
+test "a seventh pitch and a second washroom are refused, and leave nothing to undo" {
+  set_time_limit(120s)
+  tab = open_muted_tab()
+  copy_site(tab, "Bank Holiday")
+  tab.click("Pitch")
+  tab.type("Facing", "east")
+  click_square(tab, 1, 1)
+  expect said(tab) == "That can't go there: a site has at most 6 pitches."
+  tab.click("Washroom")
+  click_square(tab, 2, 3)
+  expect said(tab) == "That can't go there: the site has a washroom already."
+  expect tab.is_disabled("Undo")
+}
+
 test "the largest map fits a phone, and a finger lands on the place that's drawn under it" {
   set_time_limit(120s)
   tab = open_blank_tab()

@@ -304,3 +304,29 @@ test "a par goes by the pegs that its night's ropes had, after a tent was rename
   expect size(friend) == (9, 7) and par_line(friend) == "Par 10"
   expect night_result(friend) == ("300", "3 of 3 stars")
 }
+
+test "a par's own night outlasts a reload, after other tents have freed a side" {
+  set_time_limit(120s)
+  tab = open_muted_tab()
+  copy_site(tab, "Back Garden")
+  for how in ["east side out", "north side out"] { move(tab, how) }
+  tab.click("Play")
+  pitch_for(tab, "Ada", "sleep")
+  pitch_for(tab, "Bo", "heal")
+  _ = night_result(tab)
+  expect par_line(tab) == "Par 9"
+  tab.click("Strike all")
+  pitch_for(tab, "Ada", "weld")
+  pitch_for(tab, "Bo", "seams")
+  edit_map(tab)
+  move(tab, "east side in")
+  expect size(tab) == (9, 8)
+  tab.click("Play")
+  tab.click("Strike all")
+  tab.reload()
+  edit_map(tab)
+  expect_refusal(tab, "Move the north side in", needed_for_par.replace("east", "north"))
+  for how in ["east side out", "north side in"] { move(tab, how) }
+  expect size(tab) == (10, 7) and par_line(tab) == "Par 9"
+  expect_refusal(tab, "Move the east side in", needed_for_par)
+}

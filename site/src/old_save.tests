@@ -4,8 +4,8 @@ import test_tabs { css, role }
 import ./helpers/browsers { open_upgraded_tab, stored }
 import ./helpers/clicking { copy_site, go_to }
 import ./helpers/old_saves { good_records, old_text, text_with, times_told }
-import ./helpers/reading { is_sound_on, names, par_line, shelf, title }
-import ./helpers/samples { make_garden }
+import ./helpers/reading { is_in_editor, is_sound_on, names, par_line, shelf, title }
+import ./helpers/samples { garden_plan, make_garden }
 
 with test_tabs
 
@@ -62,4 +62,10 @@ test "an earlier version's sites keep their order as they change, and one that's
   tab.store(:local, "guy-ropes", before)
   tab.reload()
   expect shelf(tab, "Your sites") == ["My site: 2 tents", "Elm: 0 tents", "Yew: 0 tents"]
+}
+
+test "a new tab opens in the editor, if that's where an earlier version left the player" {
+  record = `{"custom":{"title":"My site","plan":` + json.encode(garden_plan) + "}}"
+  tab = open_upgraded_tab(`{"last_site":"editing-made-1","visits":{"made-1":` + record + "}}")
+  expect title(tab) == "My site" and is_in_editor(tab) and tab.is_enabled("Play")
 }

@@ -1,8 +1,8 @@
 // The Campsites dialog: what it lists, and what choosing a site does.
 import test_tabs { css, open_tab }
 import ./helpers/browsers { elsewhere, open_muted_tab }
-import ./helpers/clicking { copy_site, go_to, pitch }
-import ./helpers/reading { names, shelf }
+import ./helpers/clicking { copy_site, go_to, pitch, start_bare }
+import ./helpers/reading { is_in_editor, names, shelf, title }
 import ./helpers/samples { garden_link, make_garden }
 
 with test_tabs
@@ -37,6 +37,18 @@ test "your sites are listed newest first, however they're played" {
   tab.click("Strike all")
   tab.reload()
   expect shelf(tab, "Your sites") == ["My site: 6 tents", "My site: Best 310"]
+}
+
+test "a site that can't be played yet is marked, and choosing it opens its editor" {
+  set_time_limit(120s)
+  tab = open_muted_tab()
+  start_bare(tab, 6, 5)
+  go_to(tab, "Back Garden")
+  expect not is_in_editor(tab)
+  tab.click("Campsites")
+  expect tab.texts(css(".made .note")) == ["Unfinished"]
+  tab.click(css(".made .site"))
+  expect title(tab) == "My site" and is_in_editor(tab)
 }
 
 test "a delete button covers no part of its site's card" {

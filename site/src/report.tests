@@ -1,6 +1,6 @@
 import test_tabs { becomes_true, css, open_tab, role, wait }
 import ./helpers/browsers { open_muted_tab }
-import ./helpers/clicking { camp_on, pitch, sleep_through }
+import ./helpers/clicking { camp_on, pitch, pitch_for, sleep_through }
 import ./helpers/reading { advice, names }
 import ./helpers/samples { make_garden, win_the_last_site }
 
@@ -60,6 +60,22 @@ test "one camper who trips costs the bonus" {
   sleep_through(tab)
   expect tab.texts(css(".progress")) == ["made it", "tripped once"]
   expect tab.texts(css("dd")) == ["100", "0", "100"] and tab.is_visible(role(:img, "1 of 3 stars"))
+}
+
+test "each night has a headline, and says what the next star takes" {
+  tab = camp_on("Back Garden", [])
+  for (ada, bo, headline, score, goal) in [
+    ("sleep", "dream", "Utter mayhem", "0", "Get half of the campers there safely for a star."),
+    ("hose", "aged", "Bumps in the night", "100", "Get everyone there safely for the second star."),
+    ("sleep", "hero", "A quiet night", "290", "The warden is impressed."),
+  ] {
+    pitch_for(tab, "Ada", ada)
+    pitch_for(tab, "Bo", bo)
+    sleep_through(tab)
+    expect tab.texts(css(".result h3, .total dd, .next-star")) == [headline, score, goal]
+    tab.click("Back to daylight")
+    tab.click("Strike all")
+  }
 }
 
 test "the list of tents, the crosses and the night all show the same trips" {

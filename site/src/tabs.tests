@@ -7,7 +7,7 @@ import ./helpers/clicking {
   click_corner, click_square, copy_site, edit_map, go_to, pitch, pitch_for,
 }
 import ./helpers/fencing { expect_progress, move, size }
-import ./helpers/reading { names, par_line, pieces, readiness, title }
+import ./helpers/reading { is_sound_on, names, par_line, pieces, readiness, title }
 import ./helpers/samples { make_garden }
 import ./play { Play }
 import ./sites
@@ -72,6 +72,13 @@ test "another tab's move leaves a half-typed name alone" {
   expect names(first) == ["SLEEP", "not pitched"] and first.value("Name Bo's tent") == "hu"
 }
 
+test "turning the sound off in one tab turns it off in another" {
+  (first, second) = (open_tab("/"), open_tab("/"))
+  expect is_sound_on(second)
+  first.click("Sound")
+  expect not is_sound_on(first) and not is_sound_on(second)
+}
+
 test "a par that's set in one tab shows in another, and leaves its half-typed name alone" {
   first = open_muted_tab()
   copy_site(first, "Back Garden")
@@ -84,6 +91,21 @@ test "a par that's set in one tab shows in another, and leaves its half-typed na
   first.click("Let night fall")
   expect second.is_visible("11 and no trips for ★★★") and second.value("Name Bo's tent") == "hu"
   expect names(second) == ["DATED", "HECTIC"]
+}
+
+test "another tab's new title comes with no notice, and its new fence with one" {
+  set_time_limit(120s)
+  first = open_muted_tab()
+  copy_site(first, "Back Garden")
+  first.click("Play")
+  pitch_for(first, "Ada", "sleep")
+  second = open_tab("/")
+  edit_map(second)
+  second.type("Title", "Ours")
+  expect title(first) == "Ours" and first.count(css(".toast")) == 0
+  move(second, "south side out")
+  expect first.has_text(css(".toast"), "This site's map was changed in another tab.")
+  expect names(first) == ["SLEEP", "not pitched"] and size(first) == (9, 8)
 }
 
 test "a tab that's playing follows another's changes, into the editor if it has to" {
