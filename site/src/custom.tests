@@ -1,3 +1,4 @@
+import json
 import random
 import ./camp { Camp }
 import ./geometry { Point }
@@ -7,6 +8,7 @@ import ./helpers/samples { garden_plan }
 import ./links
 import ./plans { Piece }
 import ./play
+import ./visits { Visit }
 import ./warden
 
 test "par is the most ropes that the maker has had on a quiet night" {
@@ -195,4 +197,22 @@ test "tents that freed one side never hold back another that the par's night is 
 
     expect own.par?.ropes == 9 and opens(own)
   }
+}
+
+test "the moves of a par's night are saved apart only when its link has others" {
+  as_set = widened().after_night(round_the_east)
+  freed = as_set.moving_fence(east_in, [:pitch(0, "SLEEP"), :pitch(1, "HERO")])
+  heal = `[{"pitch":[0,"SLEEP"]},{"pitch":[1,"HEAL"]}]`
+  hero = `[{"pitch":[0,"SLEEP"]},{"pitch":[1,"HERO"]}]`
+  (own, ending) = each(
+    (widened(), `"is_received":false}`),
+    (as_set, `"par":{"ropes":9,"moves":` + heal + `},"is_received":false}`),
+    (
+      freed,
+      `"par":{"ropes":9,"moves":` + hero + `},"is_received":false,"night_moves":` + heal + "}",
+    ),
+  )
+  site = `{"title":"My site","plan":` + json.encode(own.plan) + "," + ending
+  text = `{"moves":[],"best_score":0,"stars":0,"custom":` + site + "}"
+  expect json.encode(Visit { custom: own }) == text and json.try_decode<Visit>(text)?.custom == own
 }

@@ -1,9 +1,14 @@
 // Where a tab opens, and where a reload leaves it.
-import test_tabs { open_tab, wait }
-import ./helpers/browsers { open_muted_tab }
+import json
+import test_tabs { css, open_blank_tab, open_tab, wait }
+import ./custom { Custom }
+import ./helpers/browsers { open_muted_tab, stored }
 import ./helpers/clicking { click_square, copy_site, edit_map, go_to }
 import ./helpers/deeds { Version, perform, shown, tab_with_two_sites }
 import ./helpers/reading { is_in_editor, title }
+import ./helpers/samples { garden_plan }
+import ./plans { Plan }
+import ./visits { Visit }
 
 with test_tabs
 
@@ -61,4 +66,45 @@ test "however a tab came to where it is, a reload leaves it there" {
   }
 
   expect shown(open_tab("/")) == shown(other)
+}
+
+const maps: List<(Text, Custom)> = [
+  ("made-ready", Custom { title: "Ready", plan: garden_plan }),
+  ("made-bare", Custom { title: "Bare", plan: Plan(6, 5) }),
+  ("received-whole", Custom { title: "Whole", plan: garden_plan, is_received: true }),
+  ("received-damaged", Custom { title: "Damaged", plan: Plan(6, 5), is_received: true }),
+]
+
+test "a saved place opens in play, in the editor or as Back Garden, and nothing is said" {
+  set_time_limit(120s)
+  (place, heading, is_editor) = each(
+    ("orchard", "The Orchard", false),
+    ("wild-2020-01-01", "Wild Camping", false),
+    ("made-ready", "Ready", false),
+    ("received-whole", "Whole", false),
+    ("made-bare", "Bare", true),
+    ("editing-made-bare", "Bare", true),
+    ("editing-made-ready", "Ready", true),
+    ("", "Back Garden", false),
+    ("made-deleted", "Back Garden", false),
+    ("received-damaged", "Back Garden", false),
+    ("editing-made-deleted", "Back Garden", false),
+    ("editing-received-whole", "Back Garden", false),
+    ("editing-orchard", "Back Garden", false),
+    ("editing-wild-2020-01-01", "Back Garden", false),
+  )
+  tab = open_blank_tab()
+  for (id, custom) in maps {
+    tab.store(:local, "guy-ropes/site/{id}", json.encode(Visit { custom }))
+  }
+
+  tab.store(:local, "guy-ropes/last-site", place)
+  tab.visit("/")
+  expect title(tab) == heading and is_in_editor(tab) == is_editor and tab.count(css(".toast")) == 0
+  expect stored(tab)["guy-ropes/last-site"] == place
+
+  // Now it has only its own place to go by.
+  tab.store(:local, "guy-ropes/last-site", "island")
+  tab.reload()
+  expect title(tab) == heading and is_in_editor(tab) == is_editor
 }
