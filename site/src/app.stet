@@ -19,17 +19,18 @@ import ./saved
 import ./sharing { Sharing }
 import ./sound { SoundSwitch }
 import ./stars { StarRow }
+import ./whereabouts
 
 view Page() {
   <div
     class="app {if game.is_night { "dark" } else { "light" }}"
-    on.keydown={if game.editing is none { naming.hear_key(event) }}
+    on.keydown={if not whereabouts.is_in_editor { naming.hear_key(event) }}
   >
     // Opening a link closes any dialog that would hide its site.
     <Masthead key={sharing.links_opened}/>
     <main>
-      if game.editing is some(id) {
-        if game.kept is some(own) { <Editor key={id} id={id} own={own}/> }
+      if whereabouts.place is :editor(id) {
+        if whereabouts.kept is some(own) { <Editor key={id} id={id} own={own}/> }
       } else {
         <Board key={game.site.id}/>
         <Panel/>
@@ -79,13 +80,13 @@ view Panel() {
         <span class="best"><StarRow earned={@visit.stars}/>"Best {@visit.best_score}"</span>
       }
       <p class="muted">{game.site.blurb}</p>
-      if game.kept is some(own) and not game.is_night {
+      if whereabouts.kept is some(own) and not game.is_night {
         if own.is_received {
-          <button class="small" on.click={game.make(own.plan)}>
+          <button class="small" on.click={whereabouts.make(own.plan)}>
             <Icon name={icons.copy_plus}/>"Make a copy"
           </button>
         } else {
-          <button class="small" on.click={game.open_editor(game.site.id)}>
+          <button class="small" on.click={whereabouts.open(:editor(game.site.id))}>
             <Icon name={icons.pencil_ruler}/>"Edit map or title"
           </button>
         }
@@ -98,7 +99,7 @@ view Panel() {
       <Roster/>
       <Nightfall/>
     }
-    if game.kept is some(own) { <Sharing own={own}/> }
+    if whereabouts.kept is some(own) { <Sharing own={own}/> }
     <PegList/>
   </section>
 }

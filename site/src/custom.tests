@@ -4,7 +4,7 @@ import ./camp { Camp }
 import ./geometry { Point }
 import ./ground { Direction }
 import ./helpers/grid { square }
-import ./helpers/samples { garden_plan }
+import ./helpers/samples { garden_plan, ground_of }
 import ./links
 import ./plans { Piece }
 import ./play
@@ -79,7 +79,7 @@ test "it can if only the tents that stand need it" {
 
 test "a side can cut campers off only while there's no par" {
   north_in = FenceMove { side: :north, is_out: false }
-  hedged = plans.copy_of(sites.find("hedge-gap").ground).adding(Piece(square(7, 5), :hedge))
+  hedged = plans.copy_of(ground_of("hedge-gap")).adding(Piece(square(7, 5), :hedge))
   own = Custom { plan: hedged }.moving_fence(north_in.reversed(), [])
   tents = wardens_tents(own.plan)
   expect own.moving_fence(north_in, tents) == Custom { plan: hedged }

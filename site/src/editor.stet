@@ -2,18 +2,18 @@
 import icons { Icon }
 import unicode
 import ./custom { Custom, Title }
-import ./game
 import ./ground { Direction }
 import ./making { Tool }
 import ./plans { Capital }
 import ./saved
 import ./sharing { Sharing }
+import ./whereabouts
 import ./wording
 
 pub view EditorPanel(id: Text, own: Custom) {
   // The field isn't focused after a tap, since a phone's keyboard would then cover the map.
   fn play(event: PointerEvent) {
-    game.open(own.site(id))
+    whereabouts.open(:play(id))
     if not event.touch { Window.focus("name") }
   }
 

@@ -6,9 +6,10 @@
 import json
 import ./links { Received }
 import ./old_save { Progress }
+import ./places { Place }
 import ./visits { Change, Outcome, Visit }
 
-pub type Key = old_save | site(id: Text) | last_site | is_muted
+pub type Key = old_save | site(id: Text) | last_place | is_muted
 
 pub const key_prefix = "guy-ropes"
 const site_prefix = "guy-ropes/site/"
@@ -20,7 +21,7 @@ pub fn Key.name(self) -> Text {
   match self {
     :old_save => "guy-ropes"
     :site(id) => "{site_prefix}{id}"
-    :last_site => "guy-ropes/last-site"
+    :last_place => "guy-ropes/last-site"
     :is_muted => "guy-ropes/is-muted"
   }
 }
@@ -29,7 +30,7 @@ pub fn key_named(name: Str) -> Key? {
   if name.strip_prefix(site_prefix) is some(id) { return :site(id) }
   match name {
     "guy-ropes" => :old_save
-    "guy-ropes/last-site" => :last_site
+    "guy-ropes/last-site" => :last_place
     "guy-ropes/is-muted" => :is_muted
     else => none
   }
@@ -48,7 +49,7 @@ pub type Ledger {
   choices: Map<Key, Text> = Map(),
 }
   claim every site: Text { @records.get(site) == record_in(@texts, site) }
-  claim every key, _ in @choices { key is :last_site | :is_muted }
+  claim every key, _ in @choices { key is :last_place | :is_muted }
 
 spec fn record_in(texts: Map<Key, Text>, site: Str) -> Visit? {
   json.try_decode<Visit>(try texts.get(:site(site)))
@@ -108,7 +109,10 @@ pub fn Ledger.id_for(self, found: Received, spare_id: Str) -> Text {
   if @visit(id).is_blank() { id } else { spare_id }
 }
 
-pub fn Ledger.last_site(self) -> Text { @setting(:last_site) else @earlier.last_site }
+// Where the player last chose to go, in any tab.
+pub fn Ledger.last_place(self) -> Place {
+  places.read(@setting(:last_place) else @earlier.last_place)
+}
 
 pub fn Ledger.is_muted(self) -> Bool {
   if @setting(:is_muted) is some(text) { text == "true" } else { @earlier.is_muted }
@@ -116,7 +120,7 @@ pub fn Ledger.is_muted(self) -> Bool {
 
 fn Ledger.setting(self, key: Key) -> Text? { @choices.get(key) else @texts.get(key) }
 
-pub fn Ledger.choose_last_site(edit self, site: Str) { @choices[:last_site] = site }
+pub fn Ledger.choose_last_place(edit self, place: Place) { @choices[:last_place] = place.text() }
 
 pub fn Ledger.choose_muted(edit self, wants_quiet: Bool) { @choices[:is_muted] = "{wants_quiet}" }
 
@@ -271,7 +275,7 @@ pub fn Ledger.text_for(self, key: Key) -> Text? {
       visit = @visit(id)
       if visit.is_blank() and not @earlier.visits.has(id) { none } else { json.encode(visit) }
     }
-    :last_site => @last_site()
+    :last_place => @last_place().text()
     :is_muted => "{@is_muted()}"
   }
 }
@@ -299,7 +303,7 @@ fn Ledger.unread_in(self, key: Key) -> Text? {
   match key {
     :old_save => @earlier.unread
     :site(id) => if @records.has(id) { none } else { text }
-    :last_site => none
+    :last_place => none
     :is_muted => if text is "true" | "false" { none } else { text }
   }
 }

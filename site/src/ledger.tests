@@ -29,9 +29,9 @@ test "sites stay in the order that they were added, even if the clock is put bac
 
 test "an unsaved setting gives way to another tab's later choice of that setting alone" {
   var known = Ledger(Map()), texts = Map<Key, Text>()
-  known.choose_last_site("duck-pond")
+  known.choose_last_place(:play("duck-pond"))
   known.choose_muted(true)
-  texts[:last_site] = "orchard"
+  texts[:last_place] = "orchard"
   expect known.take_in(texts)
-  expect known.last_site() == "orchard" and known.is_muted() and known.due() == [:is_muted]
+  expect known.last_place() == :play("orchard") and known.is_muted() and known.due() == [:is_muted]
 }

@@ -1,9 +1,8 @@
 import ./helpers/grid { corner, expect_on_the_grid, square }
-import ./helpers/samples { garden_plan }
+import ./helpers/samples { garden_plan, ground_of }
 import ./moves { Move }
 import ./plans { Piece }
 import ./play { Play }
-import ./sites
 
 const earned = Par { ropes: 11, moves: [:pitch(1, "HECTIC"), :pitch(0, "DATED")] }
 
@@ -95,7 +94,7 @@ test "the fullest map makes a link of under 2,000 characters, where the same mov
     :pitch(2, "HOEING"), :pitch(1, "CRAFTS"), :pitch(0, "RAILED"), :pitch(3, "SHOVES"),
     :pitch(5, "DILATE"), :pitch(4, "NEGATE"),
   ]
-  var plan = plans.copy_of(sites.find("bank-holiday").ground)
+  var plan = plans.copy_of(ground_of("bank-holiday"))
   for east in 5..11 { plan = plan.adding(Piece(corner(east, 1), :peg('Q'))) }
   for at in plan.ground().lawn {
     fuller = plan.adding(Piece(at, :tree)) catch _ { continue }

@@ -2,11 +2,11 @@
 import extra/undo { History }
 import widgets/dialog
 import ./advice { Advice, Tone }
-import ./game
 import ./geometry { Point }
 import ./ground { Direction, moved }
 import ./plans { Capital, FenceMove, Piece, Plan }
 import ./saved
+import ./whereabouts
 import ./wording
 
 pub table Tool | label: Str     | is_for_corners: Bool | prompt: Str {
@@ -39,7 +39,8 @@ var history = History<StepBack>.new()
 // stop, or it would erase that tab's work.
 var latest: (Text, Plan)? = none
 
-live showing: (Text, Plan)? = if game.editing is some(id) and game.kept is some(own) {
+live showing: (Text, Plan)? = if whereabouts.place is :editor(id)
+    and whereabouts.kept is some(own) {
   (id, own.plan)
 } else {
   none
@@ -49,7 +50,7 @@ pub live can_undo = @latest == @showing and @history.can_undo()
 
 // A question about one site's map mustn't outlast its editor.
 task start_afresh {
-  restart on game.editing
+  restart on whereabouts.place
 
   change.stop()
   @said = none

@@ -4,14 +4,18 @@ import ./visits { Visit }
 
 // The visits are kept by their site's id, oldest first.
 pub data Progress {
-  last_site: Text = "",
+  // The text of a Place.
+  last_place: Text = "",
   visits: Map<Text, Visit> = Map(),
   is_muted: Bool = false,
   // Text that couldn't all be read, and has yet to be copied to a key of its own.
   unread: Text? = none,
 }
 
-pub Progress is Json { is_saved = true }
+pub Progress is Json {
+  is_saved = true
+  last_place as "last_site"
+}
 
 // Keeps each setting and each site's record that can be read by itself.
 pub fn read(text: Str) -> Progress {
@@ -27,7 +31,7 @@ pub fn read(text: Str) -> Progress {
   if json.try_decode<Progress>(text) is some(whole) { return whole }
   parts = members_of(text)
   Progress {
-    last_site: json.try_decode<Text>(parts.get("last_site") else "") else "",
+    last_place: json.try_decode<Text>(parts.get("last_site") else "") else "",
     visits: readable_visits(records_in(text)),
     is_muted: parts.get("is_muted") == "true",
     unread: text,

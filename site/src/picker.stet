@@ -9,10 +9,11 @@ import ./saved
 import ./scenery { Scenery }
 import ./sites { Origin, Site }
 import ./stars { StarRow }
+import ./whereabouts
 import ./wild
 
 pub view SitePicker(on.close) {
-  var todays = game.todays_site()
+  var todays = wild.site_for(whereabouts.today())
 
   // Whether the site that's chosen will be copied, to start a new one.
   var is_making = false
@@ -20,7 +21,12 @@ pub view SitePicker(on.close) {
   live heading = if @is_making { "Make a site" } else { "Campsites" }
 
   fn choose(site: Site) {
-    if @is_making { game.make(plans.copy_of(site.ground)) } else { game.open(site) }
+    if @is_making {
+      whereabouts.make(plans.copy_of(site.ground))
+    } else {
+      whereabouts.open(:play(site.id))
+    }
+
     on.close()
   }
 
@@ -40,7 +46,7 @@ pub view SitePicker(on.close) {
     if @is_making {
       <BareLawn
         on.start={
-          game.make(value)
+          whereabouts.make(value)
           on.close()
         }
       />
@@ -48,14 +54,11 @@ pub view SitePicker(on.close) {
     }
     <div class="cards">
       for site in sites.tour { <Card site={site} on.choose={choose(site)}/> }
-      // Midnight may have passed since this card was drawn. A copy is of the map that it shows.
-      <Card
-        site={@todays}
-        note="New every day"
-        on.choose={choose(if @is_making { @todays } else { game.todays_site() })}
-      />
+      // Midnight may have passed since this card was drawn. Any wild site's id opens today's, but a
+      // copy is of the map that the card shows.
+      <Card site={@todays} note="New every day" on.choose={choose(@todays)}/>
       // An earlier day's wild site can be copied for as long as it's open.
-      if @is_making and wild.is_id(game.shown_id) and game.shown_id != @todays.id {
+      if @is_making and wild.is_id(whereabouts.site_id) and whereabouts.site_id != @todays.id {
         <Card site={game.site} note="Open now" on.choose={choose(game.site)}/>
       }
     </div>
@@ -147,7 +150,7 @@ view Shelf(origin: Origin, heading: Str, can_delete: Bool, children: view(), on.
 view Card(site: Site, note: Str? = none, on.choose) {
   live visit = saved.visit(site.id)
 
-  <button class="plain site" aria-current={site.id == game.shown_id} on.click={on.choose()}>
+  <button class="plain site" aria-current={site.id == whereabouts.site_id} on.click={on.choose()}>
     <svg
       viewBox={drawing.view_box(site.ground)}
       preserveAspectRatio={

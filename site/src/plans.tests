@@ -1,6 +1,7 @@
 import random
 import time { Date }
 import ./helpers/grid { corner, expect_on_the_grid, expect_ties_go_to, square }
+import ./helpers/samples { ground_of }
 import ./night
 import ./sites
 import ./wild
@@ -81,7 +82,7 @@ test "a site needs a pitch, a washroom, and a way between them" {
   expect small_site().is_playable()
   expect not small_site().clearing(square(4, 3)).is_playable()
   expect not small_site().clearing(square(5, 1)).is_playable()
-  hedged = copy_of(sites.find("hedge-gap").ground).adding(Piece(square(7, 5), :hedge))
+  hedged = copy_of(ground_of("hedge-gap")).adding(Piece(square(7, 5), :hedge))
   expect cut_off(hedged.ground()) == [0, 2] and not hedged.is_playable()
 }
 

@@ -7,6 +7,7 @@ import ./night { Tally }
 import ./sites
 import ./stars { StarRow }
 import ./walks { Pose }
+import ./whereabouts
 import ./wild
 
 pub view Report() {
@@ -36,8 +37,12 @@ view Morning() {
   // The end of the tour leads to the day's wild site.
   live next = sites.after(game.site.id)
 
+  fn go_on() {
+    whereabouts.open(:play(@next?.id else wild.id_for(whereabouts.today())))
+  }
+
   if @leads_on {
-    <button class="onward" autofocus on.click={game.open(@next else game.todays_site())}>
+    <button class="onward" autofocus on.click={go_on()}>
       "On to {@next?.title else wild.title}"<Icon name={icons.arrow_right}/>
     </button>
   }

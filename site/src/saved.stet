@@ -6,6 +6,7 @@ import ./custom { Custom, Title }
 import ./ledger { Key, Ledger }
 import ./links { Received }
 import ./moves { Move }
+import ./places { Place }
 import ./plans { FenceMove, Plan }
 import ./play { Earnings }
 import ./sites { Site }
@@ -16,7 +17,7 @@ var known = Ledger(stored_texts())
 // Where this tab is goes in storage that's this tab's alone.
 const place_key = "guy-ropes/place"
 
-var unsaved_place: Text? = none
+var unsaved_place: Place? = none
 
 live is_saved = @known.is_saved() and @unsaved_place is none
 
@@ -50,16 +51,18 @@ pub live is_muted = @known.is_muted()
 pub fn visit(site: Str) -> Visit { @known.visit(site) }
 
 // A tab that's reloaded goes back to its own place, and a new one to where the player last went.
-pub fn place_to_resume() -> Text { Storage.get(:tab, place_key) else @known.last_site() }
+pub fn place_to_resume() -> Place {
+  Storage.get(:tab, place_key).map(text => places.read(text)) else @known.last_place()
+}
 
-pub fn keep_own_place(place: Str) {
+pub fn keep_own_place(place: Place) {
   @unsaved_place = place
   save_place()
 }
 
-pub fn keep_last_site(site: Str) {
+pub fn keep_last_place(place: Place) {
   read_again()
-  @known.choose_last_site(site)
+  @known.choose_last_place(place)
   save_or_tell()
 }
 
@@ -161,7 +164,9 @@ fn save() {
 }
 
 fn save_place() {
-  if @unsaved_place is some(place) and Storage.set(:tab, place_key, place) { @unsaved_place = none }
+  if @unsaved_place is some(place) and Storage.set(:tab, place_key, place.text()) {
+    @unsaved_place = none
+  }
 }
 
 // Returns false if there's text that can't be read, and no room for a copy of it.

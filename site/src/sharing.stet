@@ -4,9 +4,9 @@ import icons { Icon }
 import router
 import widgets/toasts
 import ./custom { Custom }
-import ./game
 import ./links
 import ./saved
+import ./whereabouts
 
 // The site goes after the #, so it never reaches a server.
 const marker = "site="
@@ -30,7 +30,7 @@ task open_link {
     duration: 0s,
   )
 
-  game.open(found.custom.site(saved.receive(found)))
+  whereabouts.open(:play(saved.receive(found)))
   @links_opened += 1
 }
 

@@ -81,8 +81,7 @@ pub const tour: List<Site> = [
   },
 ]
 
-// A site that isn't known, as on a first visit, means the start of the tour.
-pub fn find(id: Str) -> Site { tour.first_where(site => site.id == id) else tour[0] }
+pub fn find(id: Str) -> Site? { tour.first_where(site => site.id == id) }
 
 // The next site on the tour, if there is one.
 pub fn after(id: Str) -> Site? { tour.get((try tour.find_where(site => site.id == id)) + 1) }

@@ -1,6 +1,7 @@
 import time { Date }
 import ./camp { Camp }
 import ./helpers/grid { every_rope }
+import ./helpers/samples { ground_of }
 import ./night
 import ./sites { Site }
 import ./wild
@@ -105,7 +106,7 @@ test "the quick check agrees with the routes on every rope that the tour could h
 }
 
 test "there's no hint while another tent's rope is across a door" {
-  var standing = Camp(sites.find("orchard").ground)
+  var standing = Camp(ground_of("orchard"))
   expect standing.pitch(1, "AGED")
   expect hint(standing, 0) is none and hint(standing, 2) is none
 }

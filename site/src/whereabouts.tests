@@ -77,7 +77,7 @@ const maps: List<(Text, Custom)> = [
 
 test "a saved place opens in play, in the editor or as Back Garden, and nothing is said" {
   set_time_limit(120s)
-  (place, heading, is_editor) = each(
+  (text, heading, is_editor) = each(
     ("orchard", "The Orchard", false),
     ("wild-2020-01-01", "Wild Camping", false),
     ("made-ready", "Ready", false),
@@ -98,10 +98,10 @@ test "a saved place opens in play, in the editor or as Back Garden, and nothing 
     tab.store(:local, "guy-ropes/site/{id}", json.encode(Visit { custom }))
   }
 
-  tab.store(:local, "guy-ropes/last-site", place)
+  tab.store(:local, "guy-ropes/last-site", text)
   tab.visit("/")
   expect title(tab) == heading and is_in_editor(tab) == is_editor and tab.count(css(".toast")) == 0
-  expect stored(tab)["guy-ropes/last-site"] == place
+  expect stored(tab)["guy-ropes/last-site"] == text
 
   // Now it has only its own place to go by.
   tab.store(:local, "guy-ropes/last-site", "island")

@@ -20,6 +20,8 @@ const borrowed: List<Site> = sites.tour[2..sites.tour.size - 1]
 
 const id_prefix = "wild-"
 
+pub fn id_for(day: Date) -> Text { "{id_prefix}{day}" }
+
 pub fn is_id(id: Str) -> Bool { id.starts_with(id_prefix) }
 
 pub fn site_for(day: Date, deals: Int = most_deals) -> Site {
@@ -27,7 +29,7 @@ pub fn site_for(day: Date, deals: Int = most_deals) -> Site {
   model = borrowed[Int(day.day_number()).floor_mod(borrowed.size)]
   var site = Site {
     ..model,
-    id: "{id_prefix}{day}",
+    id: id_for(day),
     title,
     blurb: "The pegs for {day}. There are new ones every day.",
     ground: turned_over(model.ground),

@@ -1,6 +1,7 @@
 // The sites that many tests start from.
 import test_tabs { BrowserTab, css }
 import ../custom { Custom, Title }
+import ../ground { Ground }
 import ../links
 import ../par { Par }
 import ../plans
@@ -8,6 +9,8 @@ import ../sites
 import ./clicking {
   click_corner, click_square, copy_site, go_to, night_result, pitch, pitch_for, sleep_through,
 }
+
+pub fn ground_of(id: Str) -> Ground { sites.find(id)?.ground else panic("it's on the tour") }
 
 pub const garden_plan = plans.copy_of(sites.tour[0].ground)
 
