@@ -59,9 +59,12 @@ pub fn Custom.after_night(self, made: [Move]) -> Custom {
   Custom { ..self, par: reached, night_moves: none }
 }
 
+// Why a site's side can't be moved.
+pub type FenceRefusal = on_the_map(Hindrance) | needed_for_par
+
 // The site keeps its par, so a side can't come in over a strip that the par needs. `made` has the
 // moves behind the tents that stand, which may make that par another way.
-pub fn Custom.moving_fence(self, move: FenceMove, made: [Move]) -> Custom fails Hindrance {
+pub fn Custom.moving_fence(self, move: FenceMove, made: [Move]) -> Custom fails FenceRefusal {
   claim if succeeds {
     @plan.moving_fence(move) returns wanted
       and identical(result, Custom {
@@ -103,7 +106,7 @@ pub fn Custom.moving_fence(self, move: FenceMove, made: [Move]) -> Custom fails 
     }
   }
 
-  plan = @plan.moving_fence(move)
+  plan = @plan.moving_fence(move) catch reason { fail FenceRefusal.on_the_map(reason) }
   fenced = Custom { ..self, plan }
 
   // More lawn can't spoil a quiet night.
@@ -121,7 +124,7 @@ pub fn Custom.moving_fence(self, move: FenceMove, made: [Move]) -> Custom fails 
     night_moves: @par_night(),
   }
 
-  if not standing.bears_out_its_par() { fail Hindrance.needed_for_par }
+  if not standing.bears_out_its_par() { fail FenceRefusal.needed_for_par }
   Custom { ..standing, par: standing.par.map(best => best.trimmed(plan.ground())) }
 }
 

@@ -57,7 +57,7 @@ test "a side can't come in over a strip that the par needs" {
     [:pitch(0, "SLEEP"), :pitch(1, "HUT")],
     [:pitch(0, "SLEEP"), :pitch(1, "NIGHT")],
   )
-  expect own.par?.ropes == 9 and own.moving_fence(east_in, tents) fails Hindrance.needed_for_par
+  expect own.par?.ropes == 9 and own.moving_fence(east_in, tents) fails FenceRefusal.needed_for_par
 }
 
 test "it can if the tents that stand make the par without it, and the link then has their moves" {
@@ -83,7 +83,7 @@ test "a side can cut campers off only while there's no par" {
   own = Custom { plan: hedged }.moving_fence(north_in.reversed(), [])
   tents = wardens_tents(own.plan)
   expect own.moving_fence(north_in, tents) == Custom { plan: hedged }
-  expect own.after_night(tents).moving_fence(north_in, tents) fails Hindrance.needed_for_par
+  expect own.after_night(tents).moving_fence(north_in, tents) fails FenceRefusal.needed_for_par
 }
 
 test "a saved par that its moves don't bear out holds no side back" {
@@ -165,7 +165,7 @@ test "however its tents came to stand, a par holds back just the sides that its 
         expect opens(own.moving_fence(move, []))
         moved += 1
       } else {
-        expect own.moving_fence(move, []) fails Hindrance.needed_for_par
+        expect own.moving_fence(move, []) fails FenceRefusal.needed_for_par
         held += 1
       }
     }

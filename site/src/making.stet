@@ -159,7 +159,7 @@ action change(wanted: Plan, steps: History<StepBack>, news: Text) {
 fn change_fence(move: FenceMove, steps: History<StepBack>) {
   (id, shown) = copy @showing else return
   outcome = saved.move_fence(id, shown, move)
-  if outcome is :hindered(reason) { return refuse(wording.hindrance(shown, move, reason)) }
+  if outcome is :hindered(reason) { return refuse(wording.fence_refusal(shown, move, reason)) }
   if outcome != :done { return refuse(out_of_date) }
   (_, now) = copy @showing else panic("a site whose fence has just moved is in the editor")
   (@history, @latest) = (steps, (id, now))

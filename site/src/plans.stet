@@ -169,8 +169,8 @@ fn FenceMove.recounted(self, place: Point) -> Point {
   Point { x: place.x + 2 * @gain(:west), y: place.y + 2 * @gain(:north) }
 }
 
-// Why a side can't be moved. A plan has no par, so the last comes from custom.stet.
-pub type Hindrance = width | depth | in_the_way(Point) | needed_for_par
+// Why a map's side can't be moved.
+pub type Hindrance = width | depth | in_the_way(Point)
 
 pub fn Plan.moving_fence(self, move: FenceMove) -> Plan fails Hindrance {
   spec step = if move.is_out { 1 } else { -1 }

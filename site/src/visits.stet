@@ -1,9 +1,9 @@
 // What's saved of one site, and the changes that a player can make to that.
 import json { Json }
-import ./custom { Custom, Title }
+import ./custom { Custom, FenceRefusal, Title }
 import ./moves { Move }
 import ./night { Stars }
-import ./plans { FenceMove, Hindrance, Plan }
+import ./plans { FenceMove, Plan }
 import ./play { Earnings }
 import ./sites { Site }
 
@@ -39,7 +39,7 @@ pub fn Change.is_for(self, id: Str) -> Bool {
   }
 }
 
-pub type Outcome = done | out_of_date | needs_warning | hindered(Hindrance)
+pub type Outcome = done | out_of_date | needs_warning | hindered(FenceRefusal)
 
 pub fn Visit.apply(edit self, change: Change) -> Outcome {
   claim result == :done or identical(self, old self)

@@ -1,8 +1,9 @@
 // Says what's where on a plan, why a change was refused, and what a plan still needs.
 import ./campers
+import ./custom { FenceRefusal }
 import ./geometry { Point }
 import ./ground { is_corner }
-import ./plans { FenceMove, Hindrance, Piece, Plan, Refusal }
+import ./plans { FenceMove, Piece, Plan, Refusal }
 
 pub fn place_name(place: Point) -> Text {
   if is_corner(place) {
@@ -66,12 +67,13 @@ pub fn fence_moved(now: Plan, move: FenceMove) -> Text {
   "Moved the {move.side.name} side {way(move)}. The map is now {now.columns} wide and {now.rows} deep."
 }
 
-pub fn hindrance(plan: Plan, move: FenceMove, reason: Hindrance) -> Text {
+pub fn fence_refusal(plan: Plan, move: FenceMove, reason: FenceRefusal) -> Text {
   limit = if move.is_out { "at most" } else { "at least" }
   why: Text = match reason {
-    :width => "a map is {limit} {plan.columns} squares wide"
-    :depth => "a map is {limit} {plan.rows} squares deep"
-    :in_the_way(place) => "{contents(plan, place)} on {place_name(place)} would be left outside"
+    :on_the_map(:width) => "a map is {limit} {plan.columns} squares wide"
+    :on_the_map(:depth) => "a map is {limit} {plan.rows} squares deep"
+    :on_the_map(:in_the_way(place)) =>
+      "{contents(plan, place)} on {place_name(place)} would be left outside"
     :needed_for_par => "your par needs that strip. Make par without it first"
   }
 
