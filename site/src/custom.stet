@@ -1,6 +1,6 @@
 // A site that a player made, whether in this browser or in one that sent it here.
 import ./moves { Move }
-import ./par { Par, have_same_tents, is_quiet_night }
+import ./par { Solution, have_same_tents, is_quiet_night }
 import ./plans { FenceMove, Hindrance, Plan }
 import ./sites { Site }
 
@@ -11,7 +11,7 @@ pub type Title = Text where it.char_count() <= longest_title and not it.is_blank
 pub data Custom {
   title: Title = "My site",
   plan: Plan,
-  par: Par? = none,
+  par: Solution? = none,
   is_received: Bool = false,
   // The moves of the night that set the par, if moving the fence has given the link others.
   night_moves: List<Move>? = none,
@@ -113,14 +113,14 @@ pub fn Custom.moving_fence(self, move: FenceMove, made: [Move]) -> Custom fails 
   if move.is_out or fenced.bears_out_its_par() or not @bears_out_its_par() { return fenced }
   as_set = Custom {
     ..fenced,
-    par: @par.map(best => Par { ..best, moves: @par_night() }),
+    par: @par.map(best => Solution { ..best, moves: @par_night() }),
     night_moves: none,
   }
 
   if as_set.bears_out_its_par() { return as_set }
   standing = Custom {
     ..fenced,
-    par: @par.map(best => Par { ..best, moves: made }),
+    par: @par.map(best => Solution { ..best, moves: made }),
     night_moves: @par_night(),
   }
 

@@ -3,10 +3,10 @@ import bytes { Bytes }
 import codec
 import sha256
 import ./custom { Custom, Title }
-import ./par { Par, is_quiet_night }
+import ./par { Solution, is_quiet_night }
 import ./plans { Plan }
 
-data Sent { title: Title, plan: Plan, par: Par }
+data Sent { title: Title, plan: Plan, par: Solution }
 Sent is Bytes
 
 // A site that came from a link, and passed. Only this file can make one.
@@ -15,7 +15,7 @@ pub type Received { pub readonly custom: Custom }
 
 // Links to one site have the same fingerprint, whichever moves bear out its par.
 pub fn Received.fingerprint(self) -> Text {
-  par = Par { ropes: @custom.par?.ropes else panic("a link has a par"), moves: [] }
+  par = Solution { ropes: @custom.par?.ropes else panic("a link has a par"), moves: [] }
   codec.hex(
     sha256.sha256(bytes.encode(Sent { title: @custom.title, plan: @custom.plan, par }))[..16]
   )
@@ -46,7 +46,7 @@ pub fn read(code: Str) -> Received? {
 }
 
 // A playable site whose par was earned isn't refused, and it's the same site that opens.
-pub proof fn opens_what_was_sent(site: Custom, best: Par) {
+pub proof fn opens_what_was_sent(site: Custom, best: Solution) {
   require site.par == best
   claim if write(site) returns some(code) and read(code) returns opened {
     if site.plan.is_playable() and is_quiet_night(site.plan.ground(), best.moves, best.ropes) {

@@ -4,9 +4,9 @@ import ./moves { Move }
 import ./plans { Piece }
 import ./play { Play }
 
-const earned = Par { ropes: 11, moves: [:pitch(1, "HECTIC"), :pitch(0, "DATED")] }
+const earned = Solution { ropes: 11, moves: [:pitch(1, "HECTIC"), :pitch(0, "DATED")] }
 
-fn code_of(plan: Plan, best: Par) -> Text {
+fn code_of(plan: Plan, best: Solution) -> Text {
   write(Custom { plan, par: best }) else panic("it has a par")
 }
 
@@ -42,12 +42,12 @@ test "a link that's cut short anywhere is refused" {
 
 test "a link that doesn't bear out its par is refused" {
   claimed = each(
-    Par { ..earned, ropes: 17 },
-    Par { ..earned, ropes: 10 },
-    Par { ropes: 0, moves: [] },
-    Par { ropes: 6, moves: earned.moves[..1] },
-    Par { ropes: 9, moves: [:pitch(0, "SLEEP"), :pitch(1, "HOME")] },
-    Par { ropes: 11, moves: [:pitch(1, "HECTIC"), :pitch(0, "DATDE")] },
+    Solution { ..earned, ropes: 17 },
+    Solution { ..earned, ropes: 10 },
+    Solution { ropes: 0, moves: [] },
+    Solution { ropes: 6, moves: earned.moves[..1] },
+    Solution { ropes: 9, moves: [:pitch(0, "SLEEP"), :pitch(1, "HOME")] },
+    Solution { ropes: 11, moves: [:pitch(1, "HECTIC"), :pitch(0, "DATDE")] },
   )
   expect read(code_of(garden_plan, claimed)) is none
 }
@@ -59,7 +59,7 @@ test "a link to a map that can't be played is refused, and doesn't panic" {
     .adding(Piece(square(5, 3), :hedge))
   expect read(code_of(walled, earned)) is none
   expect read(code_of(garden_plan.clearing(square(5, 1)), earned)) is none
-  expect read(code_of(garden_plan.clearing(square(2, 4)).clearing(square(7, 5)), Par {
+  expect read(code_of(garden_plan.clearing(square(2, 4)).clearing(square(7, 5)), Solution {
     ropes: 0,
     moves: [],
   })) is none
@@ -85,8 +85,10 @@ test "a link with any one byte changed is refused, or can be won with three star
 
 test "moves that pad a link aren't kept" {
   padding = List.filled(5000, Move.pitch(0, "X".repeat(100)))
-  expect read(code_of(garden_plan, Par { ..earned, moves: padding + earned.moves }))?.custom.par
-    == earned
+  expect read(code_of(garden_plan, Solution {
+    ..earned,
+    moves: padding + earned.moves,
+  }))?.custom.par == earned
 }
 
 test "the fullest map makes a link of under 2,000 characters, where the same moves do the same" {

@@ -1,10 +1,11 @@
-// The par of a site that a player made, with moves that show it can be reached. Names alone
-// wouldn't do, since a tent's pegs depend on what else stood when it was pitched.
+// The par of a site that a player made, with moves that show it can be reached.
 import ./ground { Ground }
 import ./moves { Move, replay }
 import ./night { Tally, has_clear_way, is_fair }
 
-pub data Par { ropes: Int, moves: List<Move> }
+// Moves that are said to make a quiet night with this many ropes. Names alone wouldn't do, since a
+// tent's pegs depend on what else stood when it was pitched.
+pub data Solution { ropes: Int, moves: List<Move> }
 
 // Whether these moves pitch every tent, with this many ropes, and leave every camper a clear way.
 pub spec fn is_quiet_night(land: Ground, made: [Move], count: Int) -> Bool {
@@ -28,7 +29,7 @@ pub proof fn earns_three_stars(land: Ground, made: [Move], count: Int, counted: 
 }
 
 // Nobody may be walled in on this land.
-pub fn Par.is_borne_out(self, land: Ground) -> Bool {
+pub fn Solution.is_borne_out(self, land: Ground) -> Bool {
   claim result == is_quiet_night(land, @moves, @ropes)
 
   camp = replay(land, @moves)
@@ -38,24 +39,24 @@ pub fn Par.is_borne_out(self, land: Ground) -> Bool {
     and night.camper_routes(land, ropes).all(route => route.trips == 0)
 }
 
-// The par that a night after these moves would set, if it's a quiet one.
-pub fn set_by(land: Ground, made: [Move]) -> Par? {
+// What a night after these moves would set the par by, if it's a quiet one.
+pub fn set_by(land: Ground, made: [Move]) -> Solution? {
   spec count = replay(land, made).ropes().size
   claim (result is not none) == is_quiet_night(land, made, count)
-  claim if result is some(par) {
-    par.ropes == count
-      and is_quiet_night(land, par.moves, count)
-      and have_same_tents(land, par.moves, made)
+  claim if result is some(found) {
+    found.ropes == count
+      and is_quiet_night(land, found.moves, count)
+      and have_same_tents(land, found.moves, made)
   }
 
-  par = Par { ropes: replay(land, made).ropes().size, moves: made }
-  if par.is_borne_out(land) { par.trimmed(land) } else { none }
+  whole = Solution { ropes: replay(land, made).ropes().size, moves: made }
+  if whole.is_borne_out(land) { whole.trimmed(land) } else { none }
 }
 
 // Drops moves that aren't needed, so that an afternoon's play still makes a short link. It tries
 // long runs of them first. The tents have to stay as they are, since others that are just as quiet
 // might need a strip of lawn that these don't.
-pub fn Par.trimmed(self, land: Ground) -> Par {
+pub fn Solution.trimmed(self, land: Ground) -> Solution {
   claim result.ropes == @ropes and have_same_tents(land, result.moves, @moves)
   claim identical(result, self) or is_quiet_night(land, result.moves, @ropes)
 
@@ -64,7 +65,7 @@ pub fn Par.trimmed(self, land: Ground) -> Par {
   while run > 0 {
     var at = 0
     while at < kept.moves.size {
-      shorter = Par {
+      shorter = Solution {
         ..kept,
         moves: kept.moves[..at] + kept.moves[min(at + run, kept.moves.size)..],
       }

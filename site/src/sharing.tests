@@ -7,7 +7,7 @@ import ./helpers/clicking {
 import ./helpers/reading { names, par_line, shelf, shown_link, title }
 import ./helpers/samples { garden_link, garden_link_with, make_garden }
 import ./moves { Move }
-import ./par { Par }
+import ./par { Solution }
 
 with test_tabs
 
@@ -86,7 +86,7 @@ test "a link that's cut short or altered is refused, and nothing saved changes" 
   pitch_for(tab, "Bo", "aged")
   before = stored(tab)
   too_high =
-    garden_link_with(best: Par { ropes: 17, moves: [:pitch(1, "HECTIC"), :pitch(0, "DATED")] })
+    garden_link_with(best: Solution { ropes: 17, moves: [:pitch(1, "HECTIC"), :pitch(0, "DATED")] })
   for link in [
     garden_link.first_bytes(garden_link.size - 10),
     too_high,
@@ -109,13 +109,13 @@ test "a link that's cut short or altered is refused, and nothing saved changes" 
 test "links are one site just when their map, title and par are the same" {
   set_time_limit(120s)
   (hero, night) = (Move.pitch(1, "HERO"), Move.pitch(1, "NIGHT"))
-  tab = elsewhere(garden_link_with(best: Par { ropes: 9, moves: [:pitch(0, "SLEEP"), hero] }))
+  tab = elsewhere(garden_link_with(best: Solution { ropes: 9, moves: [:pitch(0, "SLEEP"), hero] }))
   pitch_for(tab, "Ada", "mist")
-  tab.visit(garden_link_with(best: Par { ropes: 9, moves: [:pitch(0, "SLEET"), hero] }))
+  tab.visit(garden_link_with(best: Solution { ropes: 9, moves: [:pitch(0, "SLEET"), hero] }))
   expect names(tab)[0] == "MIST"
-  tab.visit(garden_link_with(best: Par { ropes: 10, moves: [:pitch(0, "SLEEP"), night] }))
+  tab.visit(garden_link_with(best: Solution { ropes: 10, moves: [:pitch(0, "SLEEP"), night] }))
   expect names(tab)[0] == "not pitched"
-  tab.visit(garden_link_with(title: "Yours", best: Par {
+  tab.visit(garden_link_with(title: "Yours", best: Solution {
     ropes: 9,
     moves: [:pitch(0, "SLEEP"), hero],
   }))

@@ -8,7 +8,7 @@ import ./helpers/deeds {
 }
 import ./helpers/reading { names, par_line, shelf, title }
 import ./helpers/samples { garden_link_with }
-import ./par { Par }
+import ./par { Solution }
 
 with test_tabs
 
@@ -37,7 +37,7 @@ test "whatever two tabs do to different sites at the same moment, both changes s
 }
 
 fn link_titled(name: Title) -> Text {
-  garden_link_with(title: name, best: Par {
+  garden_link_with(title: name, best: Solution {
     ropes: 11,
     moves: [:pitch(1, "HECTIC"), :pitch(0, "DATED")],
   })
