@@ -1,6 +1,7 @@
 // A site that a player made, whether in this browser or in one that sent it here.
+import json { Json }
 import ./moves { Move }
-import ./par { Solution, have_same_tents, is_quiet_night }
+import ./par { Par, Solution, have_same_tents, is_quiet_night }
 import ./plans { FenceMove, Hindrance, Plan }
 import ./sites { Site }
 
@@ -11,15 +12,43 @@ pub type Title = Text where it.char_count() <= longest_title and not it.is_blank
 pub data Custom {
   title: Title = "My site",
   plan: Plan,
+  par: Par? = none,
+  is_received: Bool = false,
+}
+
+// A Custom as it's saved. A par once had just one list of moves, so the night's are only written
+// when they aren't the link's.
+data SavedCustom {
+  title: Title = "My site",
+  plan: Plan,
   par: Solution? = none,
   is_received: Bool = false,
-  // The moves of the night that set the par, if moving the fence has given the link others.
   night_moves: List<Move>? = none,
 }
 
-// These pitch the tents of the night that set the par. If an earlier version saved it, they may
-// pitch others, which then stand for that night's.
-pub fn Custom.par_night(self) -> List<Move> { @night_moves else @par?.moves else [] }
+pub SavedCustom is Json
+
+pub Custom is StandIn {
+  fn stand_in(self) -> SavedCustom {
+    SavedCustom {
+      title: @title,
+      plan: @plan,
+      par: @par?.for_link(),
+      is_received: @is_received,
+      night_moves: if @par?.night_moves == @par?.link_moves { none } else { @par?.night_moves },
+    }
+  }
+
+  fn from_stand_in(take saved: SavedCustom) -> Custom? {
+    best = saved.par.map(link => Par {
+      ropes: link.ropes,
+      night_moves: saved.night_moves else link.moves,
+      link_moves: link.moves,
+    })
+
+    Custom { title: saved.title, plan: saved.plan, par: best, is_received: saved.is_received }
+  }
+}
 
 pub fn Custom.site(self, id: Str) -> Site {
   claim result.id == id and result.title == @title and result.par == @par?.ropes
@@ -43,20 +72,22 @@ pub fn Custom.after_night(self, made: [Move]) -> Custom {
     and is_quiet_night(land, made, count)
     and if @par is some(best) { count > best.ropes }
 
-  claim identical(result, Custom { ..self, par: result.par, night_moves: result.night_moves })
+  claim identical(result, Custom { ..self, par: result.par })
   claim if is_record {
-    result.par is some(now) and now.ropes == count and is_quiet_night(land, now.moves, count)
+    result.par is some(now) and now.ropes == count and is_quiet_night(land, now.link_moves, count)
   } else {
     identical(result, self)
   }
 
   // The moves that are kept pitch that night's own tents, with each rope on the peg that it had.
-  claim if is_record { have_same_tents(land, result.par_night(), made) }
+  claim if is_record {
+    result.par is some(now) and have_same_tents(land, now.night_moves, made)
+  }
 
   if @is_received { return self }
   reached = par.set_by(@plan.ground(), made) else return self
   if @par is some(best) and best.ropes >= reached.ropes { return self }
-  Custom { ..self, par: reached, night_moves: none }
+  Custom { ..self, par: Par(reached) }
 }
 
 // Why a site's side can't be moved.
@@ -67,31 +98,26 @@ pub type FenceRefusal = on_the_map(Hindrance) | needed_for_par
 pub fn Custom.moving_fence(self, move: FenceMove, made: [Move]) -> Custom fails FenceRefusal {
   claim if succeeds {
     @plan.moving_fence(move) returns wanted
-      and identical(result, Custom {
-        ..self,
-        plan: wanted,
-        par: result.par,
-        night_moves: result.night_moves,
-      })
+      and identical(result, Custom { ..self, plan: wanted, par: result.par })
       and result.par?.ropes == @par?.ropes
-      and result.par_night() == @par_night()
+      and result.par?.night_moves == @par?.night_moves
   }
 
   // A par never holds back a side whose strip its own night can do without.
   claim if @plan.moving_fence(move) returns wanted and @par is some(best) {
     succeeds
       or not wanted.is_playable()
-      or not is_quiet_night(wanted.ground(), @par_night(), best.ropes)
+      or not is_quiet_night(wanted.ground(), best.night_moves, best.ropes)
   }
 
   // Taking a strip away never leaves the maker with a link that doesn't open.
   claim if succeeds and not move.is_out and @bears_out_its_par() {
     result.plan.is_playable()
       and result.par is some(best)
-      and is_quiet_night(result.plan.ground(), best.moves, best.ropes)
+      and is_quiet_night(result.plan.ground(), best.link_moves, best.ropes)
   }
 
-  // Nothing else holds a side back, or changes the par's moves.
+  // Nothing else holds a side back, or changes the link's moves.
   claim if @plan.moving_fence(move) returns wanted {
     if move.is_out
         or not @bears_out_its_par()
@@ -101,31 +127,23 @@ pub fn Custom.moving_fence(self, move: FenceMove, made: [Move]) -> Custom fails 
       succeeds
         == (@par is some(best)
           and wanted.is_playable()
-          and (is_quiet_night(wanted.ground(), @par_night(), best.ropes)
+          and (is_quiet_night(wanted.ground(), best.night_moves, best.ropes)
             or is_quiet_night(wanted.ground(), made, best.ropes)))
     }
   }
 
   plan = @plan.moving_fence(move) catch reason { fail FenceRefusal.on_the_map(reason) }
   fenced = Custom { ..self, plan }
+  best = @par else return fenced
 
   // More lawn can't spoil a quiet night.
-  if move.is_out or fenced.bears_out_its_par() or not @bears_out_its_par() { return fenced }
-  as_set = Custom {
-    ..fenced,
-    par: @par.map(best => Solution { ..best, moves: @par_night() }),
-    night_moves: none,
-  }
+  if move.is_out { return fenced }
+  carried = best.carried_to(plan, made)
 
-  if as_set.bears_out_its_par() { return as_set }
-  standing = Custom {
-    ..fenced,
-    par: @par.map(best => Solution { ..best, moves: made }),
-    night_moves: @par_night(),
-  }
-
-  if not standing.bears_out_its_par() { fail FenceRefusal.needed_for_par }
-  Custom { ..standing, par: standing.par.map(best => best.trimmed(plan.ground())) }
+  // A par that its link's moves never made, as after editing by hand, is left as it is.
+  if carried == best or not @bears_out_its_par() { return fenced }
+  if carried is none { fail FenceRefusal.needed_for_par }
+  Custom { ..fenced, par: carried }
 }
 
 pub proof fn out_and_back_is_the_same_site(
@@ -147,9 +165,9 @@ pub fn Custom.bears_out_its_par(self) -> Bool {
   claim result
     == (@par is some(best)
       and @plan.is_playable()
-      and is_quiet_night(@plan.ground(), best.moves, best.ropes))
+      and is_quiet_night(@plan.ground(), best.link_moves, best.ropes))
 
-  @par is some(best) and @plan.is_playable() and best.is_borne_out(@plan.ground())
+  @par is some(best) and @plan.is_playable() and best.for_link().is_borne_out(@plan.ground())
 }
 
 // The moves that bear out the par don't come into it.

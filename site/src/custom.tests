@@ -65,8 +65,7 @@ test "it can if the tents that stand make the par without it, and the link then 
   own = widened().after_night(round_the_east).moving_fence(east_in, round_the_east + tents)
   expect own == Custom {
     plan: garden_plan,
-    par: Solution { ropes: 9, moves: tents },
-    night_moves: round_the_east,
+    par: Par { ropes: 9, night_moves: round_the_east, link_moves: tents },
   } and opens(own)
 }
 
@@ -87,7 +86,7 @@ test "a side can cut campers off only while there's no par" {
 }
 
 test "a saved par that its moves don't bear out holds no side back" {
-  own = Custom { plan: garden_plan, par: Solution { ropes: 12, moves: round_the_east } }
+  own = Custom { plan: garden_plan, par: Par(Solution { ropes: 12, moves: round_the_east }) }
   expect own.moving_fence(east_out, []).moving_fence(east_in, []) == own
 }
 

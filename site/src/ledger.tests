@@ -1,10 +1,10 @@
 import ./custom { Custom }
 import ./helpers/samples { garden_plan }
-import ./par { Solution }
+import ./par { Par, Solution }
 
 // A link to Back Garden's map with a par of 9, which Ada's `name` bears out.
 fn link_with(name: Str) -> Received {
-  par = Solution { ropes: 9, moves: [:pitch(0, name), :pitch(1, "HERO")] }
+  par = Par(Solution { ropes: 9, moves: [:pitch(0, name), :pitch(1, "HERO")] })
   code = links.write(Custom { plan: garden_plan, par }) else panic("it has a par")
   links.read(code) else panic("that night is quiet")
 }

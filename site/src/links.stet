@@ -3,7 +3,7 @@ import bytes { Bytes }
 import codec
 import sha256
 import ./custom { Custom, Title }
-import ./par { Solution, is_quiet_night }
+import ./par { Par, Solution, is_quiet_night }
 import ./plans { Plan }
 
 data Sent { title: Title, plan: Plan, par: Solution }
@@ -25,7 +25,11 @@ pub fn Received.fingerprint(self) -> Text {
 pub fn write(site: Custom) -> Text? {
   claim (result is none) == (site.par is none)
 
-  codec.base64_url(bytes.encode(Sent { title: site.title, plan: site.plan, par: try site.par }))
+  codec.base64_url(bytes.encode(Sent {
+    title: site.title,
+    plan: site.plan,
+    par: try site.par?.for_link(),
+  }))
 }
 
 pub fn read(code: Str) -> Received? {
@@ -33,7 +37,7 @@ pub fn read(code: Str) -> Received? {
   claim if result is some(found) {
     found.custom.plan.is_playable()
       and found.custom.par is some(best)
-      and is_quiet_night(found.custom.plan.ground(), best.moves, best.ropes)
+      and is_quiet_night(found.custom.plan.ground(), best.link_moves, best.ropes)
   }
 
   sent = try bytes.try_decode<Sent>(try codec.from_base64_exact(code, codec.base64_url_safe))
@@ -41,15 +45,15 @@ pub fn read(code: Str) -> Received? {
   if not sent.plan.is_playable() or not sent.par.is_borne_out(land) { return none }
 
   // A link that's padded with moves mustn't fill the browser's storage.
-  par = sent.par.trimmed(land)
+  par = Par(sent.par.trimmed(land))
   Received { custom: Custom { title: sent.title, plan: sent.plan, par, is_received: true } }
 }
 
 // A playable site whose par was earned isn't refused, and it's the same site that opens.
-pub proof fn opens_what_was_sent(site: Custom, best: Solution) {
+pub proof fn opens_what_was_sent(site: Custom, best: Par) {
   require site.par == best
   claim if write(site) returns some(code) and read(code) returns opened {
-    if site.plan.is_playable() and is_quiet_night(site.plan.ground(), best.moves, best.ropes) {
+    if site.plan.is_playable() and is_quiet_night(site.plan.ground(), best.link_moves, best.ropes) {
       opened is some(found)
         and found.custom.title == site.title
         and identical(found.custom.plan, site.plan)
@@ -58,7 +62,7 @@ pub proof fn opens_what_was_sent(site: Custom, best: Solution) {
   }
 
   proof codec.base64_round_trip(
-    bytes.encode(Sent { title: site.title, plan: site.plan, par: best }),
+    bytes.encode(Sent { title: site.title, plan: site.plan, par: best.for_link() }),
     codec.base64_url_safe,
   )
 }

@@ -7,12 +7,12 @@ import ./play { Play }
 const earned = Solution { ropes: 11, moves: [:pitch(1, "HECTIC"), :pitch(0, "DATED")] }
 
 fn code_of(plan: Plan, best: Solution) -> Text {
-  write(Custom { plan, par: best }) else panic("it has a par")
+  write(Custom { plan, par: Par(best) }) else panic("it has a par")
 }
 
 fn expect_three_stars(found: Received) {
   var played = Play(found.custom.site("sent"), [])
-  for move in found.custom.par?.moves else [] {
+  for move in found.custom.par?.link_moves else [] {
     match move {
       :pitch(number, name) => {
         played.select(number)
@@ -28,7 +28,7 @@ fn expect_three_stars(found: Received) {
 }
 
 test "a link reads back as the site that was sent, and doesn't show its names" {
-  site = Custom { title: "Zoë's <b>field</b> & #2", plan: garden_plan, par: earned }
+  site = Custom { title: "Zoë's <b>field</b> & #2", plan: garden_plan, par: Par(earned) }
   code = write(site) else panic("it has a par")
   expect read(code)?.custom == Custom { ..site, is_received: true }
   expect not code.upper_ascii().contains("HECTIC") and not code.upper_ascii().contains("DATED")
@@ -88,7 +88,7 @@ test "moves that pad a link aren't kept" {
   expect read(code_of(garden_plan, Solution {
     ..earned,
     moves: padding + earned.moves,
-  }))?.custom.par == earned
+  }))?.custom.par == Par(earned)
 }
 
 test "the fullest map makes a link of under 2,000 characters, where the same moves do the same" {

@@ -2,10 +2,26 @@
 import ./ground { Ground }
 import ./moves { Move, replay }
 import ./night { Tally, has_clear_way, is_fair }
+import ./plans { Plan }
+
+pub data Par {
+  ropes: Int,
+  // These pitch the tents of the night that set the par. If an earlier version saved it, they may
+  // pitch others, which then stand for that night's.
+  night_moves: List<Move>,
+  // These show whoever opens the site's link that the par can be made on the map as it is now.
+  link_moves: List<Move>,
+}
 
 // Moves that are said to make a quiet night with this many ropes. Names alone wouldn't do, since a
 // tent's pegs depend on what else stood when it was pitched.
 pub data Solution { ropes: Int, moves: List<Move> }
+
+pub fn Par.new(night: Solution) -> Par {
+  Par { ropes: night.ropes, night_moves: night.moves, link_moves: night.moves }
+}
+
+pub fn Par.for_link(self) -> Solution { Solution { ropes: @ropes, moves: @link_moves } }
 
 // Whether these moves pitch every tent, with this many ropes, and leave every camper a clear way.
 pub spec fn is_quiet_night(land: Ground, made: [Move], count: Int) -> Bool {
@@ -51,6 +67,25 @@ pub fn set_by(land: Ground, made: [Move]) -> Solution? {
 
   whole = Solution { ropes: replay(land, made).ropes().size, moves: made }
   if whole.is_borne_out(land) { whole.trimmed(land) } else { none }
+}
+
+// The link takes the first of three lists of moves that makes the par on this plan: its own, the
+// night's, or those behind the tents that stand. It's none if they all fail.
+pub fn Par.carried_to(self, plan: Plan, standing: [Move]) -> Par? {
+  if not plan.is_playable() { return none }
+  land = plan.ground()
+  for link_moves in [@link_moves, @night_moves] {
+    if Solution { ropes: @ropes, moves: link_moves }.is_borne_out(land) {
+      return Par { ..self, link_moves }
+    }
+  }
+
+  whole = Solution { ropes: @ropes, moves: standing }
+  if whole.is_borne_out(land) {
+    Par { ..self, link_moves: whole.trimmed(land).moves }
+  } else {
+    none
+  }
 }
 
 // Drops moves that aren't needed, so that an afternoon's play still makes a short link. It tries

@@ -3,7 +3,7 @@ import test_tabs { BrowserTab, css }
 import ../custom { Custom, Title }
 import ../ground { Ground }
 import ../links
-import ../par { Solution }
+import ../par { Par, Solution }
 import ../plans
 import ../sites
 import ./clicking {
@@ -41,7 +41,7 @@ pub fn place_cat_pieces(tab: BrowserTab) {
 pub const garden_link = "/#site=g2wtPm3ZcEdNeSBzaXRlgjQH8RNiwoP3AUZIRUNUSUPCg_cARURBVEVEC4PfMI-Qr5m4KAOLrfiyyLwQAMFQ2hhXAQHAXlkDAcBeWQkBwpOOwF0jwG9yEQHAXlkAAsFQ2hhEAgLBUNoYRQYCwVDaGE0OAsFQ2hhVEALBUNoYUgQEwVDaGEwGBMFQ2hhEDgTBUNoYRxIEwVDaGEEIBsFQ2hhOCgbBUNoYTAwGwVDaGEUEB8GD98BvcgoIwVDaGE8SCMFQ2hhIDgnBg_fAR6MCCsFQ2hhJBArBUNoYUwYKwVDaGEEICsFQ2hhDCgrBUNoYUwIMwVDaGFkEDMFQ2hhXBgzBUNoYVAgMwVDaGEMKDMFQ2hhQDAzBUNoYTg4MwVDaGEUSDMFQ2hhMAQ3AkWMDDcCRYwUNwJFjEQ3AXlkGDsFQ2hhUCA7BUNoYQgkH"
 
 pub fn garden_link_with(title: Title = "My site", best: Solution) -> Text {
-  site = Custom { title, plan: garden_plan, par: best }
+  site = Custom { title, plan: garden_plan, par: Par(best) }
   "/#site={links.write(site) else panic("it has a par")}"
 }
 
