@@ -41,7 +41,7 @@ pub live tally = @outlook.tally
 live saved_moves = saved.visit(@site.id).moves
 
 // By day, the copy follows what's saved.
-task catch_up {
+task follow_saved_moves {
   restart on @saved_moves, @current.made, @is_night
 
   @current.catch_up(@saved_moves)

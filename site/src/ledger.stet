@@ -5,7 +5,7 @@
 // that has no text yet. It's never copied out, since that would take room, and writes to every key.
 import json
 import ./links { Received }
-import ./old_save { Progress }
+import ./old_save { OldSave }
 import ./places { Place }
 import ./visits { Change, Outcome, Visit }
 
@@ -37,19 +37,18 @@ pub fn key_named(name: Str) -> Key? {
 }
 
 // A site's unsaved changes, which turn `base` into `visit`.
-data Draft { base: Visit, changes: List<Change> = [], visit: Visit }
+data Unsaved { base: Visit, changes: List<Change> = [], visit: Visit }
 
 pub type Ledger {
   pub readonly texts: Map<Key, Text> = Map(),
   // These two are what could be read of the texts.
-  earlier: Progress = Progress {},
+  earlier: OldSave = OldSave {},
   records: Map<Text, Visit> = Map(),
-  drafts: Map<Text, Draft> = Map(),
-  // The settings that are unsaved.
-  choices: Map<Key, Text> = Map(),
+  unsaved_sites: Map<Text, Unsaved> = Map(),
+  unsaved_settings: Map<Key, Text> = Map(),
 }
   claim every site: Text { @records.get(site) == record_in(@texts, site) }
-  claim every key, _ in @choices { key is :last_place | :is_muted }
+  claim every key, _ in @unsaved_settings { key is :last_place | :is_muted }
 
 spec fn record_in(texts: Map<Key, Text>, site: Str) -> Visit? {
   json.try_decode<Visit>(try texts.get(:site(site)))
@@ -61,7 +60,7 @@ pub fn Ledger.new(texts: Map<Key, Text>) -> Ledger {
   ledger
 }
 
-pub fn Ledger.visit(self, site: Str) -> Visit { @drafts.get(site)?.visit else @stored(site) }
+pub fn Ledger.visit(self, site: Str) -> Visit { @unsaved_sites.get(site)?.visit else @stored(site) }
 
 fn Ledger.stored(self, site: Str) -> Visit {
   // What becomes of a site that has a key depends on its own text, and on no other.
@@ -80,7 +79,7 @@ fn Ledger.stored(self, site: Str) -> Visit {
 pub fn Ledger.sites(self) -> List<Text> {
   claim every site: Text { result.has(site) or @visit(site).is_blank() }
 
-  Set.of(@earlier.visits.keys() + @records.keys() + @drafts.keys())
+  Set.of(@earlier.visits.keys() + @records.keys() + @unsaved_sites.keys())
     .keys()
     .sorted_by(site => @visit(site).arrival else 0)
 }
@@ -118,29 +117,34 @@ pub fn Ledger.is_muted(self) -> Bool {
   if @setting(:is_muted) is some(text) { text == "true" } else { @earlier.is_muted }
 }
 
-fn Ledger.setting(self, key: Key) -> Text? { @choices.get(key) else @texts.get(key) }
+fn Ledger.setting(self, key: Key) -> Text? { @unsaved_settings.get(key) else @texts.get(key) }
 
-pub fn Ledger.choose_last_place(edit self, place: Place) { @choices[:last_place] = place.text() }
+pub fn Ledger.choose_last_place(edit self, place: Place) {
+  @unsaved_settings[:last_place] = place.text()
+}
 
-pub fn Ledger.choose_muted(edit self, wants_quiet: Bool) { @choices[:is_muted] = "{wants_quiet}" }
+pub fn Ledger.choose_muted(edit self, wants_quiet: Bool) {
+  @unsaved_settings[:is_muted] = "{wants_quiet}"
+}
 
 pub fn Ledger.make(edit self, site: Str, change: Change) -> Outcome {
   require change.is_for(site)
   claim (@visit(site), result) == applied((old self).visit(site), change)
-  claim identical(self, Ledger { ..old self, drafts: @drafts })
+  claim identical(self, Ledger { ..old self, unsaved_sites: @unsaved_sites })
   claim every other: Text {
-    other == site or @drafts.get(other) == (old @drafts).get(other)
+    other == site or @unsaved_sites.get(other) == (old @unsaved_sites).get(other)
   }
 
   // It counts as unsaved just when it changed something.
-  claim @drafts.has(site) == ((old @drafts).has(site) or @visit(site) != (old self).visit(site))
+  claim @unsaved_sites.has(site)
+    == ((old @unsaved_sites).has(site) or @visit(site) != (old self).visit(site))
 
   before = copy @visit(site)
   (visit, outcome) = applied(before, change)
   if visit != before {
-    edit draft = @drafts.get_or_insert(site, Draft { base: before, visit: before })
-    draft.changes.push(change)
-    draft.visit = visit
+    edit unsaved = @unsaved_sites.get_or_insert(site, Unsaved { base: before, visit: before })
+    unsaved.changes.push(change)
+    unsaved.visit = visit
   }
 
   outcome
@@ -157,30 +161,33 @@ pub fn Ledger.take_in(edit self, texts: Map<Key, Text>) -> Bool {
   claim @texts == texts
 
   // A site's unsaved work is left alone unless what's stored of that site has changed.
-  claim every site, draft in old @drafts {
-    @drafts.has(site) and if @stored(site) == draft.base { @drafts[site] == draft }
+  claim every site, unsaved in old @unsaved_sites {
+    @unsaved_sites.has(site)
+      and if @stored(site) == unsaved.base { @unsaved_sites[site] == unsaved }
   }
 
   claim if result {
-    every site, draft in old @drafts { @drafts[site].changes.size >= draft.changes.size }
+    every site, unsaved in old @unsaved_sites {
+      @unsaved_sites[site].changes.size >= unsaved.changes.size
+    }
   }
 
   if texts.get(:old_save) != @texts.get(:old_save) {
-    @earlier = texts.get(:old_save).map(text => old_save.read(text)) else Progress {}
+    @earlier = texts.get(:old_save).map(text => old_save.read(text)) else OldSave {}
   }
 
   // Another tab's choice is later than the one that's waiting here.
   known = copy @texts
-  @choices.retain((key, _) => texts.get(key) == known.get(key))
+  @unsaved_settings.retain((key, _) => texts.get(key) == known.get(key))
   (@records, @texts) = (@records_in(texts), texts)
 
   var are_all_kept = true
-  for site in @drafts.keys() {
+  for site in @unsaved_sites.keys() {
     base = @stored(site)
-    if base == @drafts[site].base { continue }
-    again = redone(@drafts[site].changes, base)
-    if again.changes.size < @drafts[site].changes.size { are_all_kept = false }
-    @drafts[site] = again
+    if base == @unsaved_sites[site].base { continue }
+    again = redone(@unsaved_sites[site].changes, base)
+    if again.changes.size < @unsaved_sites[site].changes.size { are_all_kept = false }
+    @unsaved_sites[site] = again
   }
 
   are_all_kept
@@ -209,38 +216,42 @@ fn Ledger.records_in(self, texts: Map<Key, Text>) -> Map<Text, Visit> {
   records
 }
 
-fn redone(changes: [Change], base: Visit) -> Draft {
-  var draft = Draft { base, visit: base }
+fn redone(changes: [Change], base: Visit) -> Unsaved {
+  var unsaved = Unsaved { base, visit: base }
   for change in changes {
     // An Undo still takes its move back, though another tab's may now come before that.
     again: Change = match change {
-      :undo(shown) if shown.last() == draft.visit.moves.last() => :undo(copy draft.visit.moves)
+      :undo(shown) if shown.last() == unsaved.visit.moves.last() => :undo(copy unsaved.visit.moves)
       else => change
     }
 
-    if draft.visit.apply(again) == :done { draft.changes.push(again) }
+    if unsaved.visit.apply(again) == :done { unsaved.changes.push(again) }
   }
 
-  draft
+  unsaved
 }
 
-pub fn Ledger.is_saved(self) -> Bool { @drafts.is_empty() and @choices.is_empty() }
+pub fn Ledger.is_saved(self) -> Bool { @unsaved_sites.is_empty() and @unsaved_settings.is_empty() }
 
 // The keys that have to be written, beginning with those that make room for the others.
 pub fn Ledger.due(self) -> List<Key> {
   // A tab never writes a site that it hasn't changed, unless that can't be read.
   claim every site: Text {
-    result.has(:site(site)) == (@drafts.has(site) or @is_damaged(:site(site)))
+    result.has(:site(site)) == (@unsaved_sites.has(site) or @is_damaged(:site(site)))
   }
 
   var keys = @texts.keys().filter(key => @is_damaged(key))
   if @earlier.visits.any((site, _) => @is_deleting(site)) { keys.push(:old_save) }
-  keys += @drafts.keys().sorted_by(site => not @is_deleting(site)).map(site => Key.site(site))
-  Set.of(keys + @choices.keys()).keys()
+  keys += @unsaved_sites.keys()
+    .sorted_by(site => not @is_deleting(site))
+    .map(site => Key.site(site))
+  Set.of(keys + @unsaved_settings.keys()).keys()
 }
 
 fn Ledger.is_deleting(self, site: Str) -> Bool {
-  @drafts.get(site) is some(draft) and draft.base.custom is not none and draft.visit.is_blank()
+  @unsaved_sites.get(site) is some(unsaved)
+    and unsaved.base.custom is not none
+    and unsaved.visit.is_blank()
 }
 
 // It's none if the key should be removed.
@@ -257,7 +268,7 @@ pub fn Ledger.text_for(self, key: Key) -> Text? {
   // The old save only ever loses a site that's being deleted.
   claim if key == :old_save {
     result is some(text)
-      and if json.try_decode<Progress>(text) returns read_back {
+      and if json.try_decode<OldSave>(text) returns read_back {
         read_back is some(tidied) and every site, visit in @earlier.visits {
           @is_deleting(site) or tidied.visits.get(site) == visit
         }
@@ -268,7 +279,7 @@ pub fn Ledger.text_for(self, key: Key) -> Text? {
     :old_save => {
       var visits = copy @earlier.visits
       visits.retain((site, _) => not @is_deleting(site))
-      json.encode(Progress { ..@earlier, visits, unread: none })
+      json.encode(OldSave { ..@earlier, visits, unreadable: none })
     }
     :site(id) => {
       // A blank record hides the old save's, which another tab might write back.
@@ -283,25 +294,25 @@ pub fn Ledger.text_for(self, key: Key) -> Text? {
 // The key now holds its `text_for`, which the next `take_in` will find.
 pub fn Ledger.note_saved(edit self, key: Key) {
   claim every site: Text {
-    key == :site(site) or @drafts.get(site) == (old @drafts).get(site)
+    key == :site(site) or @unsaved_sites.get(site) == (old @unsaved_sites).get(site)
   }
 
-  if key is :site(id) { @drafts.retain((site, _) => site != id) }
-  @choices.swap_remove(key)
+  if key is :site(id) { @unsaved_sites.retain((site, _) => site != id) }
+  @unsaved_settings.swap_remove(key)
 }
 
-pub fn Ledger.is_damaged(self, key: Key) -> Bool { @unread_in(key) is not none }
+pub fn Ledger.is_damaged(self, key: Key) -> Bool { @unreadable_in(key) is not none }
 
 // The text that couldn't be read, with a line for each key's.
-pub fn Ledger.unread(self) -> Text? {
-  found = @texts.keys().filter_map(key => @unread_in(key))
+pub fn Ledger.unreadable(self) -> Text? {
+  found = @texts.keys().filter_map(key => @unreadable_in(key))
   if found.is_empty() { none } else { found.join("\n") }
 }
 
-fn Ledger.unread_in(self, key: Key) -> Text? {
+fn Ledger.unreadable_in(self, key: Key) -> Text? {
   text = try @texts.get(key)
   match key {
-    :old_save => @earlier.unread
+    :old_save => @earlier.unreadable
     :site(id) => if @records.has(id) { none } else { text }
     :last_place => none
     :is_muted => if text is "true" | "false" { none } else { text }

@@ -3,38 +3,39 @@ import json { Json }
 import ./visits { Visit }
 
 // The visits are kept by their site's id, oldest first.
-pub data Progress {
+pub data OldSave {
   // The text of a Place.
   last_place: Text = "",
   visits: Map<Text, Visit> = Map(),
   is_muted: Bool = false,
   // Text that couldn't all be read, and has yet to be copied to a key of its own.
-  unread: Text? = none,
+  unreadable: Text? = none,
 }
 
-pub Progress is Json {
+pub OldSave is Json {
   is_saved = true
   last_place as "last_site"
+  unreadable as "unread"
 }
 
 // Keeps each setting and each site's record that can be read by itself.
-pub fn read(text: Str) -> Progress {
-  claim if json.try_decode<Progress>(text) is some(whole) {
+pub fn read(text: Str) -> OldSave {
+  claim if json.try_decode<OldSave>(text) is some(whole) {
     result == whole
   } else {
     // What becomes of a site depends on its own record, and on no other.
-    result.unread == text and every site, record in records_in(text) {
+    result.unreadable == text and every site, record in records_in(text) {
       result.visits.get(site) == json.try_decode<Visit>(record)
     }
   }
 
-  if json.try_decode<Progress>(text) is some(whole) { return whole }
+  if json.try_decode<OldSave>(text) is some(whole) { return whole }
   parts = members_of(text)
-  Progress {
+  OldSave {
     last_place: json.try_decode<Text>(parts.get("last_site") else "") else "",
     visits: readable_visits(records_in(text)),
     is_muted: parts.get("is_muted") == "true",
-    unread: text,
+    unreadable: text,
   }
 }
 

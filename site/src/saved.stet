@@ -159,7 +159,7 @@ fn save() {
   }
 
   read_again()
-  if @known.unread() is none { @reported = none }
+  if @known.unreadable() is none { @reported = none }
   if @is_saved { tell_of_failure.stop() }
 }
 
@@ -171,13 +171,13 @@ fn save_place() {
 
 // Returns false if there's text that can't be read, and no room for a copy of it.
 fn set_damage_aside() -> Bool {
-  unread = @known.unread()
-  if unread is not none and unread != @reported {
+  unreadable = @known.unreadable()
+  if unreadable is not none and unreadable != @reported {
     toasts.show("Some saved progress couldn't be read.", kind: :warning, duration: 0s)
   }
 
-  @reported = unread
-  unread is none or Storage.set(:local, "guy-ropes.unread", unread)
+  @reported = unreadable
+  unreadable is none or Storage.set(:local, "guy-ropes.unread", unreadable)
 }
 
 action tell_of_failure() {
