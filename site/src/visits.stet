@@ -20,6 +20,11 @@ pub data Visit {
 
 pub Visit is Json { is_saved = true }
 
+// A made site is saved in another shape than it's kept in, and loses nothing by that.
+pub proof fn reads_back_as_it_was(visit: Visit) {
+  claim if json.try_decode<Visit>(json.encode(visit)) returns read_back { read_back == visit }
+}
+
 // Each says what the player could see, since another tab may have changed the site meanwhile.
 pub type Change =
   | add(custom: Custom, arrival: Int)
