@@ -119,12 +119,13 @@ pub fn Ledger.is_muted(self) -> Bool {
 
 fn Ledger.setting(self, key: Key) -> Text? { @unsaved_settings.get(key) else @texts.get(key) }
 
-pub fn Ledger.choose_last_place(edit self, place: Place) {
-  @unsaved_settings[:last_place] = place.text()
-}
+pub type Choice = last_place(Place) | is_muted(Bool)
 
-pub fn Ledger.choose_muted(edit self, wants_quiet: Bool) {
-  @unsaved_settings[:is_muted] = "{wants_quiet}"
+pub fn Ledger.choose(edit self, choice: Choice) {
+  match choice {
+    :last_place(place) => @unsaved_settings[:last_place] = place.text()
+    :is_muted(wants_quiet) => @unsaved_settings[:is_muted] = "{wants_quiet}"
+  }
 }
 
 pub fn Ledger.make(edit self, site: Str, change: Change) -> Outcome {

@@ -29,8 +29,8 @@ test "sites stay in the order that they were added, even if the clock is put bac
 
 test "an unsaved setting gives way to another tab's later choice of that setting alone" {
   var known = Ledger(Map()), texts = Map<Key, Text>()
-  known.choose_last_place(:play("duck-pond"))
-  known.choose_muted(true)
+  known.choose(:last_place(:play("duck-pond")))
+  known.choose(:is_muted(true))
   texts[:last_place] = "orchard"
   expect known.take_in(texts)
   expect known.last_place() == :play("orchard") and known.is_muted() and known.due() == [:is_muted]
