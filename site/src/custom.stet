@@ -81,7 +81,9 @@ pub fn Custom.after_night(self, made: [Move]) -> Custom {
 
   // The moves that are kept pitch that night's own tents, with each rope on the peg that it had.
   claim if is_record {
-    result.par is some(now) and have_same_tents(land, now.night_moves, made)
+    result.par is some(now)
+      and have_same_tents(land, now.night_moves, made)
+      and now.link_moves == now.night_moves
   }
 
   if @is_received { return self }
