@@ -1,6 +1,6 @@
 import test_tabs { css, open_tab }
-import ./helpers/clicking { pitch }
-import ./helpers/reading { advice, names }
+import ./helpers/clicking { night_result, pitch }
+import ./helpers/reading { advice, names, title }
 
 with test_tabs
 
@@ -9,6 +9,13 @@ test "the first site shows its pitches and its pegs" {
   expect tab.texts(css(".pitch")) == ["Ada", "Bo"]
   expect tab.texts(css(".peg")).join("") == "WDEMURLDGANLEOHISACSYWTCPNELTB"
   expect tab.is_disabled("Pitch") and tab.is_disabled("Undo")
+}
+
+test "the first night in README.md goes as it says" {
+  tab = open_tab("/")
+  expect title(tab) == "Back Garden"
+  for key in "s l e e p enter n i g h t enter".words() { tab.press(key) }
+  expect night_result(tab) == ("300", "3 of 3 stars")
 }
 
 test "each letter that's typed runs a rope from the tent to its nearest free peg" {
